@@ -5,22 +5,37 @@ import ./fraction { Fraction, Positive, at_most }
 pub data Vector { x: Integer, y: Integer }
 
 pub fn Vector.of(x: Int, y: Int) -> Vector {
+  claim result.x.value() == x and result.y.value() == y
+
   Vector { x: Integer.from_int(x), y: Integer.from_int(y) }
 }
 
 pub fn Vector.plus(self, other: Vector) -> Vector {
+  claim result.x.value() == @x.value() + other.x.value()
+  claim result.y.value() == @y.value() + other.y.value()
+
   Vector { x: @x.add(other.x), y: @y.add(other.y) }
 }
 
 pub fn Vector.minus(self, other: Vector) -> Vector {
+  claim result.x.value() == @x.value() - other.x.value()
+  claim result.y.value() == @y.value() - other.y.value()
+
   Vector { x: @x.sub(other.x), y: @y.sub(other.y) }
 }
 
 pub fn Vector.times(self, factor: Integer) -> Vector {
+  claim result.x.value() == @x.value() * factor.value()
+  claim result.y.value() == @y.value() * factor.value()
+
   Vector { x: @x.mul(factor), y: @y.mul(factor) }
 }
 
-fn Vector.dot(self, other: Vector) -> Integer { @x.mul(other.x).add(@y.mul(other.y)) }
+fn Vector.dot(self, other: Vector) -> Integer {
+  claim result.value() == @x.value() * other.x.value() + @y.value() * other.y.value()
+
+  @x.mul(other.x).add(@y.mul(other.y))
+}
 
 fn Vector.cross(self, other: Vector) -> Integer { @x.mul(other.y).sub(@y.mul(other.x)) }
 
@@ -35,15 +50,58 @@ pub fn Point.x(self) -> Fraction { Fraction { numerator: @scaled.x, denominator:
 
 pub fn Point.y(self) -> Fraction { Fraction { numerator: @scaled.y, denominator: @scale } }
 
+spec fn offset_x(a: Point, b: Point) -> Int {
+  a.scaled.x.value() * b.scale.value() - b.scaled.x.value() * a.scale.value()
+}
+
+spec fn offset_y(a: Point, b: Point) -> Int {
+  a.scaled.y.value() * b.scale.value() - b.scaled.y.value() * a.scale.value()
+}
+
 // Returns the way from `origin` to this point, multiplied by both of their scales.
 fn Point.offset_from(self, origin: Point) -> Vector {
+  claim result.x.value() == offset_x(self, origin) and result.y.value() == offset_y(self, origin)
+
   @scaled.times(origin.scale).minus(origin.scaled.times(@scale))
 }
 
+pub spec fn length_squared(x: Int, y: Int) -> Int { x * x + y * y }
+
+// The squared distance between two points is `offset_squared` over `scale_squared`.
+pub spec fn offset_squared(a: Point, b: Point) -> Int {
+  length_squared(offset_x(a, b), offset_y(a, b))
+}
+
+pub spec fn scale_squared(a: Point, b: Point) -> Int {
+  (a.scale.value() * b.scale.value()) * (a.scale.value() * b.scale.value())
+}
+
 pub fn squared_distance(from: Point, to: Point) -> Fraction {
+  claim result.numerator.value() == offset_squared(from, to)
+  claim result.denominator.value() == scale_squared(from, to)
+
   offset = from.offset_from(to)
   scale = from.scale.mul(to.scale)
   Fraction { numerator: offset.dot(offset), denominator: scale.mul(scale) }
+}
+
+pub proof fn distance_on_one_scale(a: Point, b: Point, squared: Int) {
+  require a.scale == b.scale
+  require length_squared(
+    a.scaled.x.value() - b.scaled.x.value(),
+    a.scaled.y.value() - b.scaled.y.value(),
+  ) == squared * a.scale.value() * a.scale.value()
+  claim offset_squared(a, b) == squared * scale_squared(a, b)
+
+  scale = a.scale.value()
+  multiply_both_sides(
+    length_squared(
+      a.scaled.x.value() - b.scaled.x.value(),
+      a.scaled.y.value() - b.scaled.y.value(),
+    ),
+    squared * scale * scale,
+    scale * scale,
+  )
 }
 
 // A straight line that ends at `start + step / start.scale`. It may have no length.

@@ -1,0 +1,79 @@
+// Where an outline stands on the airport, and which way it faces.
+import big { Integer }
+import ./fraction { Fraction, Positive }
+import ./geometry { Point, Vector, length_squared, offset_squared, scale_squared }
+import ./outline { Corner }
+
+// A compass heading, clockwise from north, whose cosine and sine are `cos / scale` and
+// `sin / scale`.
+pub type Heading { cos: Integer, sin: Integer, scale: Positive }
+  claim @cos.value() * @cos.value() + @sin.value() * @sin.value() == @scale.value() * @scale.value()
+
+pub fn Heading.north() -> Heading {
+  Heading { cos: Integer.from_int(1), sin: Integer.from_int(0), scale: Integer.from_int(1) }
+}
+
+// Returns none unless the squares add up to exactly 1. Anything else would stretch an aircraft.
+pub fn Heading.of(cos: Fraction, sin: Fraction) -> Heading? {
+  // Smaller numbers make every later step faster, so an equal denominator isn't multiplied in.
+  (north, east, scale) = if cos.denominator == sin.denominator {
+    (cos.numerator, sin.numerator, cos.denominator)
+  } else {
+    (
+      cos.numerator.mul(sin.denominator),
+      sin.numerator.mul(cos.denominator),
+      cos.denominator.mul(sin.denominator),
+    )
+  }
+
+  if north.mul(north).add(east.mul(east)).compare(scale.mul(scale)) != 0 { return none }
+  Heading { cos: north, sin: east, scale }
+}
+
+// An outline is drawn facing north, and its (0, 0) goes on `stop`.
+pub data Placement { stop: Corner, heading: Heading }
+
+// Leaves an outline where it's drawn.
+pub fn Placement.as_drawn() -> Placement { Placement { stop: (0, 0), heading: Heading.north() } }
+
+pub fn Placement.place(self, corner: Corner) -> Point {
+  claim result.scale == @heading.scale
+  claim result.scaled.x.value()
+    == @stop.0 * @heading.scale.value()
+      + @heading.cos.value() * corner.0
+      + @heading.sin.value() * corner.1
+  claim result.scaled.y.value()
+    == @stop.1 * @heading.scale.value()
+      + @heading.cos.value() * corner.1
+      - @heading.sin.value() * corner.0
+
+  heading = @heading
+  (x, y) = corner
+  turned = Vector {
+    x: heading.cos.mul_int(x).add(heading.sin.mul_int(y)),
+    y: heading.cos.mul_int(y).sub(heading.sin.mul_int(x)),
+  }
+
+  stop = Vector.of(@stop.0, @stop.1).times(heading.scale)
+  Point { scaled: stop.plus(turned), scale: heading.scale }
+}
+
+// Parking an aircraft changes none of the distances between its corners.
+pub proof fn keeps_distances(placement: Placement, a: Corner, b: Corner) {
+  claim offset_squared(placement.place(a), placement.place(b))
+    == length_squared(a.0 - b.0, a.1 - b.1) * scale_squared(placement.place(a), placement.place(b))
+
+  heading = placement.heading
+  (cos, sin, scale) = (heading.cos.value(), heading.sin.value(), heading.scale.value())
+  (p, q) = (placement.place(a), placement.place(b))
+  (x, y) = (a.0 - b.0, a.1 - b.1)
+  prove p.scaled.x.value() - q.scaled.x.value() == cos * x + sin * y
+  prove p.scaled.y.value() - q.scaled.y.value() == cos * y - sin * x
+  turning_keeps_length(cos, sin, scale, x, y)
+  geometry.distance_on_one_scale(p, q, length_squared(x, y))
+}
+
+proof fn turning_keeps_length(cos: Int, sin: Int, scale: Int, x: Int, y: Int) {
+  require cos * cos + sin * sin == scale * scale
+  claim length_squared(cos * x + sin * y, cos * y - sin * x) == length_squared(x, y) * scale * scale
+}
