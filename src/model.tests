@@ -1,0 +1,99 @@
+// A slow, plain account of the geometry, which calls none of the program's code. Its headings are
+// in 65ths, so on a grid of 65 steps to the centimeter every corner is a whole number.
+
+pub const grid = 65
+
+pub table Turn | cos: Int | sin: Int {
+  north        | 65       | 0
+  east         | 0        | 65
+  south        | -65      | 0
+  west         | 0        | -65
+  north_east   | 52       | 39
+  south_east   | -25      | 60
+  south_west   | -63      | -16
+  north_west   | 33       | -56
+}
+
+pub type Spot = (Int, Int)
+
+// A squared distance in square centimeters.
+pub data Squared { above: i128, below: i128 }
+
+pub fn Squared.is_below(self, distance: Int) -> Bool { @above < @below * distance * distance }
+
+pub fn place(corners: [(i32, i32)], stop: (i32, i32), turn: Turn) -> List<Spot> {
+  corners.map(((x, y)) => {
+    (
+      Int(stop.0) * grid + x * turn.cos + y * turn.sin,
+      Int(stop.1) * grid - x * turn.sin + y * turn.cos,
+    )
+  })
+}
+
+// The squared distance between two filled outlines.
+pub fn distance(first: [Spot], second: [Spot]) -> Squared {
+  zero = Squared { above: 0, below: 1 }
+  if first.any(spot => winds_around(second, spot)) { return zero }
+  if second.any(spot => winds_around(first, spot)) { return zero }
+
+  var least = to_edge(first[0], second[0], second[0])
+  for (a, b) in edges(first) {
+    for (c, d) in edges(second) {
+      if intersect(a, b, c, d) { return zero }
+      for other in [to_edge(a, c, d), to_edge(b, c, d), to_edge(c, a, b), to_edge(d, a, b)] {
+        if other.above * least.below < least.above * other.below { least = other }
+      }
+    }
+  }
+
+  least
+}
+
+fn edges(ring: [Spot]) -> List<(Spot, Spot)> {
+  List.filled_by(ring.size, i => (ring[i], ring[(i + 1) % ring.size]))
+}
+
+fn minus(a: Spot, b: Spot) -> Spot { (a.0 - b.0, a.1 - b.1) }
+
+fn dot(a: Spot, b: Spot) -> i128 { a.0 * b.0 + a.1 * b.1 }
+
+fn cross(a: Spot, b: Spot) -> i128 { a.0 * b.1 - a.1 * b.0 }
+
+// Solves a + s (b - a) = c + t (d - c), and asks whether s and t are both from 0 to 1.
+fn intersect(a: Spot, b: Spot, c: Spot, d: Spot) -> Bool {
+  whole = cross(minus(b, a), minus(d, c))
+  parts = [cross(minus(c, a), minus(d, c)), cross(minus(c, a), minus(b, a))]
+  whole != 0 and parts.all(part => 0 <= part * whole <= whole * whole)
+}
+
+fn to_edge(spot: Spot, a: Spot, b: Spot) -> Squared {
+  (from_a, from_b, step) = (minus(spot, a), minus(spot, b), minus(b, a))
+  if dot(from_a, step) > 0 and dot(from_b, step) < 0 {
+    area = cross(step, from_a)
+    return Squared { above: area * area, below: dot(step, step) * grid * grid }
+  }
+
+  Squared { above: min(dot(from_a, from_a), dot(from_b, from_b)), below: grid * grid }
+}
+
+// Adds up the angles that the edges make at the spot: a full turn inside, and nothing outside.
+fn winds_around(ring: [Spot], spot: Spot) -> Bool {
+  var angle = 0.0
+  for (a, b) in edges(ring) {
+    (to_a, to_b) = (minus(a, spot), minus(b, spot))
+    angle += F64(Int(cross(to_a, to_b))).atan2(F64(Int(dot(to_a, to_b))))
+  }
+
+  angle.abs() > 3.0
+}
+
+// Small outlines on a small grid, so that they often touch, line up or lie inside each other.
+pub table Figure | corners: List<(i32, i32)> {
+  point          | [(0, 0)]
+  line           | [(-3, 0), (3, 0)]
+  triangle       | [(0, 2), (-1, -1), (2, -1)]
+  square         | [(-2, -2), (2, -2), (2, 2), (-2, 2)]
+  diamond        | [(0, 9), (9, 0), (0, -9), (-9, 0)]
+  horseshoe      | [(-8, -6), (8, -6), (8, 8), (5, 8), (5, -3), (-5, -3), (-5, 8), (-8, 8)]
+  airplane       | [(0, 5), (1, 2), (7, -1), (1, 0), (2, -5), (-2, -5), (-1, 0), (-7, -1), (-1, 2)]
+}
