@@ -1,0 +1,100 @@
+// Reads an airport file, and checks everything in it.
+import json { Json }
+import scan
+import ./fraction { Fraction }
+import ./outline { Corner, Outline }
+import ./placement { Heading, Placement }
+
+// In centimeters.
+pub type Clearance = Int where 0 <= it <= 2_147_483_647
+
+// An aircraft type or a fixed obstacle.
+pub data Body { name: Text, clearance: Clearance, outline: Outline }
+
+pub data Stand { name: Text, placement: Placement }
+
+// The aircraft types are in order of wingspan, narrowest first.
+pub data Airport { aircraft: List<Body>, stands: List<Stand>, obstacles: List<Body> }
+
+// Says where the file is wrong, and how.
+pub data Mistake { message: Text }
+
+type Name = Text
+  where not it.is_blank(), "can't be blank",
+    it == it.trim(), "can't begin or end with a space",
+    not it.chars.any(c => c.is_unsafe_to_print()), "can't have control characters"
+
+data BodyEntry is Json { name: Name, clearance: Clearance, outline: List<Corner> }
+data HeadingEntry is Json { cos: Text, sin: Text }
+data StandEntry is Json { name: Name, stop: Corner, heading: HeadingEntry }
+
+data AirportFile is Json {
+  aircraft: List<BodyEntry>,
+  stands: List<StandEntry>,
+  obstacles: List<BodyEntry> = [],
+}
+
+pub fn Airport.read(source: Str) -> Airport {
+  file = json.decode_strict<AirportFile>(source) catch e { fail json_mistake(source, e) }
+  check_distinct("aircraft", file.aircraft.map(entry => entry.name))
+  check_distinct("stand", file.stands.map(entry => entry.name))
+  check_distinct("obstacle", file.obstacles.map(entry => entry.name))
+  Airport {
+    aircraft: file.aircraft
+      .map(entry => read_aircraft(entry))
+      .sorted_by(body => body.outline.width()),
+    stands: file.stands.map(entry => read_stand(entry)),
+    obstacles: file.obstacles.map(entry => read_body("obstacle", entry)),
+  }
+}
+
+fn json_mistake(source: Str, error: json.Error) -> Mistake {
+  // The reason for an unknown field already says where it is.
+  reason = "{error.reason}"
+  if reason.starts_with("line ") { return Mistake { message: reason } }
+
+  line = if error.offset is some(at) { "line {scan.position(source, at).line}: " } else { "" }
+  path = if error.path.is_empty() { "" } else { "{error.path}: " }
+  Mistake { message: line + path + reason }
+}
+
+fn mistake(kind: Str, name: Str, problem: Str) -> Mistake {
+  Mistake { message: "{kind} {json.quote(name)}: {problem}" }
+}
+
+fn check_distinct(kind: Str, names: [Name]) {
+  var seen = Set<Text>()
+  for name in names {
+    if seen.has(name) { fail mistake(kind, name, "the name is used twice") }
+    seen.add(name)
+  }
+}
+
+fn read_aircraft(entry: BodyEntry) -> Body {
+  body = read_body("aircraft", entry)
+  if body.outline.corners.size < 3 {
+    fail mistake("aircraft", entry.name, "the outline needs at least three corners")
+  }
+
+  body
+}
+
+fn read_body(kind: Str, entry: BodyEntry) -> Body {
+  outline = Outline(entry.outline) catch e {
+    fail mistake(kind, entry.name, match e {
+      :no_corners => "the outline has no corners"
+      :meets_itself(a, b) =>
+        "the outline meets itself, on the edges that start at [{a.0}, {a.1}] and [{b.0}, {b.1}]"
+    })
+  }
+
+  Body { name: entry.name, clearance: entry.clearance, outline }
+}
+
+fn read_stand(entry: StandEntry) -> Stand {
+  (some(cos), some(sin)) = (Fraction.parse(entry.heading.cos), Fraction.parse(entry.heading.sin))
+    else fail mistake("stand", entry.name, `cos and sin must be fractions, such as "-3/5" or "1"`)
+  heading = Heading.of(cos, sin)
+    else fail mistake("stand", entry.name, "the squares of cos and sin must add up to exactly 1")
+  Stand { name: entry.name, placement: Placement { stop: entry.stop, heading } }
+}

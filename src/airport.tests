@@ -1,0 +1,66 @@
+const sample = `
+  {
+    "aircraft": [
+      {"name": "wide", "clearance": 750, "outline": [[0, 0], [90, -50], [-90, -50]]},
+      {"name": "slim", "clearance": 450, "outline": [[0, 0], [10, -70], [-10, -70]]}
+    ],
+    "stands": [
+      {"name": "1", "stop": [0, 0], "heading": {"cos": "1", "sin": "0"}},
+      {"name": "2", "stop": [500, 0], "heading": {"cos": "4/5", "sin": "-3/5"}}
+    ],
+    "obstacles": [{"name": "mast", "clearance": 100, "outline": [[7, 7]]}]
+  }
+  `
+
+// Returns the message for the sample with one change.
+fn refusal(right: Str, wrong: Str) -> Text {
+  _ = Airport.read(sample.replace(right, wrong)) catch e { return e.message }
+  "accepted"
+}
+
+test "aircraft are put in order of wingspan" {
+  airport = Airport.read(sample)
+  expect airport.aircraft.map(body => "{body.name} {body.clearance}") == ["slim 450", "wide 750"]
+  expect airport.stands.map(stand => stand.placement.stop) == [(0, 0), (500, 0)]
+  expect airport.obstacles[0].outline.corners == [(7, 7)]
+}
+
+test "an airport may have no obstacles" {
+  expect Airport.read(`{"aircraft": [], "stands": []}`).obstacles.is_empty()
+}
+
+test "a value of the wrong form is refused with its line and path" {
+  expect refusal("750", "-1") == "line 3: aircraft[0].clearance: must be 0 to 2147483647"
+  expect refusal("750", "7.5") == "line 3: aircraft[0].clearance: must be a whole number"
+  expect refusal(`"clearance": 450,`, "") == "line 4: aircraft[1].clearance: is needed"
+  expect refusal("[500, 0]", "[2147483648, 0]")
+    == "line 8: stands[1].stop[0]: must be -2147483648 to 2147483647"
+  expect refusal("[7, 7]", "[7, 7, 7]")
+    == "line 10: obstacles[0].outline[0][2]: has the wrong number of items"
+  expect refusal(`"mast"`, `" "`) == "line 10: obstacles[0].name: can't be blank"
+  expect refusal(`"mast"`, `"ma\u001bst"`)
+    == "line 10: obstacles[0].name: can't have control characters"
+}
+
+test "a misspelled or repeated field is refused, since obstacles could go missing" {
+  expect refusal("obstacles", "obstacle")
+    == "line 10: obstacle isn't allowed here. Did you mean obstacles?"
+  expect refusal("]]}]", `]]}], "obstacles": []`) == "line 10: obstacles: appears twice"
+}
+
+test "a name is used once" {
+  expect refusal("slim", "wide") == `aircraft "wide": the name is used twice`
+  expect refusal(`"2"`, `"1"`) == `stand "1": the name is used twice`
+}
+
+test "a bad outline is refused by name" {
+  expect refusal("[[7, 7]]", "[]") == `obstacle "mast": the outline has no corners`
+  expect refusal(", [-10, -70]", "") == `aircraft "slim": the outline needs at least three corners`
+  expect refusal("[-90, -50]", "[-90, -50], [90, 0]")
+    == `aircraft "wide": the outline meets itself, on the edges that start at [0, 0] and [-90, -50]`
+}
+
+test "a heading has to be an exact rotation" {
+  expect refusal("4/5", "0.8") == `stand "2": cos and sin must be fractions, such as "-3/5" or "1"`
+  expect refusal("4/5", "4/6") == `stand "2": the squares of cos and sin must add up to exactly 1`
+}
