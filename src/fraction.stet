@@ -44,6 +44,14 @@ pub fn Fraction.floor(self) -> i128 {
   division.quotient.to_i128() else panic("a length or an area on the ground fits an i128")
 }
 
+// Returns the square root, rounded down.
+pub fn Fraction.floor_root(self) -> Int {
+  require not @numerator.negative
+
+  root = Integer.from_i128(@floor()).magnitude.sqrt()
+  root.to_integer().to_int() else panic("a length on the ground fits an Int")
+}
+
 pub fn Fraction.times(self, factor: Int) -> Fraction {
   Fraction { numerator: @numerator.mul_int(factor), denominator: @denominator }
 }

@@ -23,3 +23,9 @@ test "floor rounds down on both sides of zero" {
   expect read("-7/2").floor() == -4
   expect read("-8/2").floor() == -4
 }
+
+test "a square root is rounded down" {
+  expect read("25").floor_root() == 5
+  expect read("2499999/100000").floor_root() == 4
+  expect read("0").floor_root() == 0
+}
