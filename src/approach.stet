@@ -18,6 +18,7 @@ pub const unlimited = 1 << 40
 
 // Returns none if the shapes are at least `reach` apart.
 pub fn closest(first: Shape, second: Shape, reach: Reach) -> Approach? {
+  if first.bounds.squared_gap(second.bounds) >= i128(reach) * reach { return none }
   if first.crossing(second) is some(point) { return Approach.at(:outlines_meet, point) }
 
   // Where no edges cross, one of the closest points of the outlines is a corner.

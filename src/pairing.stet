@@ -1,11 +1,22 @@
 // Decides whether two things may be where they are, at the same time.
-import ./airport { Clearance }
+import ./airport { Body, Clearance, Stand }
 import ./approach { Approach, closest }
 import ./fraction { Fraction }
+import ./placement { Placement }
 import ./shape { Shape }
 
-// A parked aircraft or an obstacle.
-pub data Occupant { name: Text, clearance: Clearance, shape: Shape }
+// An aircraft on a stand, or an obstacle, which has no stand.
+pub data Occupant { name: Text, stand: Text?, clearance: Clearance, shape: Shape }
+
+pub fn Occupant.parked(aircraft: Body, stand: Stand) -> Occupant {
+  shape = Shape(aircraft.outline, stand.placement)
+  Occupant { name: aircraft.name, stand: stand.name, clearance: aircraft.clearance, shape }
+}
+
+pub fn Occupant.fixed(obstacle: Body) -> Occupant {
+  shape = Shape(obstacle.outline, Placement.as_drawn())
+  Occupant { name: obstacle.name, stand: none, clearance: obstacle.clearance, shape }
+}
 
 // How far beyond its required clearance a pairing still counts as nearby, in centimeters.
 pub type Margin = Int where 1 <= it <= 1_000_000_000_000

@@ -1,8 +1,7 @@
 import ./outline { Corner, Outline }
-import ./placement { Placement }
 
 fn fixed(clearance: Clearance, corners: [Corner]) -> Occupant {
-  Occupant { name: "it", clearance, shape: Shape(Outline(corners), Placement.as_drawn()) }
+  Occupant.fixed(Body { name: "it", clearance, outline: Outline(corners) })
 }
 
 fn nearby(first: Occupant, second: Occupant) -> Pairing {

@@ -1,0 +1,17 @@
+// A small airport whose distances can be worked out by hand. Its aircraft are darts that are 20, 40
+// and 60 m across. Stands 1 and 2 are 50 m apart, and the wall is 25 m east of stand 2.
+pub const text = `
+  {
+    "aircraft": [
+      {"name": "large", "clearance": 750, "outline": [[0, 0], [3000, -3000], [-3000, -3000]]},
+      {"name": "small", "clearance": 300, "outline": [[0, 0], [1000, -3000], [-1000, -3000]]},
+      {"name": "medium", "clearance": 450, "outline": [[0, 0], [2000, -3000], [-2000, -3000]]}
+    ],
+    "stands": [
+      {"name": "1", "stop": [0, 0], "heading": {"cos": "1", "sin": "0"}},
+      {"name": "2", "stop": [5000, 0], "heading": {"cos": "1", "sin": "0"}},
+      {"name": "remote", "stop": [-90000, 0], "heading": {"cos": "4/5", "sin": "3/5"}}
+    ],
+    "obstacles": [{"name": "wall", "clearance": 100, "outline": [[7500, 0], [7500, -9000]]}]
+  }
+  `
