@@ -1,0 +1,34 @@
+// Names a group of aircraft types in a few words.
+import json
+
+// Describes the marked ones among `names`, which are in order of wingspan.
+pub fn group(names: [Text], marked: [Bool]) -> Text {
+  require names.size == marked.size
+
+  if not marked.has(true) { return "no type" }
+  if not marked.has(false) and names.size > 1 { return "any type" }
+
+  var parts = List<Text>(), start = 0
+  for run in marked.chunks_by(mark => mark) {
+    end = start + run.size
+    if run[0] {
+      parts.push(describe_run(names[start..end], is_last: end == names.size))
+    }
+
+    start = end
+  }
+
+  parts.join(", ")
+}
+
+fn describe_run(names: [Text], is_last: Bool) -> Text {
+  if names.size < 3 { return names.map(name => type_name(name)).join(", ") }
+  first = type_name(names[0])
+  if is_last { "{first} and up" } else { "{first} to {type_name(names[names.size - 1])}" }
+}
+
+// Quotes a name that could be mistaken for a list or a range.
+pub fn type_name(name: Str) -> Text {
+  is_plain = not name.chars.any(c => c.is_space() or c is ',' | '"')
+  if is_plain { name } else { json.quote(name) }
+}
