@@ -12,9 +12,8 @@ fn Approach.at(contact: Contact, point: Point) -> Approach {
   Approach { contact, on_first: point, on_second: point, squared: Fraction.whole(0) }
 }
 
-// A distance in centimeters. The largest is more than any two places on an airport are apart.
-pub type Reach = Int where 1 <= it <= unlimited
-pub const unlimited = 1 << 40
+// In centimeters.
+pub type Reach = Int where it > 0
 
 // Returns none if the shapes are at least `reach` apart.
 pub fn closest(first: Shape, second: Shape, reach: Reach) -> Approach? {

@@ -8,7 +8,7 @@ fn square(west: i32, south: i32, size: i32) -> Shape {
   drawn([(west, south), (west + size, south), (west + size, south + size), (west, south + size)])
 }
 
-fn described(first: Shape, second: Shape, reach: Reach = unlimited) -> Text {
+fn described(first: Shape, second: Shape, reach: Reach = Int.max_value()) -> Text {
   found = closest(first, second, reach) else return "far"
   points = [found.on_first, found.on_second].map(point => "{point.x().text()},{point.y().text()}")
   "{found.contact.name} {found.squared.text()} {points.join(" ")}"

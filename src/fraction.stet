@@ -56,6 +56,10 @@ pub fn Fraction.times(self, factor: Int) -> Fraction {
   Fraction { numerator: @numerator.mul_int(factor), denominator: @denominator }
 }
 
+pub fn Fraction.to_float(self) -> F64 {
+  @numerator.divide_to_float(@denominator) else panic("a length on the ground fits a float")
+}
+
 // Writes the fraction in lowest terms, as `parse` reads it.
 pub fn Fraction.text(self) -> Text {
   common = @numerator.magnitude.gcd(@denominator.magnitude).to_integer()

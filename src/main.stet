@@ -2,17 +2,21 @@
 // reads or prints anything.
 import cli
 import io
+import json
 import system
-import ./airport { Airport, Mistake }
-import ./pairing { Margin }
+import ./airport { Airport, Body, Mistake }
+import ./pairing { Margin, Occupant }
 import ./report { report }
+import ./spot { Spot }
 import ./survey { Survey }
 
 // Works out which aircraft can park beside each other, from their outlines.
 data Options { command: Command }
 
 type Command =
-  | report(airport: cli.FileOrDash, Nearby)  // print what each stand takes, and the blocking rules
+  | report(airport: cli.FileOrDash, Nearby)  // list what fits and what blocks what
+  // draw one pairing
+  | draw(airport: cli.FileOrDash, stand: Text, aircraft: Text, other: Text, other_aircraft: Text?)
 
 data Nearby {
   margin: Margin = 500,  // a pairing with less than this to spare is nearby
@@ -28,11 +32,39 @@ fn read_airport(file: cli.FileOrDash) -> Airport {
   Airport.read(bytes.utf8() else fail Mistake { message: "the airport file isn't UTF-8" })
 }
 
+data WrongName { message: Text }
+
+fn no_such(kind: Str, name: Str) -> WrongName {
+  WrongName { message: "the airport has no {kind} {json.quote(name)}" }
+}
+
+fn find_body(bodies: [Body], kind: Str, name: Str) -> Body {
+  bodies.first_where(body => body.name == name) else fail no_such(kind, name)
+}
+
+fn park(airport: Airport, stand_name: Str, aircraft_name: Str) -> Occupant {
+  stand = airport.stands.first_where(stand => stand.name == stand_name)
+    else fail no_such("stand", stand_name)
+  Occupant.parked(find_body(airport.aircraft, "aircraft", aircraft_name), stand)
+}
+
 fn print(text: Str) { io.with_stdout(add => add(text)) }
 
 fn run(command: Command) {
   match command {
     :report(file, nearby) => print(report(Survey(read_airport(file), nearby.margin)))
+    :draw(file, stand, aircraft, other, other_aircraft) => {
+      airport = read_airport(file)
+      first = park(airport, stand, aircraft)
+      second = if other_aircraft is some(name) {
+        if other == stand { fail WrongName { message: "a stand can't be beside itself" } }
+        park(airport, other, name)
+      } else {
+        Occupant.fixed(find_body(airport.obstacles, "obstacle", other))
+      }
+
+      print(Spot.between(first, second).lines().join("\n") + "\n")
+    }
   }
 }
 
@@ -47,6 +79,7 @@ fn main() -> u8 {
     return match failure {
       Mistake(mistake) => report_error(1, mistake.message)
       Unreadable(unreadable) => report_error(2, unreadable.message)
+      WrongName(wrong) => report_error(2, wrong.message)
       io.Error(e) => report_error(3, "the output is incomplete: {e}")
     }
   }

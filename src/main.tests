@@ -57,3 +57,44 @@ test "a reader that goes away ends the tool with 141" with scenarios {
     expect process.wait_for_exit(1m) == 141
   })
 }
+
+// Returns what `draw` says above its pictures.
+fn caption(arguments: Str, input: Str = sample.text) -> Text {
+  result = run_command("draw - {arguments}", input: input)
+  expect result.exit_code == 0
+  result.stdout.cut_text("\n\n").0
+}
+
+test "draw describes any pairing, near or far" with scenarios {
+  with_tool(() => {
+    expect caption("1 large 2 small") == """
+      large at 1 and small at 2
+      Allowed: 1000.0 cm apart, and 750 cm is required, which leaves 250.0 cm
+      A is (3000.0, -3000.0), on large at 1
+      B is (4000.0, -3000.0), on small at 2
+      """
+    expect caption("2 large wall") == """
+      large at 2 and wall
+      Conflict: the outlines touch or cross
+      X is (7500.0, -2500.0), which both cover
+      """
+    expect caption("2 medium wall", sample.text.replace("100,", "501,"))
+      .contains("Conflict: 500.0 cm apart, and 501 cm is required\n")
+    expect caption("1 small wall", sample.text.replace("[7500, 0], [7500, -9000]", "[0, -2000]"))
+      .contains("Conflict: one outline lies inside the other\nX is (0.0, -2000.0)")
+    expect caption("remote small wall").contains("Allowed: 97500.0 cm apart")
+  })
+}
+
+test "draw refuses a name that the airport doesn't have" with scenarios {
+  (arguments, message) = each(
+    ("9 small wall", `the airport has no stand "9"`),
+    ("1 small 2 huge", `the airport has no aircraft "huge"`),
+    ("1 small 2", `the airport has no obstacle "2"`),
+    ("1 small 1 large", "a stand can't be beside itself"),
+  )
+  with_tool(() => {
+    expect run_command("draw airport.json {arguments}")
+      == CommandResult { exit_code: 2, stderr: "standclear: {message}\n" }
+  })
+}

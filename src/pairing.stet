@@ -19,7 +19,10 @@ pub fn Occupant.fixed(obstacle: Body) -> Occupant {
 }
 
 // How far beyond its required clearance a pairing still counts as nearby, in centimeters.
-pub type Margin = Int where 1 <= it <= 1_000_000_000_000
+pub type Margin = Int where 1 <= it <= widest_margin
+
+// This is more than any two places on the map are apart.
+pub const widest_margin = 100_000_000_000
 
 pub type Pairing { pub readonly approach: Approach, pub readonly required: Clearance }
 

@@ -1,5 +1,6 @@
-// Names a group of aircraft types in a few words.
+// How groups of aircraft types, and lengths, are written.
 import json
+import ./fraction { Fraction }
 
 // Describes the marked ones among `names`, which are in order of wingspan.
 pub fn group(names: [Text], marked: [Bool]) -> Text {
@@ -31,4 +32,15 @@ fn describe_run(names: [Text], is_last: Bool) -> Text {
 pub fn type_name(name: Str) -> Text {
   is_plain = not name.chars.any(c => c.is_space() or c is ',' | '"')
   if is_plain { name } else { json.quote(name) }
+}
+
+pub fn centimeters(millimeters: Int) -> Text {
+  sign = if millimeters < 0 { "-" } else { "" }
+  "{sign}{millimeters.abs() / 10}.{millimeters.abs() % 10}"
+}
+
+// Writes centimeters to the nearest tenth.
+pub fn coordinate(exact: Fraction) -> Text {
+  half_millimeters = Int(exact.times(20).floor())
+  centimeters((half_millimeters + 1).floor_div(2))
 }

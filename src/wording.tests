@@ -15,3 +15,8 @@ test "the only type is named" { expect group(["a"], [true]) == "a" }
 test "a name can't pass for a range" {
   expect group(["a to c", "any type", "d"], [true, true, false]) == `"a to c", "any type"`
 }
+
+test "a coordinate is rounded to the nearest millimeter" {
+  (exact, shown) = each(("2/3", "0.7"), ("-2/3", "-0.7"), ("-1/100", "0.0"), ("-1234", "-1234.0"))
+  expect Fraction.parse(exact).map(number => coordinate(number)) == shown
+}
