@@ -6,7 +6,7 @@ fn with_tool(scene: fn()) {
   scenarios.run(main, autostart: false, files: [("airport.json", sample.text)], scene)
 }
 
-const sample_rules = """
+const sample_report = """
   Aircraft types, narrowest first
     small, medium, large
 
@@ -19,12 +19,20 @@ const sample_rules = """
   Blocking rules
     large on 1 blocks medium on 2
 
+  Tightest spot
+    medium at 2 and wall
+    Allowed: 500.0 cm apart, and 450 cm is required, which leaves 50.0 cm
+    A is (7000.0, -3000.0), on medium at 2
+    B is (7500.0, -3000.0), on wall
+
   """
 
 test "the report comes from a file or from standard input" with scenarios {
   with_tool(() => {
-    expect run_command("report airport.json") == CommandResult { stdout: sample_rules }
-    expect run_command("report -", input: sample.text) == CommandResult { stdout: sample_rules }
+    result = run_command("report airport.json")
+    expect result.exit_code == 0 and result.stderr == ""
+    expect result.stdout.cut_text("\n  Overview").0 == sample_report
+    expect run_command("report -", input: sample.text) == result
   })
 }
 

@@ -1,41 +1,107 @@
 // The report for stand planners.
+import parallel
 import ./blocking { shorten }
-import ./survey { Berth, Survey }
+import ./pairing { Occupant, Pairing }
+import ./spot { Spot }
+import ./survey { Berth, Encounter, Survey }
 import ./wording { group, type_name }
 
 pub fn report(survey: Survey) -> Text {
-  var lines: List<Text> = ["Aircraft types, narrowest first"]
-  lines.push("  " + survey.aircraft.map(name => type_name(name)).join(", "))
+  types = survey.airport.aircraft.map(aircraft => aircraft.name)
+  neighbors =
+    parallel.map(survey.neighbors(), ((first, second)) => summarize(survey, first, second))
+  rules = neighbors.flat_map(summary => summary.rules)
+  spots = [beside_obstacle(survey), between_stands(survey, neighbors)].filter_map(spot => spot)
 
-  lines.push("\nWhat each stand can take")
-  for berth in survey.berths { lines.append(describe_berth(survey, berth)) }
-
-  lines.push("\nBlocking rules")
-  rules = survey.neighbors().flat_map(((first, second)) => describe_rules(survey, first, second))
-  lines.append(if rules.is_empty() { ["  No stand blocks another."] } else { rules })
-
-  lines.join("\n") + "\n"
+  [
+    section("Aircraft types, narrowest first", [types.map(name => type_name(name)).join(", ")]),
+    section(
+      "What each stand can take",
+      survey.berths.flat_map(berth => describe_berth(survey, types, berth)),
+    ),
+    section("Blocking rules", if rules.is_empty() { ["No stand blocks another."] } else { rules }),
+    section("Tightest spot", describe_tightest(spots, survey.margin)),
+  ].join("\n")
 }
 
-fn describe_berth(survey: Survey, berth: Berth) -> List<Text> {
-  fits = List.filled_by(survey.aircraft.size, aircraft => berth.fits(aircraft))
-  var lines: List<Text> = ["  {berth.name}: {group(survey.aircraft, fits)}"]
+fn section(heading: Str, lines: List<Text>) -> Text {
+  "{heading}\n" + lines.map(line => if line.is_empty() { "\n" } else { "  {line}\n" }).join("")
+}
+
+fn describe_berth(survey: Survey, types: [Text], berth: Berth) -> List<Text> {
+  fits = List.filled_by(types.size, aircraft => berth.fits(aircraft))
+  var lines: List<Text> = ["{berth.name}: {group(types, fits)}"]
   for column, obstacle in survey.obstacles {
     refused = berth.against_obstacles.conflicts.rows.map(row => row[column])
     if refused.has(true) {
-      lines.push("    too close to {obstacle.name}: {group(survey.aircraft, refused)}")
+      lines.push("  too close to {obstacle.name}: {group(types, refused)}")
     }
   }
 
   lines
 }
 
-fn describe_rules(survey: Survey, first: Size, second: Size) -> List<Text> {
-  shorten(survey.compare_stands(first, second).conflicts).map(rule => {
-    "  {on_berth(survey.berths[first], rule.first)} blocks {on_berth(survey.berths[second], rule.second)}"
-  })
+// All that the report keeps of the table for two stands.
+data Summary { stands: (Size, Size), rules: List<Text>, tightest: Encounter? }
+
+fn summarize(survey: Survey, first_stand: Size, second_stand: Size) -> Summary {
+  (first, second) = (survey.berths[first_stand], survey.berths[second_stand])
+  comparison = survey.compare_stands(first_stand, second_stand)
+  Summary {
+    stands: (first_stand, second_stand),
+    rules: shorten(comparison.conflicts).map(rule => {
+      "{on_berth(first, rule.first)} blocks {on_berth(second, rule.second)}"
+    }),
+    tightest: comparison.encounters.min_by(found => looseness(found.pairing)),
+  }
 }
 
 fn on_berth(berth: Berth, marked: [Bool]) -> Text {
   "{group(berth.takes.map(occupant => occupant.name), marked)} on {berth.name}"
+}
+
+fn between_stands(survey: Survey, neighbors: [Summary]) -> Spot? {
+  candidates =
+    neighbors.filter_map(summary => summary.tightest.map(found => (summary.stands, found)))
+  (stands, found) = try candidates.min_by(((_, candidate)) => looseness(candidate.pairing))
+  Spot {
+    first: survey.berths[stands.0].takes[found.first],
+    second: survey.berths[stands.1].takes[found.second],
+    pairing: found.pairing,
+  }
+}
+
+fn beside_obstacle(survey: Survey) -> Spot? {
+  var candidates = List<(Size, Encounter)>()
+  for stand, berth in survey.berths {
+    for found in berth.against_obstacles.encounters {
+      // A type that one obstacle keeps off the stand will never be parked close to another.
+      if berth.fits(found.first) or not found.pairing.is_allowed() {
+        candidates.push((stand, found))
+      }
+    }
+  }
+
+  (stand, found) = try candidates.min_by(((_, candidate)) => looseness(candidate.pairing))
+  Spot {
+    first: Occupant.parked(survey.airport.aircraft[found.first], survey.airport.stands[stand]),
+    second: survey.obstacles[found.second],
+    pairing: found.pairing,
+  }
+}
+
+// Orders the allowed pairings from the least room to spare, and after them the conflicts from the
+// narrowest miss.
+fn looseness(pairing: Pairing) -> (Bool, Int) {
+  (not pairing.is_allowed(), pairing.spare_millimeters().abs())
+}
+
+fn describe_tightest(spots: [Spot], margin: Int) -> List<Text> {
+  all_loose = "Every allowed pairing has at least {margin} cm to spare."
+  tightest = spots.min_by(spot => looseness(spot.pairing))
+    else return ["{all_loose} A larger --margin looks further."]
+  if tightest.pairing.is_allowed() { return tightest.lines() }
+
+  var lines: List<Text> = ["{all_loose} This conflict misses by the least."]
+  lines + tightest.lines()
 }

@@ -49,21 +49,16 @@ pub fn Berth.fits(self, aircraft: Size) -> Bool {
   not @against_obstacles.conflicts.rows[aircraft].has(true)
 }
 
-pub data Survey {
-  aircraft: List<Text>,
-  obstacles: List<Occupant>,
-  berths: List<Berth>,
-  margin: Margin,
-}
+pub data Survey { airport: Airport, obstacles: List<Occupant>, berths: List<Berth>, margin: Margin }
 
-pub fn Survey.new(airport: Airport, margin: Margin) -> Survey {
+pub fn Survey.new(take airport: Airport, margin: Margin) -> Survey {
   obstacles = airport.obstacles.map(obstacle => Occupant.fixed(obstacle))
   berths = airport.stands.map(stand => {
     parked = airport.aircraft.map(aircraft => Occupant.parked(aircraft, stand))
     Berth(stand.name, parked, obstacles, margin)
   })
 
-  Survey { aircraft: airport.aircraft.map(aircraft => aircraft.name), obstacles, berths, margin }
+  Survey { airport, obstacles, berths, margin }
 }
 
 fn Berth.new(

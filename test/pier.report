@@ -22,3 +22,49 @@ Blocking rules
   B789 on A3L blocks E190 and up on A3R
   any type on A3 blocks any type on A3R
   A388 on A3R blocks B789 and up on A4
+
+Tightest spot
+  B752 at A2 and B763 at A3L
+  Allowed: 754.0 cm apart, and 750 cm is required, which leaves 4.0 cm
+  A is (7502.0, -2901.0), on B752 at A2
+  B is (8022.0, -3447.0), on B763 at A3L
+
+  Overview, 106.5 m across, north up
+  ┌────────────────────────────────────────────────────────────────────────┐
+  │                 ⢠⢆                                                     │
+  │                ⢠⠃⠈⡆                             ⢠⠚⢄                    │
+  │                ⢸  ⡇                            ⢠⠃ ⠈⡆                   │
+  │                ⢸  ⡇                            ⢸   ⡇                   │
+  │                ⢸  ⡇                            ⢸   ⡇                   │
+  │                ⢸  ⣇                            ⢸   ⡇                   │
+  │             ⣀⠤⠊⠁   ⠉⠢⢄                         ⢸   ⡇                   │
+  │          ⣀⠔⠊          ⠉⠢⢄                     ⡠⠜   ⠣⢄⡀                 │
+  │       ⣀⠔⠊                ⠉⠒⢄⡀              ⡠⠔⠉       ⠈⠒⢄⡀              │
+  │     ⡔⠉⣀⣀⡠⠤⠤⠒⠒⠊⠉⢹  ⡏⠉⠉⠒⠒⠢⠤⢄⣀⣀⠈⠒⡄         ⡠⠔⠉             ⠈⠒⢄⡀           │
+  │     ⠉⠉         ⢸  ⡇         ⠉⠉A     ⢀⡠⠔⠉                   ⠈⠒⠤⡀        │
+  │                ⢸  ⡇             ⠂⢀⡠⠒⠁   ⣀⣀⠤⠤⠔⠒⠊⢹   ⡏⠑⠒⠒⠤⠤⣀⣀   ⠈⠑⠤⡀     │
+  │                ⢸  ⡇              B⠤⠤⠒⠒⠉⠉       ⢸   ⡇       ⠉⠉⠑⠒⠢⠤⢼     │
+  │                ⢸  ⡇                            ⢸   ⡇                   │
+  │               ⡠⠊  ⠑⠢⡀                          ⢸   ⡇                   │
+  │             ⡔⠉      ⠈⠢⡄                        ⢸   ⡇                   │
+  │             ⠓⠒⠉⠉⠉⠉⠉⠉⠑⠒⠃                        ⢸   ⡇                   │
+  │                                              ⢀⠔⠊   ⠉⠢⡀                 │
+  │                                            ⡠⠔⠁       ⠈⠑⢄               │
+  │                                            ⠧⠤⠔⠒⠒⠒⠒⠒⠒⠒⠒⠤⠼               │
+  └────────────────────────────────────────────────────────────────────────┘
+
+  Close-up, 41.5 m across, north up
+  ┌────────────────────────────────────────────────────────────────────────┐
+  │ ⢠⠤⣀⣀⡀                   ⠈⠒⢄⡀                                  ⣀⠤⠊⠁     │
+  │ ⢸   ⠈⠉⠉⠒⠒⠢⠤⠤⣀⣀⡀            ⠈⠒⢄⡀                            ⣀⠔⠊         │
+  │ ⢸             ⠈⠉⠉⠒⠒⠢⠤⠤⣀⣀      ⡇                         ⣀⠔⠊            │
+  │ ⢸                       ⠉⠉⠑⠒⠒⠤A                      ⣀⠔⠊               │
+  │ ⢸                               ⠄                 ⡠⠔⠉                  │
+  │ ⢸                                ⠐             ⡠⠔⠉                     │
+  │ ⢸                                  ⠁⢀      ⢀⡠⠔⠉                    ⢀⣀⡠⠤│
+  │ ⢸                                     ⠄ ⢀⡠⠒⠁               ⣀⣀⠤⠤⠒⠒⠊⠉⠁   │
+  │ ⢸                                      B⠁         ⢀⣀⡠⠤⠔⠒⠒⠉⠉            │
+  │ ⢸                                      ⢸  ⣀⣀⠤⠤⠒⠒⠊⠉⠁                    │
+  │ ⢸                                      ⠘⠉⠉                             │
+  │ ⢸                                                                      │
+  └────────────────────────────────────────────────────────────────────────┘
