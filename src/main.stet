@@ -5,6 +5,7 @@ import io
 import json
 import system
 import ./airport { Airport, Body, Mistake }
+import ./full_table
 import ./pairing { Margin, Occupant }
 import ./report { report }
 import ./spot { Spot }
@@ -16,6 +17,7 @@ data Options { command: Command }
 type Command =
   | report(airport: cli.FileOrDash, Nearby)  // list what fits and what blocks what
   // draw one pairing
+  | table(airport: cli.FileOrDash, Nearby)   // list every nearby pairing, as CSV
   | draw(airport: cli.FileOrDash, stand: Text, aircraft: Text, other: Text, other_aircraft: Text?)
 
 data Nearby {
@@ -53,6 +55,10 @@ fn print(text: Str) { io.with_stdout(add => add(text)) }
 fn run(command: Command) {
   match command {
     :report(file, nearby) => print(report(Survey(read_airport(file), nearby.margin)))
+    :table(file, nearby) => {
+      survey = Survey(read_airport(file), nearby.margin)
+      io.with_stdout(add => full_table.write(survey, add))
+    }
     :draw(file, stand, aircraft, other, other_aircraft) => {
       airport = read_airport(file)
       first = park(airport, stand, aircraft)

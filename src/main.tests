@@ -106,3 +106,15 @@ test "draw refuses a name that the airport doesn't have" with scenarios {
       == CommandResult { exit_code: 2, stderr: "standclear: {message}\n" }
   })
 }
+
+test "the table lists each nearby pairing, with the obstacles first" with scenarios {
+  with_tool(() => {
+    expect run_command("table airport.json").stdout.lines() == [
+      "stand,aircraft,other_stand,other,verdict,required_cm,distance_cm,exact_squared_distance,x,y,other_x,other_y",
+      "2,medium,,wall,allowed,450,500.0,250000,7000.0,-3000.0,7500.0,-3000.0",
+      "2,large,,wall,outlines_meet,750,0.0,0,7500.0,-2500.0,7500.0,-2500.0",
+      "1,large,2,small,allowed,750,1000.0,1000000,3000.0,-3000.0,4000.0,-3000.0",
+      "1,large,2,medium,outlines_meet,750,0.0,0,3000.0,-3000.0,3000.0,-3000.0",
+    ]
+  })
+}
