@@ -1,0 +1,189 @@
+// Generates whole airports, reads the printed report and table back as a planner would, and
+// compares every pairing with the model.
+import ./airport { Airport }
+import ./fraction { Fraction }
+import ./full_table
+import ./model { Figure, Spot, Turn }
+import ./report { report }
+import ./survey { Survey }
+
+type Coordinate = i32 where -20 <= it <= 20
+type Length = Int where 0 <= it <= 6
+type Stretch = i32 where 1 <= it <= 3
+type Margin = Int where 1 <= it <= 9
+
+data Type { is_airplane: Bool, span: Stretch, length: Stretch, clearance: Length }
+data Stand { stop: (Coordinate, Coordinate), turn: Turn }
+data Obstacle { figure: Figure, at: (Coordinate, Coordinate), clearance: Length }
+data World { types: [Type; 5], stands: [Stand; 3], obstacle: Obstacle?, other_obstacle: Obstacle? }
+
+fn Type.corners(self) -> List<(i32, i32)> {
+  figure: Figure = if @is_airplane { :airplane } else { :triangle }
+  figure.corners.map(((x, y)) => (x * @span, y * @length))
+}
+
+fn Obstacle.corners(self) -> List<(i32, i32)> {
+  @figure.corners.map(((x, y)) => (x + @at.0, y + @at.1))
+}
+
+fn World.obstacles(self) -> List<Obstacle> { [@obstacle, @other_obstacle].filter_map(it => it) }
+
+fn body_json(name: Str, clearance: Int, corners: [(i32, i32)]) -> Text {
+  outline = corners.map(((x, y)) => "[{x}, {y}]").join(", ")
+  "\{\"name\": \"{name}\", \"clearance\": {clearance}, \"outline\": [{outline}]}"
+}
+
+fn World.json(self) -> Text {
+  obstacles = @obstacles()
+  types = List.filled_by(5, i => body_json("T{i}", @types[i].clearance, @types[i].corners()))
+  fixed = List.filled_by(
+    obstacles.size,
+    i => body_json("O{i}", obstacles[i].clearance, obstacles[i].corners()),
+  )
+  stands = List.filled_by(3, i => {
+    (stop, turn) = (@stands[i].stop, @stands[i].turn)
+    heading = "\{\"cos\": \"{turn.cos}/65\", \"sin\": \"{turn.sin}/65\"}"
+    "\{\"name\": \"S{i}\", \"stop\": [{stop.0}, {stop.1}], \"heading\": {heading}}"
+  })
+
+  "\{\"aircraft\": [{types.join(",")}], \"stands\": [{stands.join(",")}], \"obstacles\": [{fixed.join(",")}]}"
+}
+
+// What the model says: the aircraft that fit, the pairings that conflict, and the table's rows up
+// to the exact distance.
+data Expected {
+  fitting: Set<Text> = Set(),
+  blocked: Set<Text> = Set(),
+  rows: Set<Text> = Set(),
+  least_spare: F64? = none,
+}
+
+data Parked { stand: Text, name: Text, clearance: Int, ring: List<Spot> }
+
+// Returns the distance to spare, or none for a conflict.
+fn Expected.compare(edit self, a: Parked, b: Parked, margin: Int) -> F64? {
+  squared = model.distance(a.ring, b.ring)
+  required = max(a.clearance, b.clearance)
+  is_allowed = squared.above > 0 and not squared.is_below(required)
+  if squared.is_below(required + margin) {
+    exact = Fraction.parse("{squared.above}/{squared.below}") else panic("that's a fraction")
+    @rows.add("{a.stand},{a.name},{b.stand},{b.name} {is_allowed} {required} {exact.text()}")
+  }
+
+  if not is_allowed { return none }
+  (F64(Int(squared.above)) / F64(Int(squared.below))).sqrt() - F64(required)
+}
+
+fn Expected.note_spare(edit self, spare: F64) { @least_spare = min(spare, @least_spare else spare) }
+
+fn World.expected(self, margin: Int) -> Expected {
+  var expected = Expected {}, fitting = List<Parked>()
+  for s, stand in @stands {
+    for t, kind in @types {
+      ring = model.place(kind.corners(), stand.stop, stand.turn)
+      parked = Parked { stand: "S{s}", name: "T{t}", clearance: kind.clearance, ring }
+      var spares = List<F64?>()
+      for o, obstacle in @obstacles() {
+        outline = model.place(obstacle.corners(), (0, 0), :north)
+        fixed = Parked { stand: "", name: "O{o}", clearance: obstacle.clearance, ring: outline }
+        spares.push(expected.compare(parked, fixed, margin))
+      }
+
+      if spares.any(spare => spare is none) { continue }
+      for spare in spares.filter_map(it => it) { expected.note_spare(spare) }
+      expected.fitting.add("S{s} T{t}")
+      fitting.push(parked)
+    }
+  }
+
+  for a in fitting {
+    for b in fitting.filter(other => a.stand < other.stand) {
+      match expected.compare(a, b, margin) {
+        some(spare) => expected.note_spare(spare)
+        none => expected.blocked.add("{a.stand} {a.name} {b.stand} {b.name}")
+      }
+    }
+  }
+
+  expected
+}
+
+fn lines_under(heading: Str, text: Str) -> List<Text> {
+  after = text.cut_text("{heading}\n").1 else panic("the report has that heading")
+  after.cut_text("\n\n").0.lines().map(line => "{line.trim()}")
+}
+
+// Spells out a group such as "T0, T2 and up", given the types that it's drawn from.
+fn members(group: Str, among: [Text]) -> List<Text> {
+  if group == "no type" { return [] }
+  if group == "any type" { return copy among }
+  var names = List<Text>()
+  for part in group.split_text(", ") {
+    words = part.words().list()
+    first = among.find(words[0]) else panic("a group names the stand's types")
+    last = if part.ends_with(" and up") {
+      some(among.size - 1)
+    } else {
+      among.find(words[words.size - 1])
+    }
+
+    names.extend(among[first..=(last else panic("a group names the stand's types"))])
+  }
+
+  names
+}
+
+fn expect_report(text: Str, expected: Expected, margin: Int) {
+  types = lines_under("narrowest first", text)[0].split_text(", ").map(name => "{name}")
+  var takes = Map<Text, List<Text>>(), fitting = Set<Text>(), blocked = Set<Text>()
+  for line in lines_under("can take", text).filter(line => line.starts_with("S")) {
+    (stand, group) = (line[..2], line[4..])
+    takes[stand] = members(group, types)
+    for name in takes[stand] { fitting.add("{stand} {name}") }
+  }
+
+  for rule in lines_under("Blocking rules", text).filter(line => line.contains(" on ")) {
+    sides = rule.split_text(" blocks ").map(side => {
+      stand = side.last_bytes(2)
+      members(side.cut_text(" on ").0, takes[stand]).map(name => "{stand} {name}")
+    })
+
+    for a in sides[0] {
+      for b in sides[1] { blocked.add("{a} {b}") }
+    }
+  }
+
+  expect fitting == expected.fitting
+  expect blocked == expected.blocked
+
+  // The spare distance is rounded down to a tenth. The model's is a float, and so a little inexact.
+  shown =
+    text.cut_text("which leaves ").1.map(rest => rest.cut(' ').0.to_float() else panic("a number"))
+  match (shown, expected.least_spare) {
+    (some(spare), some(least)) => expect spare - 1.0e-9 < least < spare + 0.1
+    (none, some(least)) => expect least > F64(margin) - 1.0e-9
+    (_, none) => expect shown is none
+  }
+}
+
+fn expect_table(survey: Survey, expected: Expected) {
+  var bytes = List<u8>()
+  full_table.write(survey, piece => bytes.extend(piece))
+  rows = bytes.utf8_lossy().lines()[1..].map(line => {
+    cells = line.split(',').list()
+    "{cells[..4].join(",")} {cells[4] == "allowed"} {cells[5]} {cells[7]}"
+  })
+
+  expect Set.of(rows) == expected.rows
+  expect rows.size == expected.rows.size
+}
+
+test "the printed rules and the table permit just what the model does" (
+  world: World,
+  margin: Margin,
+) {
+  survey = Survey(Airport.read(world.json()), margin)
+  expected = world.expected(margin)
+  expect_report(report(survey), expected, margin)
+  expect_table(survey, expected)
+}
