@@ -91,10 +91,11 @@ fn read_body(kind: Str, entry: BodyEntry) -> Body {
   Body { name: entry.name, clearance: entry.clearance, outline }
 }
 
+const not_a_rotation = "the squares of cos and sin must add up to exactly 1. `standclear heading DEGREES` finds such a pair"
+
 fn read_stand(entry: StandEntry) -> Stand {
   (some(cos), some(sin)) = (Fraction.parse(entry.heading.cos), Fraction.parse(entry.heading.sin))
     else fail mistake("stand", entry.name, `cos and sin must be fractions, such as "-3/5" or "1"`)
-  heading = Heading.of(cos, sin)
-    else fail mistake("stand", entry.name, "the squares of cos and sin must add up to exactly 1")
+  heading = Heading.of(cos, sin) else fail mistake("stand", entry.name, not_a_rotation)
   Stand { name: entry.name, placement: Placement { stop: entry.stop, heading } }
 }

@@ -62,5 +62,7 @@ test "a bad outline is refused by name" {
 
 test "a heading has to be an exact rotation" {
   expect refusal("4/5", "0.8") == `stand "2": cos and sin must be fractions, such as "-3/5" or "1"`
-  expect refusal("4/5", "4/6") == `stand "2": the squares of cos and sin must add up to exactly 1`
+  expect refusal("4/5", "4/6")
+    == `stand "2": the squares of cos and sin must add up to exactly 1. `
+      + "`standclear heading DEGREES` finds such a pair"
 }

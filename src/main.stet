@@ -5,6 +5,7 @@ import io
 import json
 import system
 import ./airport { Airport, Body, Mistake }
+import ./compass { Degrees, exact_heading }
 import ./full_table
 import ./pairing { Margin, Occupant }
 import ./report { report }
@@ -17,6 +18,7 @@ data Options { command: Command }
 type Command =
   | report(airport: cli.FileOrDash, Nearby)  // list what fits and what blocks what
   // draw one pairing
+  | heading(degrees: Degrees)                // turn compass degrees into exact fractions
   | table(airport: cli.FileOrDash, Nearby)   // list every nearby pairing, as CSV
   | draw(airport: cli.FileOrDash, stand: Text, aircraft: Text, other: Text, other_aircraft: Text?)
 
@@ -59,6 +61,7 @@ fn run(command: Command) {
       survey = Survey(read_airport(file), nearby.margin)
       io.with_stdout(add => full_table.write(survey, add))
     }
+    :heading(degrees) => print(exact_heading(degrees) + "\n")
     :draw(file, stand, aircraft, other, other_aircraft) => {
       airport = read_airport(file)
       first = park(airport, stand, aircraft)

@@ -118,3 +118,10 @@ test "the table lists each nearby pairing, with the obstacles first" with scenar
     ]
   })
 }
+
+test "heading takes the degrees of a compass" with scenarios {
+  with_tool(() => {
+    expect run_command("heading 36.87").stdout == `{"cos": "4/5", "sin": "3/5"}` + "\n"
+    expect run_command("heading {each("361", "-1", "nan", "north")}").exit_code == 2
+  })
+}
