@@ -1,4 +1,5 @@
 // Builds the full table: each aircraft on each stand, against the obstacles and its neighbors.
+import parallel
 import ./airport { Airport, Clearance }
 import ./blocking { Conflicts }
 import ./bounds { Bounds }
@@ -53,7 +54,7 @@ pub data Survey { airport: Airport, obstacles: List<Occupant>, berths: List<Bert
 
 pub fn Survey.new(take airport: Airport, margin: Margin) -> Survey {
   obstacles = airport.obstacles.map(obstacle => Occupant.fixed(obstacle))
-  berths = airport.stands.map(stand => {
+  berths = parallel.map(airport.stands, stand => {
     parked = airport.aircraft.map(aircraft => Occupant.parked(aircraft, stand))
     Berth(stand.name, parked, obstacles, margin)
   })
