@@ -1,6 +1,8 @@
 // Exact points and edges on the ground, in centimeters. x runs east and y runs north.
+part proofs/geometry
+
 import big { Integer }
-import ./fraction { Fraction, Positive, at_most }
+import ./fraction { Fraction, Positive }
 
 pub data Vector { x: Integer, y: Integer }
 
@@ -50,11 +52,11 @@ pub fn Point.x(self) -> Fraction { Fraction { numerator: @scaled.x, denominator:
 
 pub fn Point.y(self) -> Fraction { Fraction { numerator: @scaled.y, denominator: @scale } }
 
-spec fn offset_x(a: Point, b: Point) -> Int {
+pub spec fn offset_x(a: Point, b: Point) -> Int {
   a.scaled.x.value() * b.scale.value() - b.scaled.x.value() * a.scale.value()
 }
 
-spec fn offset_y(a: Point, b: Point) -> Int {
+pub spec fn offset_y(a: Point, b: Point) -> Int {
   a.scaled.y.value() * b.scale.value() - b.scaled.y.value() * a.scale.value()
 }
 
@@ -85,34 +87,65 @@ pub fn squared_distance(from: Point, to: Point) -> Fraction {
   Fraction { numerator: offset.dot(offset), denominator: scale.mul(scale) }
 }
 
-pub proof fn distance_on_one_scale(a: Point, b: Point, squared: Int) {
-  require a.scale == b.scale
-  require length_squared(
-    a.scaled.x.value() - b.scaled.x.value(),
-    a.scaled.y.value() - b.scaled.y.value(),
-  ) == squared * a.scale.value() * a.scale.value()
-  claim offset_squared(a, b) == squared * scale_squared(a, b)
-
-  scale = a.scale.value()
-  multiply_both_sides(
-    length_squared(
-      a.scaled.x.value() - b.scaled.x.value(),
-      a.scaled.y.value() - b.scaled.y.value(),
-    ),
-    squared * scale * scale,
-    scale * scale,
-  )
-}
-
 // A straight line that ends at `start + step / start.scale`. It may have no length.
 pub data Edge { start: Point, step: Vector }
 
+// A share of the way along an edge, which may be any fraction from 0 to 1.
+pub spec data Share { part: Int, whole: Int }
+
+pub spec fn Share.is_valid(self) -> Bool { 0 <= @part <= @whole and @whole > 0 }
+
+pub spec fn is_at(point: Point, edge: Edge, share: Share) -> Bool {
+  point.scale.value() == edge.start.scale.value() * share.whole
+    and point.scaled.x.value()
+      == edge.start.scaled.x.value() * share.whole + edge.step.x.value() * share.part
+    and point.scaled.y.value()
+      == edge.start.scaled.y.value() * share.whole + edge.step.y.value() * share.part
+}
+
+pub spec fn is_on(point: Point, edge: Edge) -> Bool {
+  opaque
+  any share: Share { share.is_valid() and is_at(point, edge, share) }
+}
+
+// The squared distance from a point to the place that's this share of the way along an edge is
+// `offset_squared_at` over `scale_squared_at`.
+pub spec fn offset_squared_at(point: Point, edge: Edge, share: Share) -> Int {
+  length_squared(
+    offset_x(point, edge.start) * share.whole
+      - edge.step.x.value() * point.scale.value() * share.part,
+    offset_y(point, edge.start) * share.whole
+      - edge.step.y.value() * point.scale.value() * share.part,
+  )
+}
+
+pub spec fn scale_squared_at(point: Point, edge: Edge, share: Share) -> Int {
+  scale_squared(point, edge.start) * (share.whole * share.whole)
+}
+
+// No place on the edge is at a squared distance of less than `above / below` from the point.
+pub spec fn stays_clear(point: Point, edge: Edge, above: Int, below: Int) -> Bool {
+  opaque
+  every share: Share {
+    if share.is_valid() {
+      above * scale_squared_at(point, edge, share) <= offset_squared_at(point, edge, share) * below
+    }
+  }
+}
+
 pub fn Edge.end(self) -> Point {
+  claim is_at(result, self, Share { part: 1, whole: 1 })
+
   Point { scaled: @start.scaled.plus(@step), scale: @start.scale }
 }
 
 // Returns the point that's this share of the way along the edge.
 fn Edge.point_at(self, share: Fraction) -> Point {
+  claim is_at(result, self, Share {
+    part: share.numerator.value(),
+    whole: share.denominator.value(),
+  })
+
   Point {
     scaled: @start.scaled.times(share.denominator).plus(@step.times(share.numerator)),
     scale: @start.scale.mul(share.denominator),
@@ -121,13 +154,26 @@ fn Edge.point_at(self, share: Fraction) -> Point {
 
 // Returns the point of this edge that's nearest to `point`.
 pub fn Edge.nearest_to(self, point: Point) -> Point {
+  claim is_on(result, self)
+  claim stays_clear(point, self, offset_squared(point, result), scale_squared(point, result))
+
   along = point.offset_from(@start).dot(@step)
-  if along.sign() <= 0 { return @start }
+  if along.sign() <= 0 {
+    proof is_nearest(point, self, @start, Share { part: 0, whole: 1 })
+    return @start
+  }
 
   whole = @step.dot(@step).mul(point.scale)
-  if along.compare(whole) >= 0 { return @end() }
+  if along.compare(whole) >= 0 {
+    end = @end()
+    proof is_nearest(point, self, end, Share { part: 1, whole: 1 })
+    return end
+  }
 
-  @point_at(Fraction { numerator: along, denominator: whole })
+  spec share = Share { part: along.value(), whole: whole.value() }
+  foot = @point_at(Fraction { numerator: along, denominator: whole })
+  proof is_nearest(point, self, foot, share)
+  foot
 }
 
 // Returns 1 if the point is to the left of the edge's line, -1 if it's to the right, and 0 if it's
