@@ -1,7 +1,12 @@
 // How near two shapes come to each other.
-import ./fraction { Fraction }
-import ./geometry { Point, squared_distance }
-import ./shape { Shape }
+part proofs/approach
+
+import ./bounds { Bounds, gap_squared }
+import ./fraction { Fraction, at_most }
+import ./geometry {
+  Edge, Point, is_on, offset_squared, scale_squared, squared_distance, stays_clear,
+}
+import ./shape { Shape, Side }
 
 pub type Contact = apart | outlines_meet | inside
 
@@ -15,9 +20,50 @@ fn Approach.at(contact: Contact, point: Point) -> Approach {
 // In centimeters.
 pub type Reach = Int where it > 0
 
+// No corner of `from` is at a squared distance of less than `above / below` from any place on the
+// outline of `to`.
+pub spec fn corners_clear(from: Shape, to: Shape, above: Int, below: Int) -> Bool {
+  every corner in from.sides {
+    every side in to.sides { stays_clear(corner.edge.start, side.edge, above, below) }
+  }
+}
+
+pub spec fn both_clear(first: Shape, second: Shape, above: Int, below: Int) -> Bool {
+  corners_clear(first, second, above, below) and corners_clear(second, first, above, below)
+}
+
+pub spec fn is_on_outline(point: Point, shape: Shape) -> Bool {
+  any side in shape.sides { point == side.edge.start or is_on(point, side.edge) }
+}
+
+// The points are on the two outlines, and `squared` is exactly the squared distance between them.
+pub spec fn Approach.is_between(self, first: Shape, second: Shape) -> Bool {
+  is_on_outline(@on_first, first)
+    and is_on_outline(@on_second, second)
+    and @squared.numerator.value() == offset_squared(@on_first, @on_second)
+    and @squared.denominator.value() == scale_squared(@on_first, @on_second)
+}
+
 // Returns none if the shapes are at least `reach` apart.
 pub fn closest(first: Shape, second: Shape, reach: Reach) -> Approach? {
-  if first.bounds.squared_gap(second.bounds) >= i128(reach) * reach { return none }
+  claim if result is none { both_clear(first, second, reach * reach, 1) }
+  claim if result is some(found) and found.contact is :apart {
+    found.is_between(first, second)
+      and found.squared.numerator.value() != 0
+      and both_clear(
+        first,
+        second,
+        found.squared.numerator.value(),
+        found.squared.denominator.value(),
+      )
+  }
+
+  if first.bounds.squared_gap(second.bounds) >= i128(reach) * reach {
+    proof far_shapes_clear(first, second, reach * reach)
+    proof far_shapes_clear(second, first, reach * reach)
+    return none
+  }
+
   if first.crossing(second) is some(point) { return Approach.at(:outlines_meet, point) }
 
   // Where no edges cross, one of the closest points of the outlines is a corner.
@@ -32,6 +78,29 @@ pub fn closest(first: Shape, second: Shape, reach: Reach) -> Approach? {
 
 // `squared` is the squared distance to beat, and `ceiling` is a whole number that's no smaller.
 type Search { best: Approach?, squared: Fraction, ceiling: i128 }
+  claim @squared.numerator.value() <= @ceiling * @squared.denominator.value()
+  claim if @best is some(found) {
+    found.squared == @squared and (found.contact is :apart) == (@squared.numerator.value() != 0)
+  }
+
+spec fn Search.clears(self, point: Point, edge: Edge) -> Bool {
+  stays_clear(point, edge, @squared.numerator.value(), @squared.denominator.value())
+}
+
+// What was ruled out before is still ruled out, and the distance to beat changes only with a find.
+spec fn Search.follows(self, earlier: Search) -> Bool {
+  (@best is not none or self == earlier) and every point: Point {
+    every edge: Edge {
+      if earlier.clears(point, edge) { @clears(point, edge) }
+    }
+  }
+}
+
+spec fn Search.is_between(self, from: Shape, to: Shape, is_reversed: Bool) -> Bool {
+  if @best is some(found) {
+    if is_reversed { found.is_between(to, from) } else { found.is_between(from, to) }
+  }
+}
 
 fn Search.within(reach: Reach) -> Search {
   ceiling = i128(reach) * reach
@@ -40,19 +109,69 @@ fn Search.within(reach: Reach) -> Search {
 
 // Tries each corner of `from` against each edge of `to`, unless their boxes are too far apart.
 fn Search.try_corners(edit self, from: Shape, to: Shape, is_reversed: Bool) {
-  for corner in from.sides {
-    if corner.start_bounds.squared_gap(to.bounds) >= @ceiling { continue }
-    for side in to.sides {
-      if corner.start_bounds.squared_gap(side.bounds) >= @ceiling { continue }
-      @try_points(corner.edge.start, side.edge.nearest_to(corner.edge.start), is_reversed)
+  proved require @is_between(from, to, is_reversed)
+  claim @is_between(from, to, is_reversed) and @follows(old self)
+  claim corners_clear(from, to, @squared.numerator.value(), @squared.denominator.value())
+
+  for i, corner in from.sides {
+    invariant @is_between(from, to, is_reversed) and @follows(old self)
+    invariant every done in from.sides[..i] {
+      every side in to.sides { @clears(done.edge.start, side.edge) }
+    }
+
+    @try_corner(corner, to, is_reversed)
+  }
+}
+
+fn Search.try_corner(edit self, corner: Side, to: Shape, is_reversed: Bool) {
+  claim @follows(old self)
+  claim every side in to.sides { @clears(corner.edge.start, side.edge) }
+  claim self == old self or @is_from(corner.edge.start, to, is_reversed)
+
+  point = corner.edge.start
+  if corner.start_bounds.squared_gap(to.bounds) >= @ceiling {
+    proof far_shape_is_cleared(self, corner, to)
+    return
+  }
+
+  for i, side in to.sides {
+    invariant @follows(old self)
+    invariant every done in to.sides[..i] { @clears(point, done.edge) }
+    invariant self == old self or @is_from(point, to, is_reversed)
+
+    if corner.start_bounds.squared_gap(side.bounds) < @ceiling {
+      @try_edge(point, side.edge, is_reversed)
+    } else {
+      proof far_side_is_cleared(self, corner, side, side.bounds)
     }
   }
 }
 
-fn Search.try_points(edit self, from: Point, to: Point, is_reversed: Bool) {
-  squared = squared_distance(from, to)
-  if not squared.is_below(@squared) { return }
+spec fn Search.is_from(self, corner: Point, to: Shape, is_reversed: Bool) -> Bool {
+  any side in to.sides { @is_from_edge(corner, side.edge, is_reversed) }
+}
 
+spec fn Search.is_from_edge(self, corner: Point, edge: Edge, is_reversed: Bool) -> Bool {
+  @best is some(found)
+    and corner == (if is_reversed { found.on_second } else { found.on_first })
+    and is_on(if is_reversed { found.on_first } else { found.on_second }, edge)
+    and found.squared.numerator.value() == offset_squared(found.on_first, found.on_second)
+    and found.squared.denominator.value() == scale_squared(found.on_first, found.on_second)
+}
+
+fn Search.try_edge(edit self, from: Point, edge: Edge, is_reversed: Bool) {
+  claim @follows(old self) and @clears(from, edge)
+  claim self == old self or @is_from_edge(from, edge, is_reversed)
+
+  to = edge.nearest_to(from)
+  squared = squared_distance(from, to)
+  if not squared.is_below(@squared) {
+    proof smaller_clears(squared, @squared)
+    return
+  }
+
+  proof smaller_clears(@squared, squared)
+  proof geometry.distance_is_symmetric(from, to)
   contact: Contact = if squared.is_zero() { :outlines_meet } else { :apart }
   (on_first, on_second) = if is_reversed { (to, from) } else { (from, to) }
   self = Search {

@@ -1,10 +1,43 @@
 // Upright boxes in whole centimeters. Comparing them is cheap, and rules out nearly all of the
 // exact work.
-import ./geometry { Point }
+part proofs/bounds
+
+import ./geometry { Edge, Point, Share, length_squared, offset_x, offset_y, stays_clear }
 
 pub data Bounds { west: Int, south: Int, east: Int, north: Int }
 
+// The box holds the point at (x / scale, y / scale).
+pub spec fn Bounds.holds_scaled(self, x: Int, y: Int, scale: Int) -> Bool {
+  @west * scale <= x <= @east * scale and @south * scale <= y <= @north * scale
+}
+
+pub spec fn Bounds.holds(self, point: Point) -> Bool {
+  @holds_scaled(point.scaled.x.value(), point.scaled.y.value(), point.scale.value())
+}
+
+pub spec fn Bounds.holds_end(self, edge: Edge) -> Bool {
+  start = edge.start
+  @holds_scaled(
+    start.scaled.x.value() + edge.step.x.value(),
+    start.scaled.y.value() + edge.step.y.value(),
+    start.scale.value(),
+  )
+}
+
+pub spec fn Bounds.encloses(self, inner: Bounds) -> Bool {
+  @west <= inner.west and inner.east <= @east and @south <= inner.south and inner.north <= @north
+}
+
+pub spec fn gap_squared(a: Bounds, b: Bounds) -> Int {
+  length_squared(
+    max(0, max(a.west - b.east, b.west - a.east)),
+    max(0, max(a.south - b.north, b.south - a.north)),
+  )
+}
+
 pub fn Bounds.around(point: Point) -> Bounds {
+  claim result.holds(point)
+
   (west, south) = (Int(point.x().floor()), Int(point.y().floor()))
   Bounds { west, south, east: west + 1, north: south + 1 }
 }
@@ -24,6 +57,8 @@ pub fn Bounds.overlaps(self, other: Bounds) -> Bool {
 
 // Nothing in one box is at a smaller squared distance than this from anything in the other.
 pub fn Bounds.squared_gap(self, other: Bounds) -> i128 {
+  claim result == gap_squared(self, other)
+
   across = i128(max(0, max(@west - other.east, other.west - @east)))
   along = i128(max(0, max(@south - other.north, other.south - @north)))
   across * across + along * along

@@ -1,18 +1,45 @@
 // An outline at its place on the airport.
-import ./bounds { Bounds }
-import ./geometry { Edge, Point }
+import ./bounds { Bounds, larger_box_holds }
+import ./geometry { Edge, Point, Share, is_at }
 import ./outline { Outline }
 import ./placement { Placement }
 
 // An edge, with a box around all of it and another around the corner that it starts at.
-pub data Side { edge: Edge, bounds: Bounds, start_bounds: Bounds }
+pub type Side {
+  pub readonly edge: Edge,
+  pub readonly bounds: Bounds,
+  pub readonly start_bounds: Bounds,
+}
+  claim @start_bounds.holds(@edge.start) and @bounds.holds(@edge.start) and @bounds.holds_end(@edge)
 
 pub type Shape { pub readonly sides: List<Side>, pub readonly bounds: Bounds } where sides.size > 0
+  claim every side in @sides { @bounds.encloses(side.bounds) }
+
+pub spec fn Side.joins(self, start: Point, end: Point) -> Bool {
+  @edge.start == start and is_at(end, @edge, Share { part: 1, whole: 1 })
+}
 
 pub fn Shape.new(outline: Outline, placement: Placement) -> Shape {
+  // The sides join the outline's corners, in order, all the way around.
+  spec count = outline.corners.size
+  claim result.sides.size == count
+  claim every i in 0..count {
+    result.sides[i].joins(
+      placement.place(outline.corners[i]),
+      placement.place(outline.corners[(i + 1) % count]),
+    )
+  }
+
   corners = outline.corners.map(corner => placement.place(corner))
   var sides = List<Side>(), bounds = Bounds.around(corners[0])
   for i, start in corners {
+    invariant sides.size == i
+    invariant every done in 0..i {
+      sides[done].joins(corners[done], corners[(done + 1) % corners.size])
+    }
+
+    invariant every side in sides { bounds.encloses(side.bounds) }
+
     side = Side.between(start, corners[(i + 1) % corners.size])
     bounds = bounds.union(side.bounds)
     sides.push(side)
@@ -24,13 +51,14 @@ pub fn Shape.new(outline: Outline, placement: Placement) -> Shape {
 // The corners of one shape all have the same scale.
 fn Side.between(start: Point, end: Point) -> Side {
   require start.scale == end.scale
+  claim result.joins(start, end)
 
-  start_bounds = Bounds.around(start)
-  Side {
-    edge: Edge { start, step: end.scaled.minus(start.scaled) },
-    bounds: start_bounds.union(Bounds.around(end)),
-    start_bounds,
-  }
+  edge = Edge { start, step: end.scaled.minus(start.scaled) }
+  (start_bounds, end_bounds) = (Bounds.around(start), Bounds.around(end))
+  both = start_bounds.union(end_bounds)
+  proof larger_box_holds(both, start_bounds, edge)
+  proof larger_box_holds(both, end_bounds, edge)
+  Side { edge, bounds: both, start_bounds }
 }
 
 // Returns a point where the two outlines pass through each other.

@@ -191,3 +191,7 @@ pub proof fn order_is_transitive(a: Int, b: Int, c: Int, d: Int, e: Int, f: Int)
   require b > 0, d > 0, f >= 0, a * d <= c * b, c * f <= e * d
   claim a * f <= e * b
 }
+
+pub proof fn distance_is_symmetric(a: Point, b: Point) {
+  claim offset_squared(a, b) == offset_squared(b, a) and scale_squared(a, b) == scale_squared(b, a)
+}
