@@ -10,6 +10,9 @@ pub data Conflicts { rows: List<List<Bool>>, columns: Size }
 pub data Rule { first: List<Bool>, second: List<Bool> }
 
 pub fn Rule.blocks(self, row: Int, column: Int) -> Bool {
+  claim result
+    == (0 <= row < @first.size and 0 <= column < @second.size and @first[row] and @second[column])
+
   @first.get(row) == true and @second.get(column) == true
 }
 

@@ -1,6 +1,6 @@
 // Decides whether two things may be where they are, at the same time.
 import ./airport { Body, Clearance, Stand }
-import ./approach { Approach, closest }
+import ./approach { Approach, both_clear, both_clear_by_less, closest }
 import ./fraction { Fraction }
 import ./placement { Placement }
 import ./shape { Shape }
@@ -26,17 +26,70 @@ pub const widest_margin = 100_000_000_000
 
 pub type Pairing { pub readonly approach: Approach, pub readonly required: Clearance }
 
+// The outlines are apart, and the exact squared distance is at least the square of what's required.
+pub spec fn Pairing.has_room(self) -> Bool {
+  squared = @approach.squared
+  @approach.contact is :apart
+    and squared.numerator.value() >= @required * @required * squared.denominator.value()
+}
+
+// No corner of either is nearer to the other's outline than either one's clearance.
+pub spec fn keep_clearances(first: Occupant, second: Occupant) -> Bool {
+  both_clear(first.shape, second.shape, first.clearance * first.clearance, 1)
+    and both_clear(first.shape, second.shape, second.clearance * second.clearance, 1)
+}
+
 // Returns none if the two aren't nearby, and then they're allowed.
 pub fn measure(first: Occupant, second: Occupant, margin: Margin) -> Pairing? {
+  claim if result is some(pairing) { pairing.required == max(first.clearance, second.clearance) }
+  claim if result is none or (result is some(pairing) and pairing.has_room()) {
+    keep_clearances(first, second)
+  }
+
+  // So a refusal of two that are apart always names two real points that are too close.
+  claim if result is some(pairing) and pairing.approach.contact is :apart {
+    pairing.approach.is_between(first.shape, second.shape)
+  }
+
   required = max(first.clearance, second.clearance)
-  Pairing { approach: try closest(first.shape, second.shape, required + margin), required }
+  found = closest(first.shape, second.shape, required + margin)
+  proof if found is some(near) {
+    larger_is_enough(
+      first,
+      second,
+      near.squared.numerator.value(),
+      near.squared.denominator.value(),
+    )
+  } else {
+    product_grows(required, required, required + margin, required + margin)
+    larger_is_enough(first, second, (required + margin) * (required + margin), 1)
+  }
+
+  Pairing { approach: try found, required }
+}
+
+proof fn larger_is_enough(first: Occupant, second: Occupant, above: Int, below: Int) {
+  require below > 0
+
+  spec (least, most) =
+    (min(first.clearance, second.clearance), max(first.clearance, second.clearance))
+  spec is_enough =
+    both_clear(first.shape, second.shape, above, below) and most * most * below <= above
+  claim if is_enough { keep_clearances(first, second) }
+
+  if is_enough {
+    product_grows(least, least, most, most)
+    both_clear_by_less(first.shape, second.shape, above, below, most * most)
+    both_clear_by_less(first.shape, second.shape, most * most, 1, least * least)
+  }
+}
+
+pub fn is_conflict(measured: Pairing?) -> Bool {
+  measured is some(pairing) and not pairing.is_allowed()
 }
 
 pub fn Pairing.is_allowed(self) -> Bool {
-  spec squared = @approach.squared
-  claim result
-    == (@approach.contact is :apart
-      and squared.numerator.value() >= @required * @required * squared.denominator.value())
+  claim result == @has_room()
 
   @approach.contact is :apart
     and not @approach.squared.is_below(Fraction.whole(i128(@required) * @required))

@@ -3,7 +3,7 @@ import parallel
 import ./airport { Airport, Clearance }
 import ./blocking { Conflicts }
 import ./bounds { Bounds }
-import ./pairing { Margin, Occupant, Pairing, measure }
+import ./pairing { Margin, Occupant, Pairing, is_conflict, keep_clearances, measure }
 
 // A nearby pairing, with the positions of its two occupants in the lists that were compared.
 pub data Encounter { first: Size, second: Size, pairing: Pairing }
@@ -11,14 +11,31 @@ pub data Encounter { first: Size, second: Size, pairing: Pairing }
 // The nearby pairings of two lists of occupants, and which of all their pairings conflict.
 pub data Comparison { encounters: List<Encounter>, conflicts: Conflicts }
 
+// Each pairing that this row of conflicts permits keeps both of its clearances.
+pub spec fn is_safe(row: [Bool], occupant: Occupant, others: [Occupant]) -> Bool {
+  row.size == others.size
+    and every j in 0..others.size { row[j] or keep_clearances(occupant, others[j]) }
+}
+
 pub fn compare(first: [Occupant], second: [Occupant], margin: Margin) -> Comparison {
+  claim result.conflicts.rows.size == first.size and result.conflicts.columns == second.size
+  claim every i in 0..first.size { is_safe(result.conflicts.rows[i], first[i], second) }
+
   var encounters = List<Encounter>(), rows = List<List<Bool>>()
   for i, occupant in first {
-    pairings = second.map(other => measure(occupant, other, margin))
-    rows.push(pairings.map(found => found is some(pairing) and not pairing.is_allowed()))
-    for j, found in take pairings {
-      if found is some(pairing) { encounters.push(Encounter { first: i, second: j, pairing }) }
+    invariant rows.size == i
+    invariant every done in 0..i { is_safe(rows[done], first[done], second) }
+
+    var row = List<Bool>()
+    for j, other in second {
+      invariant is_safe(row, occupant, second[..j])
+
+      measured = measure(occupant, other, margin)
+      row.push(is_conflict(measured))
+      if measured is some(pairing) { encounters.push(Encounter { first: i, second: j, pairing }) }
     }
+
+    rows.push(row)
   }
 
   Comparison { encounters, conflicts: Conflicts { rows, columns: second.size } }
