@@ -59,7 +59,10 @@ pub fn closest(first: Shape, second: Shape, reach: Reach) -> Approach? {
   }
 
   if first.bounds.squared_gap(second.bounds) >= i128(reach) * reach {
+    // The gap between the boxes keeps the first shape's corners clear.
     proof far_shapes_clear(first, second, reach * reach)
+
+    // And it keeps the second's clear.
     proof far_shapes_clear(second, first, reach * reach)
     return none
   }
@@ -114,7 +117,6 @@ fn Search.try_corners(edit self, from: Shape, to: Shape, is_reversed: Bool) {
   claim corners_clear(from, to, @squared.numerator.value(), @squared.denominator.value())
 
   for i, corner in from.sides {
-    invariant @is_between(from, to, is_reversed) and @follows(old self)
     invariant every done in from.sides[..i] {
       every side in to.sides { @clears(done.edge.start, side.edge) }
     }
@@ -129,16 +131,9 @@ fn Search.try_corner(edit self, corner: Side, to: Shape, is_reversed: Bool) {
   claim self == old self or @is_from(corner.edge.start, to, is_reversed)
 
   point = corner.edge.start
-  if corner.start_bounds.squared_gap(to.bounds) >= @ceiling {
-    proof far_shape_is_cleared(self, corner, to)
-    return
-  }
+  if corner.start_bounds.squared_gap(to.bounds) >= @ceiling { return }
 
-  for i, side in to.sides {
-    invariant @follows(old self)
-    invariant every done in to.sides[..i] { @clears(point, done.edge) }
-    invariant self == old self or @is_from(point, to, is_reversed)
-
+  for side in to.sides {
     if corner.start_bounds.squared_gap(side.bounds) < @ceiling {
       @try_edge(point, side.edge, is_reversed)
     } else {
@@ -171,7 +166,6 @@ fn Search.try_edge(edit self, from: Point, edge: Edge, is_reversed: Bool) {
   }
 
   proof smaller_clears(@squared, squared)
-  proof geometry.distance_is_symmetric(from, to)
   contact: Contact = if squared.is_zero() { :outlines_meet } else { :apart }
   (on_first, on_second) = if is_reversed { (to, from) } else { (from, to) }
   self = Search {

@@ -48,10 +48,8 @@ fn cover_rows(conflicts: Conflicts) -> List<Rule> {
 
   rows = conflicts.rows
   indexes = List.filled_by(rows.size, row => row)
-  prove every row in 0..rows.size { indexes[row] == row and indexes.has(row) }
   order = indexes.sorted_by(row => rows[row].count(cell => cell))
   var rules = List<Rule>()
-  prove every row in 0..rows.size { order.has(row) }
   for done, row in order {
     invariant every rule in rules { is_sound(rule, conflicts) }
     invariant every earlier in order[..done] { covers(rules, earlier, rows[earlier]) }

@@ -61,7 +61,7 @@ pub fn measure(first: Occupant, second: Occupant, margin: Margin) -> Pairing? {
       near.squared.denominator.value(),
     )
   } else {
-    product_grows(required, required, required + margin, required + margin)
+    // What's out of reach is farther away than the clearance.
     larger_is_enough(first, second, (required + margin) * (required + margin), 1)
   }
 
@@ -80,7 +80,6 @@ proof fn larger_is_enough(first: Occupant, second: Occupant, above: Int, below: 
   if is_enough {
     product_grows(least, least, most, most)
     both_clear_by_less(first.shape, second.shape, above, below, most * most)
-    both_clear_by_less(first.shape, second.shape, most * most, 1, least * least)
   }
 }
 

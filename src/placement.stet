@@ -65,12 +65,8 @@ pub proof fn keeps_distances(placement: Placement, a: Corner, b: Corner) {
 
   heading = placement.heading
   (cos, sin, scale) = (heading.cos.value(), heading.sin.value(), heading.scale.value())
-  (p, q) = (placement.place(a), placement.place(b))
   (x, y) = (a.0 - b.0, a.1 - b.1)
-  prove p.scaled.x.value() - q.scaled.x.value() == cos * x + sin * y
-  prove p.scaled.y.value() - q.scaled.y.value() == cos * y - sin * x
   turning_keeps_length(cos, sin, scale, x, y)
-  geometry.distance_on_one_scale(p, q, length_squared(x, y))
 }
 
 proof fn turning_keeps_length(cos: Int, sin: Int, scale: Int, x: Int, y: Int) {

@@ -38,8 +38,6 @@ pub fn Shape.new(outline: Outline, placement: Placement) -> Shape {
       sides[done].joins(corners[done], corners[(done + 1) % corners.size])
     }
 
-    invariant every side in sides { bounds.encloses(side.bounds) }
-
     side = Side.between(start, corners[(i + 1) % corners.size])
     bounds = bounds.union(side.bounds)
     sides.push(side)
@@ -57,7 +55,6 @@ fn Side.between(start: Point, end: Point) -> Side {
   (start_bounds, end_bounds) = (Bounds.around(start), Bounds.around(end))
   both = start_bounds.union(end_bounds)
   proof larger_box_holds(both, start_bounds, edge)
-  proof larger_box_holds(both, end_bounds, edge)
   Side { edge, bounds: both, start_bounds }
 }
 

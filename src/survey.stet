@@ -23,9 +23,6 @@ pub fn compare(first: [Occupant], second: [Occupant], margin: Margin) -> Compari
 
   var encounters = List<Encounter>(), rows = List<List<Bool>>()
   for i, occupant in first {
-    invariant rows.size == i
-    invariant every done in 0..i { is_safe(rows[done], first[done], second) }
-
     var row = List<Bool>()
     for j, other in second {
       invariant is_safe(row, occupant, second[..j])

@@ -9,8 +9,6 @@ proof fn smaller_clears(large: Fraction, small: Fraction) {
     every edge: Edge {
       if stays_clear(point, edge, above, below) { stays_clear(point, edge, less_above, less_below) }
     }
-  } by {
-    geometry.clear_by_less(point, edge, above, below, less_above, less_below)
   }
 }
 
@@ -20,17 +18,8 @@ proof fn far_side_is_cleared(search: Search, corner: Side, side: Side, around: B
 
   gap = gap_squared(corner.start_bounds, around)
   (above, below) = (search.squared.numerator.value(), search.squared.denominator.value())
-  bounds.larger_box_holds(around, side.bounds, side.edge)
   bounds.boxes_stay_clear(corner.start_bounds, corner.edge.start, around, side.edge)
-  mul_monotonic(search.ceiling, gap, below)
   geometry.clear_by_less(corner.edge.start, side.edge, gap, 1, above, below)
-}
-
-proof fn far_shape_is_cleared(search: Search, corner: Side, shape: Shape) {
-  require gap_squared(corner.start_bounds, shape.bounds) >= search.ceiling
-  claim every side in shape.sides { search.clears(corner.edge.start, side.edge) } by {
-    far_side_is_cleared(search, corner, side, shape.bounds)
-  }
 }
 
 proof fn far_shapes_clear(from: Shape, to: Shape, squared: Int) {
@@ -40,7 +29,6 @@ proof fn far_shapes_clear(from: Shape, to: Shape, squared: Int) {
   prove every corner in from.sides {
     every side in to.sides { stays_clear(corner.edge.start, side.edge, squared, 1) }
   } by {
-    bounds.larger_box_holds(from.bounds, corner.bounds, corner.edge)
     bounds.larger_box_holds(to.bounds, side.bounds, side.edge)
     bounds.boxes_stay_clear(from.bounds, corner.edge.start, to.bounds, side.edge)
     geometry.clear_by_less(

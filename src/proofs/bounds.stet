@@ -4,12 +4,6 @@ pub proof fn larger_box_holds(outer: Bounds, inner: Bounds, edge: Edge) {
   require outer.encloses(inner)
   claim if inner.holds(edge.start) { outer.holds(edge.start) }
   claim if inner.holds_end(edge) { outer.holds_end(edge) }
-
-  scale = edge.start.scale.value()
-  mul_monotonic(outer.west, inner.west, scale)
-  mul_monotonic(inner.east, outer.east, scale)
-  mul_monotonic(outer.south, inner.south, scale)
-  mul_monotonic(inner.north, outer.north, scale)
 }
 
 // A point and an edge are at least as far apart as any boxes around them.
@@ -97,19 +91,7 @@ proof fn axis_gap(
     (point * edge_scale - start * point_scale) * share.whole - step * point_scale * share.part
   claim spans(offset, gap, scale)
 
-  place = start * share.whole + step * share.part
-  between_ends(b.0 * edge_scale, b.1 * edge_scale, start, step, share)
-  mul_monotonic(b.0 * edge_scale * share.whole, place, point_scale)
-  mul_monotonic(place, b.1 * edge_scale * share.whole, point_scale)
-  mul_monotonic(a.0 * point_scale, point, edge_scale * share.whole)
-  mul_monotonic(point, a.1 * point_scale, edge_scale * share.whole)
-  prove (a.0 - b.1) * scale <= offset and (b.0 - a.1) * scale <= -offset
   square_of_gap(a.0 - b.1, b.0 - a.1, scale, offset)
-}
-
-proof fn between_ends(low: Int, high: Int, start: Int, step: Int, share: Share) {
-  require low <= start <= high, low <= start + step <= high, share.is_valid()
-  claim low * share.whole <= start * share.whole + step * share.part <= high * share.whole
 }
 
 proof fn square_of_gap(ahead: Int, behind: Int, scale: Int, offset: Int) {
@@ -118,6 +100,5 @@ proof fn square_of_gap(ahead: Int, behind: Int, scale: Int, offset: Int) {
   spec gap = max(0, max(ahead, behind))
   claim spans(offset, gap, scale)
 
-  product_grows(gap * scale, gap * scale, offset, offset)
   product_grows(gap * scale, gap * scale, -offset, -offset)
 }

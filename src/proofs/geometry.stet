@@ -1,24 +1,5 @@
 part of geometry
 
-pub proof fn distance_on_one_scale(a: Point, b: Point, squared: Int) {
-  require a.scale == b.scale
-  require length_squared(
-    a.scaled.x.value() - b.scaled.x.value(),
-    a.scaled.y.value() - b.scaled.y.value(),
-  ) == squared * a.scale.value() * a.scale.value()
-  claim offset_squared(a, b) == squared * scale_squared(a, b)
-
-  scale = a.scale.value()
-  multiply_both_sides(
-    length_squared(
-      a.scaled.x.value() - b.scaled.x.value(),
-      a.scaled.y.value() - b.scaled.y.value(),
-    ),
-    squared * scale * scale,
-    scale * scale,
-  )
-}
-
 // From the place at `best`, no move along the edge heads toward the point, which is at (x, y) from
 // the edge's start.
 spec fn is_best(x: Int, y: Int, step_x: Int, step_y: Int, scale: Int, best: Share) -> Bool {
@@ -61,13 +42,6 @@ proof fn distance_at_share(point: Point, edge: Edge, place: Point, share: Share)
   require is_at(place, edge, share)
   claim offset_squared(point, place) == offset_squared_at(point, edge, share)
   claim scale_squared(point, place) == scale_squared_at(point, edge, share)
-
-  prove offset_x(point, place)
-    == offset_x(point, edge.start) * share.whole
-      - edge.step.x.value() * point.scale.value() * share.part
-  prove offset_y(point, place)
-    == offset_y(point, edge.start) * share.whole
-      - edge.step.y.value() * point.scale.value() * share.part
 }
 
 proof fn scale_both(a: Int, b: Int, c: Int, d: Int, factor: Int) {
@@ -121,16 +95,8 @@ proof fn leans_away(
     + (y * best.whole - step_y * scale * best.part) * step_y
   claim (best.part * share.whole - share.part * best.whole) * lean >= 0
 
-  (along, whole) = (x * step_x + y * step_y, (step_x * step_x + step_y * step_y) * scale)
   back = best.part * share.whole - share.part * best.whole
-  prove lean == along * best.whole - whole * best.part
   prove lean == 0 or (lean <= 0 and back <= 0) or (lean >= 0 and back >= 0)
-  same_signs(back, lean)
-}
-
-proof fn same_signs(a: Int, b: Int) {
-  require b == 0 or (a <= 0 and b <= 0) or (a >= 0 and b >= 0)
-  claim a * b >= 0
 }
 
 proof fn same_lengths(x: Int, y: Int, factor: Int, scaled_x: Int, scaled_y: Int) {
@@ -151,9 +117,6 @@ proof fn moving_away(
   require factor > 0, scale > 0, steps * (x * step_x + y * step_y) >= 0
   claim length_squared(x, y) * (factor * factor)
     <= length_squared(x * factor + step_x * steps * scale, y * factor + step_y * steps * scale)
-
-  mul_nonnegative(steps * (x * step_x + y * step_y), factor * scale)
-  prove length_squared(step_x * steps * scale, step_y * steps * scale) >= 0
 }
 
 // A point that stays clear by one squared distance stays clear by any smaller one.
@@ -168,30 +131,4 @@ pub proof fn clear_by_less(
   require stays_clear(point, edge, above, below)
   require below > 0, less_below > 0, less_above * below <= above * less_below
   claim stays_clear(point, edge, less_above, less_below)
-
-  prove every share: Share {
-    if share.is_valid() {
-      less_above * scale_squared_at(point, edge, share)
-        <= offset_squared_at(point, edge, share) * less_below
-    }
-  } by {
-    order_is_transitive(
-      less_above,
-      less_below,
-      above,
-      below,
-      offset_squared_at(point, edge, share),
-      scale_squared_at(point, edge, share),
-    )
-  }
-}
-
-// If a / b <= c / d <= e / f, then a / b <= e / f.
-pub proof fn order_is_transitive(a: Int, b: Int, c: Int, d: Int, e: Int, f: Int) {
-  require b > 0, d > 0, f >= 0, a * d <= c * b, c * f <= e * d
-  claim a * f <= e * b
-}
-
-pub proof fn distance_is_symmetric(a: Point, b: Point) {
-  claim offset_squared(a, b) == offset_squared(b, a) and scale_squared(a, b) == scale_squared(b, a)
 }
