@@ -21,3 +21,21 @@
    it is.
 6. Parking an aircraft never changes its size or shape.
 7. An airport file with a mistake in it gives an error that says where, and never a table.
+
+## Other rules that a user would notice
+- Distances are shown rounded down to a millimeter, and coordinates to the nearest one.
+- The tightest spot is chosen by the spare distance as it's shown. In a tie, an obstacle comes
+  before a neighbor, and then the stand that's earlier in the file.
+- If no allowed pairing is nearby, the report says so and draws the conflict that misses by least.
+- A type that an obstacle keeps off a stand isn't compared with that stand's neighbors, so it's in
+  no rule. `draw` still shows any pairing, and judges only those two.
+- Where outlines touch, cross or nest, the distance is 0 and one point that both cover is given.
+- The rules for two stands are few, but not always the fewest possible, and they may overlap.
+- Types of equal wingspan keep their order in the file. A type's name is quoted in the report if it
+  has a space, a comma or a quote.
+- Names are case-sensitive, and distinct among aircraft, among stands and among obstacles. They
+  can't be blank, begin or end with a space, or hold control characters.
+- An unknown or repeated field in the file is a mistake. Only the first mistake is reported.
+- A corner that's repeated at once counts once, and an outline may end with its first corner.
+- An aircraft needs at least three corners. Each number in a heading has at most 5,000 digits.
+- The CSV is for programs: names aren't escaped against a spreadsheet's formulas.
