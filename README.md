@@ -69,7 +69,8 @@ A rule works both ways. "AT76 to B752" and "B763 and up" follow the order at the
 and include their ends. In a rule, they and "any type" cover only the types that the stand can take.
 
 A pairing is *nearby* if it has less than `--margin` centimeters to spare, 500 by default. `table`
-lists those, with the distance, its exact square and the two closest points. The rest are allowed.
+lists those, with the distance, its exact square and the two closest points. It compares two
+stands only on the types that each can take, and among those, a pairing that isn't listed is allowed.
 
 ## The airport file
 ```json
