@@ -16,10 +16,20 @@ pub table Turn | cos: Int | sin: Int {
 
 pub type Spot = (Int, Int)
 
+// Takes centimeters.
+pub fn nearest_spot(x: F64, y: F64) -> Spot { (grid_steps(x), grid_steps(y)) }
+
+fn grid_steps(length: F64) -> Int {
+  (length * F64(grid)).round().to_int() else panic("the model's lengths are small")
+}
+
 // A squared distance in square centimeters.
 pub data Squared { above: i128, below: i128 }
 
 pub fn Squared.is_below(self, distance: Int) -> Bool { @above < @below * distance * distance }
+
+// Rounds the distance down.
+pub fn Squared.millimeters(self) -> Int { Int(@above * 100 / @below).isqrt() }
 
 pub fn place(corners: [(i32, i32)], stop: (i32, i32), turn: Turn) -> List<Spot> {
   corners.map(((x, y)) => {
@@ -47,6 +57,16 @@ pub fn distance(first: [Spot], second: [Spot]) -> Squared {
   }
 
   least
+}
+
+// Says whether the outlines themselves share a point, whatever is inside them.
+pub fn outlines_meet(first: [Spot], second: [Spot]) -> Bool {
+  edges(first).any(((a, b)) => edges(second).any(((c, d)) => edges_meet(a, b, c, d)))
+}
+
+fn edges_meet(a: Spot, b: Spot, c: Spot, d: Spot) -> Bool {
+  ends = [to_edge(a, c, d), to_edge(b, c, d), to_edge(c, a, b), to_edge(d, a, b)]
+  intersect(a, b, c, d) or ends.any(squared => squared.above == 0)
 }
 
 fn edges(ring: [Spot]) -> List<(Spot, Spot)> {

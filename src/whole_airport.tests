@@ -49,12 +49,14 @@ fn World.json(self) -> Text {
   "\{\"aircraft\": [{types.join(",")}], \"stands\": [{stands.join(",")}], \"obstacles\": [{fixed.join(",")}]}"
 }
 
-// What the model says: the aircraft that fit, the pairings that conflict, and the table's rows up
-// to the exact distance.
+// What the model says: the aircraft that fit, those that each obstacle rules out, the pairings that
+// conflict, and the table's rows up to the exact distance.
 data Expected {
   fitting: Set<Text> = Set(),
+  too_close: Set<Text> = Set(),
   blocked: Set<Text> = Set(),
   rows: Set<Text> = Set(),
+  rings: Map<Text, List<Spot>> = Map(),  // By stand and name, as the table gives them.
   least_spare: F64? = none,
 }
 
@@ -67,7 +69,20 @@ fn Expected.compare(edit self, a: Parked, b: Parked, margin: Int) -> F64? {
   is_allowed = squared.above > 0 and not squared.is_below(required)
   if squared.is_below(required + margin) {
     exact = Fraction.parse("{squared.above}/{squared.below}") else panic("that's a fraction")
-    @rows.add("{a.stand},{a.name},{b.stand},{b.name} {is_allowed} {required} {exact.text()}")
+    verdict = if is_allowed {
+      "allowed"
+    } else if squared.above > 0 {
+      "too_close"
+    } else if model.outlines_meet(a.ring, b.ring) {
+      "outlines_meet"
+    } else {
+      "inside"
+    }
+
+    distance = (F64(squared.millimeters()) / 10.0).to_fixed(1)
+    names = "{a.stand},{a.name},{b.stand},{b.name}"
+    @rows.add("{names},{verdict},{required},{distance},{exact.text()}")
+    for parked in [a, b] { @rings["{parked.stand},{parked.name}"] = parked.ring }
   }
 
   if not is_allowed { return none }
@@ -86,7 +101,9 @@ fn World.expected(self, margin: Int) -> Expected {
       for o, obstacle in @obstacles() {
         outline = model.place(obstacle.corners(), (0, 0), :north)
         fixed = Parked { stand: "", name: "O{o}", clearance: obstacle.clearance, ring: outline }
-        spares.push(expected.compare(parked, fixed, margin))
+        spare = expected.compare(parked, fixed, margin)
+        if spare is none { expected.too_close.add("S{s} T{t} O{o}") }
+        spares.push(spare)
       }
 
       if spares.any(spare => spare is none) { continue }
@@ -136,10 +153,17 @@ fn members(group: Str, among: [Text]) -> List<Text> {
 fn expect_report(text: Str, expected: Expected, margin: Int) {
   types = lines_under("narrowest first", text)[0].split_text(", ").map(name => "{name}")
   var takes = Map<Text, List<Text>>(), fitting = Set<Text>(), blocked = Set<Text>()
-  for line in lines_under("can take", text).filter(line => line.starts_with("S")) {
-    (stand, group) = (line[..2], line[4..])
-    takes[stand] = members(group, types)
-    for name in takes[stand] { fitting.add("{stand} {name}") }
+  var too_close = Set<Text>(), berth = ""
+  for line in lines_under("can take", text) {
+    (label, some(group)) = line.cut_text(": ") else panic("each line has a label")
+    if label.strip_prefix("too close to ") is some(obstacle) {
+      expect group != "no type"
+      for name in members(group, types) { too_close.add("{berth} {name} {obstacle}") }
+    } else {
+      berth = label
+      takes[berth] = members(group, types)
+      for name in takes[berth] { fitting.add("{berth} {name}") }
+    }
   }
 
   for rule in lines_under("Blocking rules", text).filter(line => line.contains(" on ")) {
@@ -154,6 +178,7 @@ fn expect_report(text: Str, expected: Expected, margin: Int) {
   }
 
   expect fitting == expected.fitting
+  expect too_close == expected.too_close
   expect blocked == expected.blocked
 
   // The spare distance is rounded down to a tenth. The model's is a float, and so a little inexact.
@@ -166,24 +191,59 @@ fn expect_report(text: Str, expected: Expected, margin: Int) {
   }
 }
 
+fn number(cell: Str) -> F64 { cell.to_float() else panic("that's a number") }
+
+// Each of a row's points is on its own occupant, and they're the row's distance apart. The limits
+// allow for rounding each coordinate to the nearest millimeter, and the distance down.
+fn expect_points(cells: [Str], expected: Expected) {
+  for (names, x, y) in [(cells[..2], cells[8], cells[9]), (cells[2..4], cells[10], cells[11])] {
+    ring = expected.rings.get(names.join(",")) else panic("the model has this row too")
+    expect model.distance([model.nearest_spot(number(x), number(y))], ring).millimeters() == 0
+  }
+
+  apart = (number(cells[8]) - number(cells[10])).hypot(number(cells[9]) - number(cells[11]))
+  expect -0.15 < apart - number(cells[6]) < 0.25
+}
+
 fn expect_table(survey: Survey, expected: Expected) {
   var bytes = List<u8>()
   full_table.write(survey, piece => bytes.extend(piece))
   rows = bytes.utf8_lossy().lines()[1..].map(line => {
     cells = line.split(',').list()
-    "{cells[..4].join(",")} {cells[4] == "allowed"} {cells[5]} {cells[7]}"
+    expect_points(cells, expected)
+    cells[..8].join(",")
   })
 
   expect Set.of(rows) == expected.rows
   expect rows.size == expected.rows.size
 }
 
-test "the printed rules and the table permit just what the model does" (
-  world: World,
-  margin: Margin,
-) {
+fn expect_model(world: World, margin: Margin) {
   survey = Survey(Airport.read(world.json()), margin)
   expected = world.expected(margin)
   expect_report(report(survey), expected, margin)
   expect_table(survey, expected)
+}
+
+test "the printed rules and the table permit just what the model does" (
+  world: World,
+  margin: Margin,
+) {
+  expect_model(world, margin)
+}
+
+test "each verdict is written out, and each obstacle that rules a type out is named" {
+  dart = Type { is_airplane: false, span: 3, length: 3, clearance: 2 }
+  stand = Stand { stop: (0, 0), turn: :north }
+  world = World {
+    types: [dart, Type { ..dart, span: 1 }, Type { ..dart, span: 1, length: 1 }, dart, dart],
+    stands: [stand, stand, stand],
+    obstacle: Obstacle { figure: :point, at: (3, -2), clearance: 0 },
+    other_obstacle: Obstacle { figure: :line, at: (0, 5), clearance: 1 },
+  }
+
+  expected = world.expected(9)
+  expect Set.of(expected.rows.map(row => "{row.split(',').list()[4]}")).size == 4
+  expect expected.too_close.has("S0 T0 O0") and expected.too_close.has("S0 T0 O1")
+  expect_model(world, 9)
 }
