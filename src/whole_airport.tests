@@ -1,5 +1,6 @@
 // Generates whole airports, reads the printed report and table back as a planner would, and
 // compares every pairing with the model.
+import random
 import ./airport { Airport }
 import ./fraction { Fraction }
 import ./full_table
@@ -15,7 +16,7 @@ type Margin = Int where 1 <= it <= 9
 data Type { is_airplane: Bool, span: Stretch, length: Stretch, clearance: Length }
 data Stand { stop: (Coordinate, Coordinate), turn: Turn }
 data Obstacle { figure: Figure, at: (Coordinate, Coordinate), clearance: Length }
-data World { types: [Type; 5], stands: [Stand; 3], obstacle: Obstacle?, other_obstacle: Obstacle? }
+data World { types: List<Type>, stands: List<Stand>, obstacles: List<Obstacle> }
 
 fn Type.corners(self) -> List<(i32, i32)> {
   figure: Figure = if @is_airplane { :airplane } else { :triangle }
@@ -26,7 +27,8 @@ fn Obstacle.corners(self) -> List<(i32, i32)> {
   @figure.corners.map(((x, y)) => (x + @at.0, y + @at.1))
 }
 
-fn World.obstacles(self) -> List<Obstacle> { [@obstacle, @other_obstacle].filter_map(it => it) }
+// The names sort in the order of the file.
+fn stand_name(position: Int) -> Text { "S{position.zero_pad(2)}" }
 
 fn body_json(name: Str, clearance: Int, corners: [(i32, i32)]) -> Text {
   outline = corners.map(((x, y)) => "[{x}, {y}]").join(", ")
@@ -34,16 +36,16 @@ fn body_json(name: Str, clearance: Int, corners: [(i32, i32)]) -> Text {
 }
 
 fn World.json(self) -> Text {
-  obstacles = @obstacles()
-  types = List.filled_by(5, i => body_json("T{i}", @types[i].clearance, @types[i].corners()))
+  types =
+    List.filled_by(@types.size, i => body_json("T{i}", @types[i].clearance, @types[i].corners()))
   fixed = List.filled_by(
-    obstacles.size,
-    i => body_json("O{i}", obstacles[i].clearance, obstacles[i].corners()),
+    @obstacles.size,
+    i => body_json("O{i}", @obstacles[i].clearance, @obstacles[i].corners()),
   )
-  stands = List.filled_by(3, i => {
+  stands = List.filled_by(@stands.size, i => {
     (stop, turn) = (@stands[i].stop, @stands[i].turn)
     heading = "\{\"cos\": \"{turn.cos}/65\", \"sin\": \"{turn.sin}/65\"}"
-    "\{\"name\": \"S{i}\", \"stop\": [{stop.0}, {stop.1}], \"heading\": {heading}}"
+    "\{\"name\": \"{stand_name(i)}\", \"stop\": [{stop.0}, {stop.1}], \"heading\": {heading}}"
   })
 
   "\{\"aircraft\": [{types.join(",")}], \"stands\": [{stands.join(",")}], \"obstacles\": [{fixed.join(",")}]}"
@@ -96,19 +98,19 @@ fn World.expected(self, margin: Int) -> Expected {
   for s, stand in @stands {
     for t, kind in @types {
       ring = model.place(kind.corners(), stand.stop, stand.turn)
-      parked = Parked { stand: "S{s}", name: "T{t}", clearance: kind.clearance, ring }
+      parked = Parked { stand: "{stand_name(s)}", name: "T{t}", clearance: kind.clearance, ring }
       var spares = List<F64?>()
-      for o, obstacle in @obstacles() {
+      for o, obstacle in @obstacles {
         outline = model.place(obstacle.corners(), (0, 0), :north)
         fixed = Parked { stand: "", name: "O{o}", clearance: obstacle.clearance, ring: outline }
         spare = expected.compare(parked, fixed, margin)
-        if spare is none { expected.too_close.add("S{s} T{t} O{o}") }
+        if spare is none { expected.too_close.add("{stand_name(s)} T{t} O{o}") }
         spares.push(spare)
       }
 
       if spares.any(spare => spare is none) { continue }
       for spare in spares.filter_map(it => it) { expected.note_spare(spare) }
-      expected.fitting.add("S{s} T{t}")
+      expected.fitting.add("{stand_name(s)} T{t}")
       fitting.push(parked)
     }
   }
@@ -168,7 +170,7 @@ fn expect_report(text: Str, expected: Expected, margin: Int) {
 
   for rule in lines_under("Blocking rules", text).filter(line => line.contains(" on ")) {
     sides = rule.split_text(" blocks ").map(side => {
-      stand = side.last_bytes(2)
+      stand = side.last_bytes(3)
       members(side.cut_text(" on ").0, takes[stand]).map(name => "{stand} {name}")
     })
 
@@ -226,10 +228,51 @@ fn expect_model(world: World, margin: Margin) {
 }
 
 test "the printed rules and the table permit just what the model does" (
-  world: World,
+  types: [Type; 5],
+  stands: [Stand; 3],
+  obstacles: [Obstacle?; 2],
   margin: Margin,
 ) {
+  expect_model(World { types, stands, obstacles: obstacles.filter_map(it => it) }, margin)
+}
+
+fn any_coordinate(edit rng: random.Rng) -> Coordinate { Coordinate(rng.between(-20, 20)) }
+
+test "so they do for many stands that are listed in no order" (seed: u64, margin: Margin) {
+  var rng = random.new(seed), world = World { types: [], stands: [], obstacles: [] }
+  for span in [2, 1] {
+    clearance = Length(rng.below(7))
+    world.types.push(Type { is_airplane: false, span: Stretch(span), length: 1, clearance })
+  }
+
+  for _ in 0..40 {
+    stop = (any_coordinate(edit rng), any_coordinate(edit rng))
+    world.stands.push(Stand { stop, turn: Turn.all[rng.below(Turn.all.size)] })
+  }
+
+  for figure in [Figure.point, :line, :point, :triangle] {
+    at = (any_coordinate(edit rng), any_coordinate(edit rng))
+    world.obstacles.push(Obstacle { figure, at, clearance: Length(rng.below(4)) })
+  }
+
   expect_model(world, margin)
+}
+
+test "stands that face each other across a pier conflict, though they're listed far apart" {
+  var stands = List<Stand>()
+  for (y, turn) in [(-3, Turn.north), (3, Turn.south)] {
+    for x in -20..=20 by 5 {
+      stands.push(Stand { stop: (Coordinate(x), Coordinate(y)), turn })
+    }
+  }
+
+  dart = Type { is_airplane: false, span: 1, length: 1, clearance: 3 }
+  world = World { types: [dart, Type { ..dart, clearance: 0 }], stands, obstacles: [] }
+  expect world.expected(9).blocked.has("S00 T0 S09 T1")
+
+  // The table is written 64 pairs of stands at a time.
+  expect Survey(Airport.read(world.json()), 9).neighbors().size > 64
+  expect_model(world, each(1, 9))
 }
 
 test "each verdict is written out, and each obstacle that rules a type out is named" {
@@ -238,12 +281,14 @@ test "each verdict is written out, and each obstacle that rules a type out is na
   world = World {
     types: [dart, Type { ..dart, span: 1 }, Type { ..dart, span: 1, length: 1 }, dart, dart],
     stands: [stand, stand, stand],
-    obstacle: Obstacle { figure: :point, at: (3, -2), clearance: 0 },
-    other_obstacle: Obstacle { figure: :line, at: (0, 5), clearance: 1 },
+    obstacles: [
+      Obstacle { figure: :point, at: (3, -2), clearance: 0 },
+      Obstacle { figure: :line, at: (0, 5), clearance: 1 },
+    ],
   }
 
   expected = world.expected(9)
   expect Set.of(expected.rows.map(row => "{row.split(',').list()[4]}")).size == 4
-  expect expected.too_close.has("S0 T0 O0") and expected.too_close.has("S0 T0 O1")
+  expect expected.too_close.has("S00 T0 O0") and expected.too_close.has("S00 T0 O1")
   expect_model(world, 9)
 }
