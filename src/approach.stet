@@ -6,7 +6,7 @@ import ./fraction { Fraction, at_most }
 import ./geometry {
   Edge, Point, is_on, offset_squared, scale_squared, squared_distance, stays_clear,
 }
-import ./shape { Shape, Side }
+import ./shape { Shape, Side, outlines_clear, outlines_cross }
 
 pub type Contact = apart | outlines_meet | inside
 
@@ -22,14 +22,10 @@ pub type Reach = Int where it > 0
 
 // No corner of `from` is at a squared distance of less than `above / below` from any place on the
 // outline of `to`.
-pub spec fn corners_clear(from: Shape, to: Shape, above: Int, below: Int) -> Bool {
+spec fn corners_clear(from: Shape, to: Shape, above: Int, below: Int) -> Bool {
   every corner in from.sides {
     every side in to.sides { stays_clear(corner.edge.start, side.edge, above, below) }
   }
-}
-
-pub spec fn both_clear(first: Shape, second: Shape, above: Int, below: Int) -> Bool {
-  corners_clear(first, second, above, below) and corners_clear(second, first, above, below)
 }
 
 pub spec fn is_on_outline(point: Point, shape: Shape) -> Bool {
@@ -46,11 +42,11 @@ pub spec fn Approach.is_between(self, first: Shape, second: Shape) -> Bool {
 
 // Returns none if the shapes are at least `reach` apart.
 pub fn closest(first: Shape, second: Shape, reach: Reach) -> Approach? {
-  claim if result is none { both_clear(first, second, reach * reach, 1) }
+  claim if result is none { outlines_clear(first, second, reach * reach, 1) }
   claim if result is some(found) and found.contact is :apart {
     found.is_between(first, second)
       and found.squared.numerator.value() != 0
-      and both_clear(
+      and outlines_clear(
         first,
         second,
         found.squared.numerator.value(),
@@ -59,11 +55,7 @@ pub fn closest(first: Shape, second: Shape, reach: Reach) -> Approach? {
   }
 
   if first.bounds.squared_gap(second.bounds) >= i128(reach) * reach {
-    // The gap between the boxes keeps the first shape's corners clear.
     proof far_shapes_clear(first, second, reach * reach)
-
-    // And it keeps the second's clear.
-    proof far_shapes_clear(second, first, reach * reach)
     return none
   }
 
@@ -73,6 +65,12 @@ pub fn closest(first: Shape, second: Shape, reach: Reach) -> Approach? {
   var search = Search.within(reach)
   search.try_corners(first, second, is_reversed: false)
   search.try_corners(second, first, is_reversed: true)
+  proof corners_are_enough(
+    first,
+    second,
+    search.squared.numerator.value(),
+    search.squared.denominator.value(),
+  )
   if search.squared.is_zero() { return search.best }
 
   inside = first.surrounded_point(second) else second.surrounded_point(first)

@@ -2,7 +2,7 @@
 // exact work.
 part proofs/bounds
 
-import ./geometry { Edge, Point, Share, length_squared, offset_x, offset_y, stays_clear }
+import ./geometry { Edge, Place, Point, Share, length_squared, offset_x, offset_y, stays_clear }
 
 pub data Bounds { west: Int, south: Int, east: Int, north: Int }
 
@@ -13,6 +13,10 @@ pub spec fn Bounds.holds_scaled(self, x: Int, y: Int, scale: Int) -> Bool {
 
 pub spec fn Bounds.holds(self, point: Point) -> Bool {
   @holds_scaled(point.scaled.x.value(), point.scaled.y.value(), point.scale.value())
+}
+
+pub spec fn Bounds.holds_place(self, place: Place) -> Bool {
+  @holds_scaled(place.x, place.y, place.scale)
 }
 
 pub spec fn Bounds.holds_end(self, edge: Edge) -> Bool {

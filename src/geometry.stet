@@ -3,6 +3,7 @@ part proofs/geometry
 
 import big { Integer }
 import ./fraction { Fraction, Positive }
+import ./proofs/plane { Arrow, Pair, Shares }
 
 pub data Vector { x: Integer, y: Integer }
 
@@ -39,7 +40,11 @@ fn Vector.dot(self, other: Vector) -> Integer {
   @x.mul(other.x).add(@y.mul(other.y))
 }
 
-fn Vector.cross(self, other: Vector) -> Integer { @x.mul(other.y).sub(@y.mul(other.x)) }
+fn Vector.cross(self, other: Vector) -> Integer {
+  claim result.value() == @x.value() * other.y.value() - @y.value() * other.x.value()
+
+  @x.mul(other.y).sub(@y.mul(other.x))
+}
 
 // The point at `scaled / scale`. Both coordinates share one denominator.
 pub data Point { scaled: Vector, scale: Positive }
@@ -103,6 +108,8 @@ pub spec fn is_at(point: Point, edge: Edge, share: Share) -> Bool {
       == edge.start.scaled.y.value() * share.whole + edge.step.y.value() * share.part
 }
 
+pub spec fn Edge.ends_at(self, end: Point) -> Bool { is_at(end, self, Share { part: 1, whole: 1 }) }
+
 pub spec fn is_on(point: Point, edge: Edge) -> Bool {
   opaque
   any share: Share { share.is_valid() and is_at(point, edge, share) }
@@ -133,8 +140,81 @@ pub spec fn stays_clear(point: Point, edge: Edge, above: Int, below: Int) -> Boo
   }
 }
 
+// Any point at `(x / scale, y / scale)`, whether or not the program ever works it out.
+pub spec data Place { x: Int, y: Int, scale: Int }
+
+pub spec fn Point.place(self) -> Place {
+  Place { x: @scaled.x.value(), y: @scaled.y.value(), scale: @scale.value() }
+}
+
+pub spec fn Edge.at(self, share: Share) -> Place {
+  start = @start.place()
+  Place {
+    x: start.x * share.whole + @step.x.value() * share.part,
+    y: start.y * share.whole + @step.y.value() * share.part,
+    scale: start.scale * share.whole,
+  }
+}
+
+pub spec fn Place.is_same(self, other: Place) -> Bool {
+  @x * other.scale == other.x * @scale and @y * other.scale == other.y * @scale
+}
+
+// The squared distance between the two is at least `above / below`.
+pub spec fn Place.is_clear_of(self, other: Place, above: Int, below: Int) -> Bool {
+  opaque
+  above * ((@scale * other.scale) * (@scale * other.scale))
+    <= length_squared(@x * other.scale - other.x * @scale, @y * other.scale - other.y * @scale)
+      * below
+}
+
+// No place on one edge is at a squared distance of less than `above / below` from any on the other.
+pub spec fn edges_clear(first: Edge, second: Edge, above: Int, below: Int) -> Bool {
+  opaque
+  every a: Share {
+    every b: Share {
+      if a.is_valid() and b.is_valid() { first.at(a).is_clear_of(second.at(b), above, below) }
+    }
+  }
+}
+
+pub spec fn Edge.covers(self, place: Place) -> Bool {
+  opaque
+  any share: Share { share.is_valid() and @at(share).is_same(place) }
+}
+
+// The edges share a place, whether they cross, touch or run along each other.
+pub spec fn edges_meet(first: Edge, second: Edge) -> Bool {
+  opaque
+  any a: Share {
+    any b: Share {
+      a.is_valid() and b.is_valid() and first.at(a).is_same(second.at(b))
+    }
+  }
+}
+
+// This is positive to the left of the edge's line, and negative to the right.
+pub spec fn Edge.leftness(self, place: Place) -> Int {
+  opaque
+  start = @start.place()
+  @step.x.value() * (place.y * start.scale - start.y * place.scale)
+    - @step.y.value() * (place.x * start.scale - start.x * place.scale)
+}
+
+pub spec fn Edge.end_place(self) -> Place { @at(Share { part: 1, whole: 1 }) }
+
+// The other edge's ends are on opposite sides of this one's line.
+spec fn Edge.separates(self, other: Edge) -> Bool {
+  (from, to) = (@leftness(other.start.place()), @leftness(other.end_place()))
+  from < 0 < to or to < 0 < from
+}
+
+pub spec fn edges_cross(first: Edge, second: Edge) -> Bool {
+  first.separates(second) and second.separates(first)
+}
+
 pub fn Edge.end(self) -> Point {
-  claim is_at(result, self, Share { part: 1, whole: 1 })
+  claim @ends_at(result)
 
   Point { scaled: @start.scaled.plus(@step), scale: @start.scale }
 }
@@ -178,18 +258,34 @@ pub fn Edge.nearest_to(self, point: Point) -> Point {
 
 // Returns 1 if the point is to the left of the edge's line, -1 if it's to the right, and 0 if it's
 // on it.
-pub fn Edge.side_of(self, point: Point) -> Int { @step.cross(point.offset_from(@start)).sign() }
+pub fn Edge.side_of(self, point: Point) -> Int {
+  claim result == @leftness(point.place()).sign()
+
+  area = @step.cross(point.offset_from(@start))
+  prove area.value() == @leftness(point.place())
+  area.sign()
+}
 
 fn Edge.separates_ends_of(self, other: Edge) -> Bool {
+  claim result == @separates(other)
+
   @side_of(other.start) * @side_of(other.end()) < 0
 }
 
 // Returns the point where two edges pass through each other. Edges that only touch, or that run
 // along each other, don't cross: there an end of one is at no distance from the other.
 pub fn Edge.crossing(self, other: Edge) -> Point? {
+  claim (result is not none) == edges_cross(self, other)
+  claim if result is some(point) { @covers(point.place()) and other.covers(point.place()) }
+
   if not @separates_ends_of(other) or not other.separates_ends_of(self) { return none }
 
   along = other.start.offset_from(@start).cross(other.step)
   whole = @step.cross(other.step).mul(other.start.scale)
-  @point_at(Fraction { numerator: along.abs(), denominator: whole.abs() })
+  prove along.value() == other.leftness(@start.place())
+  prove whole.value() == other.leftness(@start.place()) - other.leftness(@end_place())
+  proof crossing_edges_meet(self, other)
+  point = @point_at(Fraction { numerator: along.abs(), denominator: whole.abs() })
+  prove point.place() == @at(crossing_share(self, other))
+  point
 }

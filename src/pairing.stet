@@ -1,9 +1,9 @@
 // Decides whether two things may be where they are, at the same time.
 import ./airport { Body, Clearance, Stand }
-import ./approach { Approach, both_clear, both_clear_by_less, closest }
+import ./approach { Approach, closest }
 import ./fraction { Fraction }
 import ./placement { Placement }
-import ./shape { Shape }
+import ./shape { Shape, outlines_clear, outlines_clear_by_less }
 
 // An aircraft on a stand, or an obstacle, which has no stand.
 pub data Occupant { name: Text, stand: Text?, clearance: Clearance, shape: Shape }
@@ -33,10 +33,10 @@ pub spec fn Pairing.has_room(self) -> Bool {
     and squared.numerator.value() >= @required * @required * squared.denominator.value()
 }
 
-// No corner of either is nearer to the other's outline than either one's clearance.
+// No place on one outline is nearer to the other than either one's clearance.
 pub spec fn keep_clearances(first: Occupant, second: Occupant) -> Bool {
-  both_clear(first.shape, second.shape, first.clearance * first.clearance, 1)
-    and both_clear(first.shape, second.shape, second.clearance * second.clearance, 1)
+  outlines_clear(first.shape, second.shape, first.clearance * first.clearance, 1)
+    and outlines_clear(first.shape, second.shape, second.clearance * second.clearance, 1)
 }
 
 // Returns none if the two aren't nearby, and then they're allowed.
@@ -74,12 +74,12 @@ proof fn larger_is_enough(first: Occupant, second: Occupant, above: Int, below: 
   spec (least, most) =
     (min(first.clearance, second.clearance), max(first.clearance, second.clearance))
   spec is_enough =
-    both_clear(first.shape, second.shape, above, below) and most * most * below <= above
+    outlines_clear(first.shape, second.shape, above, below) and most * most * below <= above
   claim if is_enough { keep_clearances(first, second) }
 
   if is_enough {
     product_grows(least, least, most, most)
-    both_clear_by_less(first.shape, second.shape, above, below, most * most)
+    outlines_clear_by_less(first.shape, second.shape, above, below, most * most)
   }
 }
 

@@ -1,6 +1,8 @@
 // An outline at its place on the airport.
+part proofs/shape
+
 import ./bounds { Bounds, larger_box_holds }
-import ./geometry { Edge, Point, Share, is_at }
+import ./geometry { Edge, Place, Point, edges_clear, edges_cross }
 import ./outline { Outline }
 import ./placement { Placement }
 
@@ -14,9 +16,32 @@ pub type Side {
 
 pub type Shape { pub readonly sides: List<Side>, pub readonly bounds: Bounds } where sides.size > 0
   claim every side in @sides { @bounds.encloses(side.bounds) }
+  // The sides make a closed ring.
+  claim every i in 0..@sides.size {
+    @sides[i].edge.ends_at(@sides[(i + 1) % @sides.size].edge.start)
+  }
+
+// The place is on the outline itself.
+pub spec fn Shape.passes_through(self, place: Place) -> Bool {
+  any side in @sides { side.edge.covers(place) }
+}
+
+// No place on one outline is at a squared distance of less than `above / below` from any place on
+// the other.
+pub spec fn outlines_clear(first: Shape, second: Shape, above: Int, below: Int) -> Bool {
+  every side in first.sides {
+    every other in second.sides { edges_clear(side.edge, other.edge, above, below) }
+  }
+}
+
+pub spec fn outlines_cross(first: Shape, second: Shape) -> Bool {
+  any side in first.sides {
+    any other in second.sides { edges_cross(side.edge, other.edge) }
+  }
+}
 
 pub spec fn Side.joins(self, start: Point, end: Point) -> Bool {
-  @edge.start == start and is_at(end, @edge, Share { part: 1, whole: 1 })
+  @edge.start == start and @edge.ends_at(end)
 }
 
 pub fn Shape.new(outline: Outline, placement: Placement) -> Shape {
@@ -60,6 +85,12 @@ fn Side.between(start: Point, end: Point) -> Side {
 
 // Returns a point where the two outlines pass through each other.
 pub fn Shape.crossing(self, other: Shape) -> Point? {
+  claim (result is not none) == outlines_cross(self, other)
+  claim if result is some(point) {
+    @passes_through(point.place()) and other.passes_through(point.place())
+  }
+
+  proof crossings_overlap(self, other)
   for side in @sides {
     if not side.bounds.overlaps(other.bounds) { continue }
     for other_side in other.sides {

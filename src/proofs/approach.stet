@@ -22,7 +22,19 @@ proof fn far_side_is_cleared(search: Search, corner: Side, side: Side, around: B
   geometry.clear_by_less(corner.edge.start, side.edge, gap, 1, above, below)
 }
 
-proof fn far_shapes_clear(from: Shape, to: Shape, squared: Int) {
+proof fn far_shapes_clear(first: Shape, second: Shape, squared: Int) {
+  require gap_squared(first.bounds, second.bounds) >= squared > 0
+  claim outlines_clear(first, second, squared, 1)
+
+  prove not first.bounds.overlaps(second.bounds)
+
+  shape.crossings_overlap(first, second)
+  far_corners_clear(first, second, squared)
+  far_corners_clear(second, first, squared)
+  corners_are_enough(first, second, squared, 1)
+}
+
+proof fn far_corners_clear(from: Shape, to: Shape, squared: Int) {
   require gap_squared(from.bounds, to.bounds) >= squared
   claim corners_clear(from, to, squared, 1)
 
@@ -42,15 +54,24 @@ proof fn far_shapes_clear(from: Shape, to: Shape, squared: Int) {
   }
 }
 
-pub proof fn both_clear_by_less(first: Shape, second: Shape, above: Int, below: Int, less: Int) {
-  require both_clear(first, second, above, below), below > 0, less * below <= above
-  claim both_clear(first, second, less, 1)
+// Where no edges cross, no two places on the outlines are nearer than some corner is to an edge.
+proof fn corners_are_enough(first: Shape, second: Shape, above: Int, below: Int) {
+  require not outlines_cross(first, second), below > 0
+  require corners_clear(first, second, above, below), corners_clear(second, first, above, below)
+  claim outlines_clear(first, second, above, below)
 
-  prove every point: Point {
-    every edge: Edge {
-      if stays_clear(point, edge, above, below) { stays_clear(point, edge, less, 1) }
+  prove every i in 0..first.sides.size {
+    every j in 0..second.sides.size {
+      geometry.edges_clear(first.sides[i].edge, second.sides[j].edge, above, below)
     }
   } by {
-    geometry.clear_by_less(point, edge, above, below, less, 1)
+    geometry.ends_clear_edges(
+      first.sides[i].edge,
+      first.sides[(i + 1) % first.sides.size].edge.start,
+      second.sides[j].edge,
+      second.sides[(j + 1) % second.sides.size].edge.start,
+      above,
+      below,
+    )
   }
 }

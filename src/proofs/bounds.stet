@@ -102,3 +102,58 @@ proof fn square_of_gap(ahead: Int, behind: Int, scale: Int, offset: Int) {
 
   product_grows(gap * scale, gap * scale, -offset, -offset)
 }
+
+// A box around both ends of an edge holds all of it.
+pub proof fn box_holds_share(box: Bounds, edge: Edge, share: Share) {
+  require box.holds(edge.start), box.holds_end(edge), share.is_valid()
+  claim box.holds_place(edge.at(share))
+
+  (start, step) = (edge.start.place(), edge.step)
+  stays_between(box.west, box.east, start.x, step.x.value(), start.scale, share)
+  stays_between(box.south, box.north, start.y, step.y.value(), start.scale, share)
+}
+
+proof fn stays_between(low: Int, high: Int, start: Int, step: Int, scale: Int, share: Share) {
+  require low * scale <= start <= high * scale, low * scale <= start + step <= high * scale
+  require share.is_valid()
+  claim low * (scale * share.whole)
+    <= start * share.whole + step * share.part
+    <= high * (scale * share.whole)
+}
+
+proof fn boxes_overlap(a: Bounds, in_a: Place, b: Bounds, in_b: Place) {
+  require a.holds_place(in_a),
+    b.holds_place(in_b),
+    in_a.is_same(in_b),
+    in_a.scale > 0,
+    in_b.scale > 0
+  claim a.overlaps(b)
+
+  ranges_overlap(a.west, in_a.x, in_a.scale, b.east, in_b.x, in_b.scale)
+  ranges_overlap(b.west, in_b.x, in_b.scale, a.east, in_a.x, in_a.scale)
+  ranges_overlap(a.south, in_a.y, in_a.scale, b.north, in_b.y, in_b.scale)
+  ranges_overlap(b.south, in_b.y, in_b.scale, a.north, in_a.y, in_a.scale)
+}
+
+proof fn ranges_overlap(low: Int, a: Int, a_scale: Int, high: Int, b: Int, b_scale: Int) {
+  require a_scale > 0,
+    b_scale > 0,
+    a * b_scale == b * a_scale,
+    low * a_scale <= a,
+    b <= high * b_scale
+  claim low <= high
+}
+
+pub proof fn crossing_needs_overlap(a: Bounds, first: Edge, b: Bounds, second: Edge) {
+  require a.holds(first.start), a.holds_end(first), b.holds(second.start), b.holds_end(second)
+  claim if geometry.edges_cross(first, second) { a.overlaps(b) }
+
+  if geometry.edges_cross(first, second) {
+    (on_first, on_second) =
+      (geometry.crossing_share(first, second), geometry.crossing_share(second, first))
+    geometry.crossing_edges_meet(first, second)
+    box_holds_share(a, first, on_first)
+    box_holds_share(b, second, on_second)
+    boxes_overlap(a, first.at(on_first), b, second.at(on_second))
+  }
+}

@@ -132,3 +132,212 @@ pub proof fn clear_by_less(
   require below > 0, less_below > 0, less_above * below <= above * less_below
   claim stays_clear(point, edge, less_above, less_below)
 }
+
+// The two edges over one denominator, which is the product of their scales.
+spec fn pair_of(first: Edge, second: Edge) -> Pair {
+  Pair {
+    start: Arrow { x: offset_x(first.start, second.start), y: offset_y(first.start, second.start) },
+    first: first.arrow().times(second.start.scale.value()),
+    second: second.arrow().times(first.start.scale.value()),
+  }
+}
+
+spec fn Edge.arrow(self) -> Arrow { Arrow { x: @step.x.value(), y: @step.y.value() } }
+
+proof fn sides_in_pair(first: Edge, second: Edge) {
+  claim pair_of(first, second).straddles() == second.separates(first)
+
+  (from, to) = (second.leftness(first.start.place()), second.leftness(first.end_place()))
+  (pair, scale) = (pair_of(first, second), first.start.scale.value())
+  prove plane.cross(pair.second, pair.start) == from * scale
+  prove plane.cross(pair.second, pair.start.plus(pair.first)) == to * scale
+}
+
+// If two edges don't cross, and the four ends stay clear, then so does all the rest.
+pub proof fn ends_clear_edges(
+  first: Edge,
+  first_end: Point,
+  second: Edge,
+  second_end: Point,
+  above: Int,
+  below: Int,
+) {
+  require first.ends_at(first_end), second.ends_at(second_end)
+  require not edges_cross(first, second), below > 0
+  require stays_clear(first.start, second, above, below),
+    stays_clear(first_end, second, above, below)
+  require stays_clear(second.start, first, above, below),
+    stays_clear(second_end, first, above, below)
+  claim edges_clear(first, second, above, below)
+
+  pair = pair_of(first, second)
+  scaled = above * scale_squared(first.start, second.start)
+  prove pair_of(second, first) == pair.swapped()
+  sides_in_pair(first, second)
+  sides_in_pair(second, first)
+  prove every at: Shares {
+    if at.is_valid() and at.has_end() { pair.is_clear(at, scaled, below) }
+  } by {
+    if at.first == 0 or at.first == at.whole {
+      end_is_clear(
+        first,
+        if at.first == 0 { first.start } else { first_end },
+        second,
+        at,
+        above,
+        below,
+      )
+    } else {
+      end_is_clear(
+        second,
+        if at.second == 0 { second.start } else { second_end },
+        first,
+        at.swapped(),
+        above,
+        below,
+      )
+      prove scale_squared(second.start, first.start) == scale_squared(first.start, second.start)
+      plane.swapping_keeps_distance(pair, at, scaled, below)
+    }
+  }
+
+  prove every a: Share {
+    every b: Share {
+      if a.is_valid() and b.is_valid() { first.at(a).is_clear_of(second.at(b), above, below) }
+    }
+  } by {
+    plane.ends_are_nearest(pair, shares_of(a, b), scaled, below)
+    distance_in_pair(first, a, second, b, above, below)
+  }
+}
+
+spec fn shares_of(a: Share, b: Share) -> Shares {
+  Shares { first: a.part * b.whole, second: b.part * a.whole, whole: a.whole * b.whole }
+}
+
+proof fn distance_in_pair(first: Edge, a: Share, second: Edge, b: Share, above: Int, below: Int) {
+  claim first.at(a).is_clear_of(second.at(b), above, below) == pair_of(first, second)
+    .is_clear(shares_of(a, b), above * scale_squared(first.start, second.start), below)
+
+  (from, to) = (first.at(a), second.at(b))
+  offset = pair_of(first, second).offset(shares_of(a, b))
+  prove offset.x == from.x * to.scale - to.x * from.scale
+  prove offset.y == from.y * to.scale - to.y * from.scale
+  prove plane.dot(offset, offset)
+    == length_squared(from.x * to.scale - to.x * from.scale, from.y * to.scale - to.y * from.scale)
+  regroup(
+    above,
+    first.start.scale.value() * second.start.scale.value(),
+    a.whole * b.whole,
+    from.scale * to.scale,
+  )
+}
+
+proof fn regroup(above: Int, scale: Int, whole: Int, both: Int) {
+  require both == scale * whole
+  claim above * (both * both) == (above * (scale * scale)) * (whole * whole)
+}
+
+proof fn end_is_clear(first: Edge, end: Point, second: Edge, at: Shares, above: Int, below: Int) {
+  require at.is_valid(), stays_clear(end, second, above, below)
+  require (at.first == 0 and end == first.start) or (at.first == at.whole and first.ends_at(end))
+  claim pair_of(first, second).is_clear(at, above * scale_squared(first.start, second.start), below)
+
+  share = Share { part: at.second, whole: at.whole }
+  offset = pair_of(first, second).offset(at)
+  prove above * scale_squared_at(end, second, share)
+    <= offset_squared_at(end, second, share) * below
+  prove offset.x
+    == offset_x(end, second.start) * at.whole
+      - second.step.x.value() * end.scale.value() * at.second
+  prove offset.y
+    == offset_y(end, second.start) * at.whole
+      - second.step.y.value() * end.scale.value() * at.second
+  prove offset_squared_at(end, second, share) == length_squared(offset.x, offset.y)
+}
+
+// How far along the first edge it meets the second's line.
+pub spec fn crossing_share(first: Edge, second: Edge) -> Share {
+  (from, to) = (second.leftness(first.start.place()), second.leftness(first.end_place()))
+  Share { part: from.abs(), whole: (from - to).abs() }
+}
+
+// The other edge comes up to this one's line or passes it, and doesn't lie along it.
+pub spec fn Edge.is_reached_by(self, other: Edge) -> Bool {
+  (from, to) = (@leftness(other.start.place()), @leftness(other.end_place()))
+  from != to and (from <= 0 <= to or to <= 0 <= from)
+}
+
+pub proof fn crossing_edges_meet(first: Edge, second: Edge) {
+  require first.is_reached_by(second), second.is_reached_by(first)
+
+  spec (a, b) = (crossing_share(first, second), crossing_share(second, first))
+  claim a.is_valid() and b.is_valid() and first.at(a).is_same(second.at(b))
+  claim edges_meet(first, second)
+
+  (from, to) = (second.leftness(first.start.place()), second.leftness(first.end_place()))
+  (other_from, other_to) =
+    (first.leftness(second.start.place()), first.leftness(second.end_place()))
+  signed_a = Share { part: from, whole: from - to }
+  signed_b = Share { part: other_from, whole: other_from - other_to }
+  lines_meet(first, signed_a, second, signed_b)
+  signs_dont_matter(first, signed_a, a, second.at(signed_b))
+  signs_dont_matter(second, signed_b, b, first.at(a))
+}
+
+proof fn lines_meet(first: Edge, a: Share, second: Edge, b: Share) {
+  require a.part == second.leftness(first.start.place()),
+    a.whole == a.part - second.leftness(first.end_place())
+  require b.part == first.leftness(second.start.place()),
+    b.whole == b.part - first.leftness(second.end_place())
+  claim first.at(a).is_same(second.at(b))
+
+  (from, to) = (first.start.place(), second.start.place())
+  (u, v) = (first.arrow(), second.arrow())
+  gap = pair_of(first, second).start
+  prove a.part == plane.cross(v, gap) and a.whole == plane.cross(u, v) * to.scale
+  prove b.part == plane.cross(gap, u) and b.whole == plane.cross(v, u) * from.scale
+  same_along_axis(from.x, u.x, from.scale, a, to.x, v.x, to.scale, b, plane.cross(u, v))
+  same_along_axis(from.y, u.y, from.scale, a, to.y, v.y, to.scale, b, plane.cross(u, v))
+}
+
+proof fn same_along_axis(
+  from: Int,
+  u: Int,
+  from_scale: Int,
+  a: Share,
+  to: Int,
+  v: Int,
+  to_scale: Int,
+  b: Share,
+  turn: Int,
+) {
+  require a.whole == turn * to_scale, b.whole == -turn * from_scale
+  require (from * to_scale - to * from_scale) * turn + u * a.part + v * b.part == 0
+  claim (from * a.whole + u * a.part) * (to_scale * b.whole)
+    == (to * b.whole + v * b.part) * (from_scale * a.whole)
+}
+
+proof fn signs_dont_matter(edge: Edge, signed: Share, share: Share, place: Place) {
+  require edge.at(signed).is_same(place)
+  require share == signed or share == Share { part: -signed.part, whole: -signed.whole }
+  claim edge.at(share).is_same(place)
+}
+
+pub proof fn edges_clear_by_less(first: Edge, second: Edge, above: Int, below: Int, less: Int) {
+  require edges_clear(first, second, above, below), below > 0, less * below <= above
+  claim edges_clear(first, second, less, 1)
+
+  prove every a: Share {
+    every b: Share {
+      if a.is_valid() and b.is_valid() { first.at(a).is_clear_of(second.at(b), less, 1) }
+    }
+  } by {
+    place_clear_by_less(first.at(a), second.at(b), above, below, less)
+  }
+}
+
+proof fn place_clear_by_less(from: Place, to: Place, above: Int, below: Int, less: Int) {
+  require from.is_clear_of(to, above, below), below > 0, less * below <= above
+  claim from.is_clear_of(to, less, 1)
+}
