@@ -213,6 +213,16 @@ pub spec fn edges_cross(first: Edge, second: Edge) -> Bool {
   first.separates(second) and second.separates(first)
 }
 
+pub spec fn Place.is_north_of(self, other: Place) -> Bool { @y * other.scale > other.y * @scale }
+
+// A ray that goes east from the place passes through this edge. An end that's level with the place
+// counts as south of it.
+pub spec fn Edge.is_east_of(self, place: Place) -> Bool {
+  (starts_north, ends_north) = (@start.place().is_north_of(place), @end_place().is_north_of(place))
+  starts_north != ends_north
+    and if ends_north { @leftness(place) > 0 } else { @leftness(place) < 0 }
+}
+
 pub fn Edge.end(self) -> Point {
   claim @ends_at(result)
 

@@ -26,6 +26,12 @@ pub spec fn Shape.passes_through(self, place: Place) -> Bool {
   any side in @sides { side.edge.covers(place) }
 }
 
+// The place is inside the outline: a ray from it passes through an odd number of sides.
+pub spec fn Shape.surrounds(self, place: Place) -> Bool {
+  opaque
+  @sides.count(side => side.edge.is_east_of(place)) % 2 == 1
+}
+
 // No place on one outline is at a squared distance of less than `above / below` from any place on
 // the other.
 pub spec fn outlines_clear(first: Shape, second: Shape, above: Int, below: Int) -> Bool {
@@ -105,20 +111,35 @@ pub fn Shape.crossing(self, other: Shape) -> Point? {
 // Returns a point of `inner` if all of it lies inside this shape. The two outlines mustn't meet, so
 // that one corner answers for the rest.
 pub fn Shape.surrounded_point(self, inner: Shape) -> Point? {
+  claim (result is not none) == @surrounds(inner.sides[0].edge.start.place())
+
   corner = inner.sides[0]
-  if not @bounds.overlaps(corner.start_bounds) { return none }
+  spec place = corner.edge.start.place()
+  if not @bounds.overlaps(corner.start_bounds) {
+    proof outside_of_box(self, corner.start_bounds, place)
+    return none
+  }
 
   ray = Bounds { ..corner.start_bounds, east: @bounds.east }
+  prove every side in @sides {
+    if side.edge.is_east_of(place) { side.bounds.overlaps(ray) }
+  } by {
+    bounds.ray_and_box(corner.start_bounds, place, side.bounds, side.edge)
+  }
+
   crossings = @sides.count(side => {
     side.bounds.overlaps(ray) and passes_east_of(side.edge, corner.edge.start)
   })
 
+  prove crossings == @sides.count(side => side.edge.is_east_of(place))
   if crossings % 2 == 1 { corner.edge.start } else { none }
 }
 
 // An end that's level with the point counts as south of it, so a ray through a corner is counted
 // once where the outline passes it, and twice or not at all where the outline turns back.
 fn passes_east_of(edge: Edge, point: Point) -> Bool {
+  claim result == edge.is_east_of(point.place())
+
   starts_north = point.y().is_below(edge.start.y())
   ends_north = point.y().is_below(edge.end().y())
   starts_north != ends_north and edge.side_of(point) == if ends_north { 1 } else { -1 }

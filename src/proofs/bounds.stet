@@ -157,3 +157,40 @@ pub proof fn crossing_needs_overlap(a: Bounds, first: Edge, b: Bounds, second: E
     boxes_overlap(a, first.at(on_first), b, second.at(on_second))
   }
 }
+
+// What a box around a place and one around an edge tell of a ray that goes east from the place.
+pub proof fn ray_and_box(around: Bounds, place: Place, box: Bounds, edge: Edge) {
+  require around.holds_place(place), place.scale > 0, box.holds(edge.start), box.holds_end(edge)
+
+  spec (start, end) = (edge.start.place(), edge.end_place())
+  claim box.west <= box.east
+  claim if edge.is_east_of(place) {
+    box.south <= around.north and around.south <= box.north and around.west <= box.east
+  }
+
+  claim if around.east < box.west {
+    edge.is_east_of(place) == (start.is_north_of(place) != end.is_north_of(place))
+  }
+
+  ordered_by_boxes(around, place, box, start)
+  ordered_by_boxes(around, place, box, end)
+  geometry.ray_and_ends(edge, place)
+}
+
+proof fn ordered_by_boxes(around: Bounds, place: Place, box: Bounds, end: Place) {
+  require around.holds_place(place), box.holds_place(end), place.scale > 0, end.scale > 0
+  claim if around.north < box.south { end.is_north_of(place) }
+  claim if box.north < around.south { not end.is_north_of(place) }
+  claim if around.east < box.west { end.is_east_of(place) }
+  claim if box.east < around.west { not end.is_east_of(place) }
+
+  ordered_by_ranges(place.y, place.scale, around.north, box.south, end.y, end.scale)
+  ordered_by_ranges(end.y, end.scale, box.north, around.south, place.y, place.scale)
+  ordered_by_ranges(place.x, place.scale, around.east, box.west, end.x, end.scale)
+  ordered_by_ranges(end.x, end.scale, box.east, around.west, place.x, place.scale)
+}
+
+proof fn ordered_by_ranges(a: Int, a_scale: Int, high: Int, low: Int, b: Int, b_scale: Int) {
+  require a_scale > 0, b_scale > 0, a <= high * a_scale, low * b_scale <= b
+  claim if high < low { a * b_scale < b * a_scale }
+}

@@ -341,3 +341,25 @@ proof fn place_clear_by_less(from: Place, to: Place, above: Int, below: Int, les
   require from.is_clear_of(to, above, below), below > 0, less * below <= above
   claim from.is_clear_of(to, less, 1)
 }
+
+pub spec fn Place.is_east_of(self, other: Place) -> Bool { @x * other.scale > other.x * @scale }
+
+// The way to another place, multiplied by both of their scales.
+spec fn Place.way_to(self, other: Place) -> Arrow {
+  Arrow { x: other.x * @scale - @x * other.scale, y: other.y * @scale - @y * other.scale }
+}
+
+pub proof fn ray_and_ends(edge: Edge, place: Place) {
+  require place.scale > 0
+
+  spec (start, end) = (edge.start.place(), edge.end_place())
+  claim if edge.is_east_of(place) { start.is_east_of(place) or end.is_east_of(place) }
+  claim if start.is_east_of(place) and end.is_east_of(place) {
+    edge.is_east_of(place) == (start.is_north_of(place) != end.is_north_of(place))
+  }
+
+  (from, to) = (place.way_to(start), place.way_to(end))
+  plane.same_sign(plane.cross(from, to), edge.leftness(place), place.scale)
+  plane.turn_across_ray(from, to)
+  plane.turn_across_ray(to, from)
+}

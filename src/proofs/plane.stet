@@ -207,3 +207,15 @@ proof fn shorter_is_clear(
   mul_monotonic(dot(near, near), dot(far.times(factor), far.times(factor)), below)
   cancel(above * (whole * whole), dot(far, far) * below, factor * factor)
 }
+
+pub proof fn same_sign(scaled: Int, number: Int, factor: Int) {
+  require scaled == number * factor, factor > 0
+  claim (scaled > 0) == (number > 0) and (scaled < 0) == (number < 0)
+}
+
+// Seen from (0, 0), an edge that rises past it turns left if it's all to the east, and not if it's
+// all to the west.
+pub proof fn turn_across_ray(from: Arrow, to: Arrow) {
+  claim if from.y <= 0 < to.y and from.x > 0 and to.x > 0 { cross(from, to) > 0 }
+  claim if from.y <= 0 < to.y and from.x <= 0 and to.x <= 0 { cross(from, to) <= 0 }
+}

@@ -26,3 +26,69 @@ pub proof fn outlines_clear_by_less(
     geometry.edges_clear_by_less(side.edge, other.edge, above, below, less)
   }
 }
+
+// Going round a ring, a mark on its corners changes an even number of times. So if two tests of a
+// side disagree just where the mark changes, both counts are even or both are odd.
+proof fn same_parity(
+  shape: Shape,
+  one: fn(Side) -> Bool,
+  other: fn(Side) -> Bool,
+  mark: fn(Place) -> Bool,
+) {
+  require every side in shape.sides {
+    (one(side) != other(side)) == (mark(side.edge.start.place()) != mark(side.edge.end_place()))
+  }
+
+  claim shape.sides.count(one) % 2 == shape.sides.count(other) % 2
+
+  parity_so_far(shape, shape.sides.size, one, other, mark)
+}
+
+proof fn parity_so_far(
+  shape: Shape,
+  done: Int,
+  one: fn(Side) -> Bool,
+  other: fn(Side) -> Bool,
+  mark: fn(Place) -> Bool,
+) {
+  spec sides = shape.sides
+
+  require 0 <= done <= sides.size
+  require every side in sides {
+    (one(side) != other(side)) == (mark(side.edge.start.place()) != mark(side.edge.end_place()))
+  }
+
+  claim (sides[..done].count(one) % 2 == sides[..done].count(other) % 2)
+    == (mark(sides[0].edge.start.place()) == mark(sides[done % sides.size].edge.start.place()))
+
+  if done > 0 {
+    parity_so_far(shape, done - 1, one, other, mark)
+    prove sides[done - 1].edge.end_place() == sides[done % sides.size].edge.start.place()
+  }
+}
+
+// A shape surrounds nothing that's outside its box.
+proof fn outside_of_box(shape: Shape, around: Bounds, place: Place) {
+  require around.holds_place(place), place.scale > 0, not shape.bounds.overlaps(around)
+  claim not shape.surrounds(place)
+
+  if around.east < shape.bounds.west {
+    prove every side in shape.sides {
+      side.edge.is_east_of(place)
+        == (side.edge.start.place().is_north_of(place) != side.edge.end_place().is_north_of(place))
+    } by {
+      bounds.ray_and_box(around, place, side.bounds, side.edge)
+    }
+
+    same_parity(
+      shape,
+      side => side.edge.is_east_of(place),
+      _ => false,
+      end => end.is_north_of(place),
+    )
+  } else {
+    prove every side in shape.sides { not side.edge.is_east_of(place) } by {
+      bounds.ray_and_box(around, place, side.bounds, side.edge)
+    }
+  }
+}
