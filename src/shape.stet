@@ -2,7 +2,7 @@
 part proofs/shape
 
 import ./bounds { Bounds, larger_box_holds }
-import ./geometry { Edge, Place, Point, edges_clear, edges_cross }
+import ./geometry { Edge, Place, Point, Share, edges_clear, edges_cross, edges_meet }
 import ./outline { Outline }
 import ./placement { Placement }
 
@@ -30,6 +30,31 @@ pub spec fn Shape.passes_through(self, place: Place) -> Bool {
 pub spec fn Shape.surrounds(self, place: Place) -> Bool {
   opaque
   @sides.count(side => side.edge.is_east_of(place)) % 2 == 1
+}
+
+// Every place on this outline is inside the other one.
+pub spec fn Shape.is_inside(self, outer: Shape) -> Bool {
+  every side in @sides {
+    every share: Share {
+      if share.is_valid() { outer.surrounds(side.edge.at(share)) }
+    }
+  }
+}
+
+// No place on this outline is inside the other one.
+pub spec fn Shape.is_outside(self, other: Shape) -> Bool {
+  every side in @sides {
+    every share: Share {
+      if share.is_valid() { not other.surrounds(side.edge.at(share)) }
+    }
+  }
+}
+
+// The outlines share a place, whether they cross, touch or run along each other.
+pub spec fn outlines_meet(first: Shape, second: Shape) -> Bool {
+  any side in first.sides {
+    any other in second.sides { edges_meet(side.edge, other.edge) }
+  }
 }
 
 // No place on one outline is at a squared distance of less than `above / below` from any place on
@@ -112,7 +137,11 @@ pub fn Shape.crossing(self, other: Shape) -> Point? {
 // that one corner answers for the rest.
 pub fn Shape.surrounded_point(self, inner: Shape) -> Point? {
   claim (result is not none) == @surrounds(inner.sides[0].edge.start.place())
+  claim if not outlines_meet(inner, self) {
+    if result is none { inner.is_outside(self) } else { inner.is_inside(self) }
+  }
 
+  proof one_corner_answers(inner, self)
   corner = inner.sides[0]
   spec place = corner.edge.start.place()
   if not @bounds.overlaps(corner.start_bounds) {

@@ -18,9 +18,14 @@ pub spec fn Pair.swapped(self) -> Pair {
   Pair { start: @start.times(-1), first: @second, second: @first }
 }
 
+// How far to the left of the second edge the first one's ends are.
+pub spec fn Pair.start_turn(self) -> Int { cross(@second, @start) }
+
+pub spec fn Pair.end_turn(self) -> Int { cross(@second, @start.plus(@first)) }
+
 // The ends of the first edge are on opposite sides of the second's line.
 pub spec fn Pair.straddles(self) -> Bool {
-  (from, to) = (cross(@second, @start), cross(@second, @start.plus(@first)))
+  (from, to) = (@start_turn(), @end_turn())
   from < 0 < to or to < 0 < from
 }
 
@@ -122,7 +127,7 @@ spec fn is_between(number: Int, a: Int, b: Int) -> Bool { a <= number <= b or b 
 
 // This is 0 if the first edge's start is the nearer to the second's line, and 1 if its end is.
 spec fn Pair.lower_end(self) -> Int {
-  if cross(@second, @start).abs() <= cross(@second, @start.plus(@first)).abs() { 0 } else { 1 }
+  if @start_turn().abs() <= @end_turn().abs() { 0 } else { 1 }
 }
 
 // If the second place would overrun its edge, it reaches the end before the first does.
@@ -153,7 +158,7 @@ proof fn slide(pair: Pair, at: Shares, to: Shares, factor: Int, above: Int, belo
   prove 0 <= at.first * factor <= to.whole
   prove pair.is_clear(to, above, below)
 
-  (from, onto) = (cross(pair.second, pair.start), cross(pair.second, pair.start.plus(pair.first)))
+  (from, onto) = (pair.start_turn(), pair.end_turn())
   height_falls(from, onto, at.first * factor, to.first, to.whole)
   (far, near) = (pair.offset(at).times(factor), pair.offset(to))
   prove cross(pair.second, far) == height(from, onto, at.first * factor, to.whole)
@@ -218,4 +223,57 @@ pub proof fn same_sign(scaled: Int, number: Int, factor: Int) {
 pub proof fn turn_across_ray(from: Arrow, to: Arrow) {
   claim if from.y <= 0 < to.y and from.x > 0 and to.x > 0 { cross(from, to) > 0 }
   claim if from.y <= 0 < to.y and from.x <= 0 and to.x <= 0 { cross(from, to) <= 0 }
+}
+
+// An edge whose ends are this far to the left of a line comes up to it or passes it, and doesn't
+// lie along it.
+pub spec fn reaches(from: Int, to: Int) -> Bool {
+  from != to and (from <= 0 <= to or to <= 0 <= from)
+}
+
+// A corner is level with some of a path, and east of it. `left` is how far to the path's left it
+// is.
+pub spec fn is_swept(is_north_of_start: Bool, is_north_of_end: Bool, left: Int) -> Bool {
+  is_north_of_start != is_north_of_end and if is_north_of_start { left < 0 } else { left > 0 }
+}
+
+// An edge from height 0 to `top` is east of a place at height `y` that's `left` to its left.
+spec fn is_east(top: Int, y: Int, left: Int) -> Bool {
+  (0 > y) != (top > y) and if top > y { left > 0 } else { left < 0 }
+}
+
+// The first edge is a path, and the second is a side that it doesn't meet.
+pub proof fn ray_changes_at_ends(pair: Pair) {
+  spec (from, to, top) = (pair.start.y, pair.start.y + pair.first.y, pair.second.y)
+  spec (p, q) = (pair.start_turn(), pair.end_turn())
+  spec (a, b) = (pair.swapped().start_turn(), pair.swapped().end_turn())
+
+  require not (reaches(p, q) and reaches(a, b))
+
+  claim (is_east(top, from, p) != is_east(top, to, q))
+    == (is_swept(0 > from, 0 > to, a) != is_swept(top > from, top > to, b))
+
+  by_signs(from, to, top, p, q, a, b)
+}
+
+// The four turns are the weights by which the four ends balance. Measured from the height of each
+// end in turn, that leaves three products whose signs can't all agree.
+proof fn by_signs(from: Int, to: Int, top: Int, p: Int, q: Int, a: Int, b: Int) {
+  require q - p == a - b, q * from - p * to - a * top == 0
+  require not (reaches(p, q) and reaches(a, b))
+  claim (is_east(top, from, p) != is_east(top, to, q))
+    == (is_swept(0 > from, 0 > to, a) != is_swept(top > from, top > to, b))
+
+  balance(q, from, -p, to, -a, top)
+  balance(q, from - top, -p, to - top, -b, top)
+  balance(-p, to - from, -b, from, -a, top - from)
+  balance(q, from - to, -b, to, -a, top - to)
+}
+
+spec fn is_positive_product(a: Int, b: Int) -> Bool { (a > 0 and b > 0) or (a < 0 and b < 0) }
+
+proof fn balance(a: Int, x: Int, b: Int, y: Int, c: Int, z: Int) {
+  require a * x + b * y + c * z == 0
+  claim (is_positive_product(a, x) or is_positive_product(b, y) or is_positive_product(c, z))
+    == (is_positive_product(a, -x) or is_positive_product(b, -y) or is_positive_product(c, -z))
 }

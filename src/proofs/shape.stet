@@ -92,3 +92,60 @@ proof fn outside_of_box(shape: Shape, around: Bounds, place: Place) {
     }
   }
 }
+
+// An outline that never meets another is all inside it, or all outside.
+proof fn one_corner_answers(inner: Shape, outer: Shape) {
+  claim if not outlines_meet(inner, outer) {
+    if outer.surrounds(inner.sides[0].edge.start.place()) {
+      inner.is_inside(outer)
+    } else {
+      inner.is_outside(outer)
+    }
+  }
+
+  if outlines_meet(inner, outer) { return }
+  prove every i in 0..inner.sides.size {
+    every share: Share {
+      if share.is_valid() {
+        outer.surrounds(inner.sides[i].edge.at(share))
+          == outer.surrounds(inner.sides[0].edge.start.place())
+      }
+    }
+  } by {
+    corners_agree(inner, outer, i)
+    stays_on_its_side(inner.sides[i].edge, share, outer)
+  }
+}
+
+proof fn corners_agree(inner: Shape, outer: Shape, i: Int) {
+  require not outlines_meet(inner, outer), 0 <= i < inner.sides.size
+  claim outer.surrounds(inner.sides[i].edge.start.place())
+    == outer.surrounds(inner.sides[0].edge.start.place())
+
+  if i > 0 {
+    corners_agree(inner, outer, i - 1)
+    prove inner.sides[i - 1].edge.end_place() == inner.sides[i].edge.start.place()
+    stays_on_its_side(inner.sides[i - 1].edge, Share { part: 1, whole: 1 }, outer)
+  }
+}
+
+// There's no way into an outline or out of it along a straight path that doesn't meet it.
+pub proof fn stays_on_its_side(path: Edge, share: Share, shape: Shape) {
+  require share.is_valid(), every side in shape.sides { not edges_meet(path, side.edge) }
+  claim shape.surrounds(path.at(share)) == shape.surrounds(path.start.place())
+
+  (from, to) = (path.start.place(), path.at(share))
+  prove every side in shape.sides {
+    (side.edge.is_east_of(from) != side.edge.is_east_of(to))
+      == (path.sweeps(share, side.edge.start.place()) != path.sweeps(share, side.edge.end_place()))
+  } by {
+    geometry.ray_changes_at_corners(path, share, side.edge)
+  }
+
+  same_parity(
+    shape,
+    side => side.edge.is_east_of(from),
+    side => side.edge.is_east_of(to),
+    corner => path.sweeps(share, corner),
+  )
+}
