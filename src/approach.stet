@@ -3,10 +3,8 @@ part proofs/approach
 
 import ./bounds { Bounds, gap_squared }
 import ./fraction { Fraction, at_most }
-import ./geometry {
-  Edge, Point, is_on, offset_squared, scale_squared, squared_distance, stays_clear,
-}
-import ./shape { Shape, Side, outlines_clear, outlines_cross }
+import ./geometry { Edge, Point, offset_squared, scale_squared, squared_distance, stays_clear }
+import ./shape { Shape, Side, are_apart, outlines_clear, outlines_cross, outlines_meet }
 
 pub type Contact = apart | outlines_meet | inside
 
@@ -28,30 +26,48 @@ spec fn corners_clear(from: Shape, to: Shape, above: Int, below: Int) -> Bool {
   }
 }
 
-pub spec fn is_on_outline(point: Point, shape: Shape) -> Bool {
-  any side in shape.sides { point == side.edge.start or is_on(point, side.edge) }
-}
-
 // The points are on the two outlines, and `squared` is exactly the squared distance between them.
 pub spec fn Approach.is_between(self, first: Shape, second: Shape) -> Bool {
-  is_on_outline(@on_first, first)
-    and is_on_outline(@on_second, second)
+  first.passes_through(@on_first.place())
+    and second.passes_through(@on_second.place())
     and @squared.numerator.value() == offset_squared(@on_first, @on_second)
     and @squared.denominator.value() == scale_squared(@on_first, @on_second)
 }
 
+// Each kind of contact is reported only if it's true, and with points that show it.
+pub spec fn Approach.is_true_of(self, first: Shape, second: Shape) -> Bool {
+  (a, b) = (@on_first.place(), @on_second.place())
+  match @contact {
+    :apart => are_apart(first, second) and @is_between(first, second)
+    :outlines_meet => outlines_meet(first, second)
+      and first.passes_through(a)
+      and second.passes_through(b)
+      and a.is_same(b)
+    :inside => not outlines_meet(first, second)
+      and a == b
+      and (first.is_inside_at(second, a) or second.is_inside_at(first, a))
+  }
+}
+
 // Returns none if the shapes are at least `reach` apart.
 pub fn closest(first: Shape, second: Shape, reach: Reach) -> Approach? {
-  claim if result is none { outlines_clear(first, second, reach * reach, 1) }
+  claim if result is none {
+    are_apart(first, second) and outlines_clear(first, second, reach * reach, 1)
+  }
+
+  claim if result is some(found) {
+    found.is_true_of(first, second)
+      and (found.contact is :apart) == (found.squared.numerator.value() != 0)
+  }
+
+  // No two places on the outlines are nearer than the two that are found.
   claim if result is some(found) and found.contact is :apart {
-    found.is_between(first, second)
-      and found.squared.numerator.value() != 0
-      and outlines_clear(
-        first,
-        second,
-        found.squared.numerator.value(),
-        found.squared.denominator.value(),
-      )
+    outlines_clear(
+      first,
+      second,
+      found.squared.numerator.value(),
+      found.squared.denominator.value(),
+    )
   }
 
   if first.bounds.squared_gap(second.bounds) >= i128(reach) * reach {
@@ -59,7 +75,10 @@ pub fn closest(first: Shape, second: Shape, reach: Reach) -> Approach? {
     return none
   }
 
-  if first.crossing(second) is some(point) { return Approach.at(:outlines_meet, point) }
+  if first.crossing(second) is some(point) {
+    proof shape.shared_place_meets(first, point.place(), second, point.place())
+    return Approach.at(:outlines_meet, point)
+  }
 
   // Where no edges cross, one of the closest points of the outlines is a corner.
   var search = Search.within(reach)
@@ -71,8 +90,23 @@ pub fn closest(first: Shape, second: Shape, reach: Reach) -> Approach? {
     search.squared.numerator.value(),
     search.squared.denominator.value(),
   )
-  if search.squared.is_zero() { return search.best }
+  if search.squared.is_zero() {
+    proof if search.best is some(found) {
+      geometry.no_offset_is_same(found.on_first, found.on_second)
+      shape.shared_place_meets(first, found.on_first.place(), second, found.on_second.place())
+    }
 
+    return search.best
+  }
+
+  proof shape.clear_outlines_dont_meet(
+    first,
+    second,
+    search.squared.numerator.value(),
+    search.squared.denominator.value(),
+  )
+  proof geometry.covers_start(first.sides[0].edge)
+  proof geometry.covers_start(second.sides[0].edge)
   inside = first.surrounded_point(second) else second.surrounded_point(first)
   if inside is some(point) { Approach.at(:inside, point) } else { search.best }
 }
@@ -80,8 +114,10 @@ pub fn closest(first: Shape, second: Shape, reach: Reach) -> Approach? {
 // `squared` is the squared distance to beat, and `ceiling` is a whole number that's no smaller.
 type Search { best: Approach?, squared: Fraction, ceiling: i128 }
   claim @squared.numerator.value() <= @ceiling * @squared.denominator.value()
+  claim @squared.numerator.value() >= 0
   claim if @best is some(found) {
-    found.squared == @squared and (found.contact is :apart) == (@squared.numerator.value() != 0)
+    found.squared == @squared
+      and found.contact == if @squared.numerator.value() == 0 { :outlines_meet } else { :apart }
   }
 
 spec fn Search.clears(self, point: Point, edge: Edge) -> Bool {
@@ -119,6 +155,7 @@ fn Search.try_corners(edit self, from: Shape, to: Shape, is_reversed: Bool) {
       every side in to.sides { @clears(done.edge.start, side.edge) }
     }
 
+    proof geometry.covers_start(corner.edge)
     @try_corner(corner, to, is_reversed)
   }
 }
@@ -147,7 +184,7 @@ spec fn Search.is_from(self, corner: Point, to: Shape, is_reversed: Bool) -> Boo
 spec fn Search.is_from_edge(self, corner: Point, edge: Edge, is_reversed: Bool) -> Bool {
   @best is some(found)
     and corner == (if is_reversed { found.on_second } else { found.on_first })
-    and is_on(if is_reversed { found.on_first } else { found.on_second }, edge)
+    and edge.covers((if is_reversed { found.on_first } else { found.on_second }).place())
     and found.squared.numerator.value() == offset_squared(found.on_first, found.on_second)
     and found.squared.denominator.value() == scale_squared(found.on_first, found.on_second)
 }

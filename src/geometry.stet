@@ -110,11 +110,6 @@ pub spec fn is_at(point: Point, edge: Edge, share: Share) -> Bool {
 
 pub spec fn Edge.ends_at(self, end: Point) -> Bool { is_at(end, self, Share { part: 1, whole: 1 }) }
 
-pub spec fn is_on(point: Point, edge: Edge) -> Bool {
-  opaque
-  any share: Share { share.is_valid() and is_at(point, edge, share) }
-}
-
 // The squared distance from a point to the place that's this share of the way along an edge is
 // `offset_squared_at` over `scale_squared_at`.
 pub spec fn offset_squared_at(point: Point, edge: Edge, share: Share) -> Int {
@@ -244,7 +239,7 @@ fn Edge.point_at(self, share: Fraction) -> Point {
 
 // Returns the point of this edge that's nearest to `point`.
 pub fn Edge.nearest_to(self, point: Point) -> Point {
-  claim is_on(result, self)
+  claim @covers(result.place())
   claim stays_clear(point, self, offset_squared(point, result), scale_squared(point, result))
 
   along = point.offset_from(@start).dot(@step)

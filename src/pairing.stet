@@ -3,7 +3,7 @@ import ./airport { Body, Clearance, Stand }
 import ./approach { Approach, closest }
 import ./fraction { Fraction }
 import ./placement { Placement }
-import ./shape { Shape, outlines_clear, outlines_clear_by_less }
+import ./shape { Shape, are_apart, outlines_clear, outlines_clear_by_less }
 
 // An aircraft on a stand, or an obstacle, which has no stand.
 pub data Occupant { name: Text, stand: Text?, clearance: Clearance, shape: Shape }
@@ -39,17 +39,21 @@ pub spec fn keep_clearances(first: Occupant, second: Occupant) -> Bool {
     and outlines_clear(first.shape, second.shape, second.clearance * second.clearance, 1)
 }
 
+// This is the spec's whole rule for a pairing.
+pub spec fn may_coexist(first: Occupant, second: Occupant) -> Bool {
+  opaque
+  keep_clearances(first, second) and are_apart(first.shape, second.shape)
+}
+
 // Returns none if the two aren't nearby, and then they're allowed.
 pub fn measure(first: Occupant, second: Occupant, margin: Margin) -> Pairing? {
   claim if result is some(pairing) { pairing.required == max(first.clearance, second.clearance) }
   claim if result is none or (result is some(pairing) and pairing.has_room()) {
-    keep_clearances(first, second)
+    may_coexist(first, second)
   }
 
-  // So a refusal of two that are apart always names two real points that are too close.
-  claim if result is some(pairing) and pairing.approach.contact is :apart {
-    pairing.approach.is_between(first.shape, second.shape)
-  }
+  // So a refusal always names real points that are too close, or one that both cover.
+  claim if result is some(pairing) { pairing.approach.is_true_of(first.shape, second.shape) }
 
   required = max(first.clearance, second.clearance)
   found = closest(first.shape, second.shape, required + margin)

@@ -41,6 +41,11 @@ pub spec fn Shape.is_inside(self, outer: Shape) -> Bool {
   }
 }
 
+// It's inside the other, and this place on it is one that both cover.
+pub spec fn Shape.is_inside_at(self, outer: Shape, place: Place) -> Bool {
+  @is_inside(outer) and @passes_through(place) and outer.surrounds(place)
+}
+
 // No place on this outline is inside the other one.
 pub spec fn Shape.is_outside(self, other: Shape) -> Bool {
   every side in @sides {
@@ -55,6 +60,11 @@ pub spec fn outlines_meet(first: Shape, second: Shape) -> Bool {
   any side in first.sides {
     any other in second.sides { edges_meet(side.edge, other.edge) }
   }
+}
+
+// The outlines don't touch or cross, and no part of either is inside the other.
+pub spec fn are_apart(first: Shape, second: Shape) -> Bool {
+  not outlines_meet(first, second) and first.is_outside(second) and second.is_outside(first)
 }
 
 // No place on one outline is at a squared distance of less than `above / below` from any place on
@@ -137,6 +147,7 @@ pub fn Shape.crossing(self, other: Shape) -> Point? {
 // that one corner answers for the rest.
 pub fn Shape.surrounded_point(self, inner: Shape) -> Point? {
   claim (result is not none) == @surrounds(inner.sides[0].edge.start.place())
+  claim if result is some(point) { point == inner.sides[0].edge.start }
   claim if not outlines_meet(inner, self) {
     if result is none { inner.is_outside(self) } else { inner.is_inside(self) }
   }

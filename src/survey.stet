@@ -3,7 +3,7 @@ import parallel
 import ./airport { Airport, Clearance }
 import ./blocking { Conflicts }
 import ./bounds { Bounds }
-import ./pairing { Margin, Occupant, Pairing, is_conflict, keep_clearances, measure }
+import ./pairing { Margin, Occupant, Pairing, is_conflict, may_coexist, measure }
 
 // A nearby pairing, with the positions of its two occupants in the lists that were compared.
 pub data Encounter { first: Size, second: Size, pairing: Pairing }
@@ -11,10 +11,10 @@ pub data Encounter { first: Size, second: Size, pairing: Pairing }
 // The nearby pairings of two lists of occupants, and which of all their pairings conflict.
 pub data Comparison { encounters: List<Encounter>, conflicts: Conflicts }
 
-// Each pairing that this row of conflicts permits keeps both of its clearances.
+// Each pairing that this row of conflicts permits is one that the spec allows.
 pub spec fn is_safe(row: [Bool], occupant: Occupant, others: [Occupant]) -> Bool {
   row.size == others.size
-    and every j in 0..others.size { row[j] or keep_clearances(occupant, others[j]) }
+    and every j in 0..others.size { row[j] or may_coexist(occupant, others[j]) }
 }
 
 pub fn compare(first: [Occupant], second: [Occupant], margin: Margin) -> Comparison {

@@ -24,7 +24,7 @@ proof fn far_side_is_cleared(search: Search, corner: Side, side: Side, around: B
 
 proof fn far_shapes_clear(first: Shape, second: Shape, squared: Int) {
   require gap_squared(first.bounds, second.bounds) >= squared > 0
-  claim outlines_clear(first, second, squared, 1)
+  claim outlines_clear(first, second, squared, 1) and are_apart(first, second)
 
   prove not first.bounds.overlaps(second.bounds)
 
@@ -32,6 +32,9 @@ proof fn far_shapes_clear(first: Shape, second: Shape, squared: Int) {
   far_corners_clear(first, second, squared)
   far_corners_clear(second, first, squared)
   corners_are_enough(first, second, squared, 1)
+  shape.clear_outlines_dont_meet(first, second, squared, 1)
+  shape.far_shape_is_outside(first, second)
+  shape.far_shape_is_outside(second, first)
 }
 
 proof fn far_corners_clear(from: Shape, to: Shape, squared: Int) {

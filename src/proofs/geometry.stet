@@ -16,9 +16,10 @@ proof fn is_nearest(point: Point, edge: Edge, nearest: Point, best: Share) {
 
   require best.is_valid(), is_at(nearest, edge, best), is_best(x, y, step_x, step_y, scale, best)
 
-  claim is_on(nearest, edge)
+  claim edge.covers(nearest.place())
   claim stays_clear(point, edge, offset_squared(point, nearest), scale_squared(point, nearest))
 
+  prove edge.at(best).is_same(nearest.place())
   distance_at_share(point, edge, nearest, best)
   prove every share: Share {
     if share.is_valid() {
@@ -432,4 +433,75 @@ proof fn turns_in_pair(path: Edge, share: Share, side: Edge) {
 proof fn part_reaches_less(from: Int, end: Int, to: Int, share: Share) {
   require share.is_valid(), to == from * share.whole + (end - from) * share.part
   claim if plane.reaches(from, to) { plane.reaches(from, end) }
+}
+
+pub proof fn covers_start(edge: Edge) {
+  claim edge.covers(edge.start.place())
+
+  prove edge.at(Share { part: 0, whole: 1 }).is_same(edge.start.place())
+}
+
+pub proof fn no_offset_is_same(from: Point, to: Point) {
+  require offset_squared(from, to) == 0
+  claim from.place().is_same(to.place())
+
+  no_length(offset_x(from, to), offset_y(from, to))
+}
+
+proof fn no_length(x: Int, y: Int) {
+  require length_squared(x, y) == 0
+  claim x == 0 and y == 0
+}
+
+pub proof fn shared_place_meets(first: Edge, on_first: Place, second: Edge, on_second: Place) {
+  require on_first.is_same(on_second), on_first.scale > 0, on_second.scale > 0
+  require first.covers(on_first), second.covers(on_second)
+  claim edges_meet(first, second)
+
+  prove every a: Share {
+    every b: Share {
+      if a.is_valid()
+          and b.is_valid()
+          and first.at(a).is_same(on_first)
+          and second.at(b).is_same(on_second) {
+        first.at(a).is_same(second.at(b))
+      }
+    }
+  } by {
+    same_through(first.at(a), on_first, on_second)
+    same_through(first.at(a), on_second, second.at(b))
+  }
+}
+
+proof fn same_through(first: Place, middle: Place, last: Place) {
+  require first.is_same(middle), middle.is_same(last), middle.scale > 0
+  claim first.is_same(last)
+
+  equal_through(first.x, first.scale, middle.x, middle.scale, last.x, last.scale)
+  equal_through(first.y, first.scale, middle.y, middle.scale, last.y, last.scale)
+}
+
+proof fn equal_through(a: Int, a_scale: Int, b: Int, b_scale: Int, c: Int, c_scale: Int) {
+  require a * b_scale == b * a_scale, b * c_scale == c * b_scale, b_scale > 0
+  claim a * c_scale == c * a_scale
+
+  prove (a * c_scale - c * a_scale) * b_scale == 0
+}
+
+pub proof fn clear_edges_dont_meet(first: Edge, second: Edge, above: Int, below: Int) {
+  require edges_clear(first, second, above, below), above > 0
+  claim not edges_meet(first, second) and not edges_meet(second, first)
+
+  prove every a: Share {
+    every b: Share {
+      if a.is_valid() and b.is_valid() { not first.at(a).is_same(second.at(b)) }
+    }
+  } by {
+    clear_places_differ(first.at(a), second.at(b), above, below)
+  }
+}
+
+proof fn clear_places_differ(from: Place, to: Place, above: Int, below: Int) {
+  require from.is_clear_of(to, above, below), above > 0, from.scale > 0, to.scale > 0
+  claim not from.is_same(to)
 }

@@ -149,3 +149,46 @@ pub proof fn stays_on_its_side(path: Edge, share: Share, shape: Shape) {
     corner => path.sweeps(share, corner),
   )
 }
+
+pub proof fn shared_place_meets(first: Shape, on_first: Place, second: Shape, on_second: Place) {
+  require on_first.is_same(on_second), on_first.scale > 0, on_second.scale > 0
+  require first.passes_through(on_first), second.passes_through(on_second)
+  claim outlines_meet(first, second)
+
+  prove every side in first.sides {
+    every other in second.sides {
+      if side.edge.covers(on_first) and other.edge.covers(on_second) {
+        edges_meet(side.edge, other.edge)
+      }
+    }
+  } by {
+    geometry.shared_place_meets(side.edge, on_first, other.edge, on_second)
+  }
+}
+
+pub proof fn clear_outlines_dont_meet(first: Shape, second: Shape, above: Int, below: Int) {
+  require outlines_clear(first, second, above, below), above > 0
+  claim not outlines_meet(first, second) and not outlines_meet(second, first)
+
+  prove every side in first.sides {
+    every other in second.sides {
+      not edges_meet(side.edge, other.edge) and not edges_meet(other.edge, side.edge)
+    }
+  } by {
+    geometry.clear_edges_dont_meet(side.edge, other.edge, above, below)
+  }
+}
+
+pub proof fn far_shape_is_outside(inner: Shape, outer: Shape) {
+  require not outer.bounds.overlaps(inner.bounds)
+  claim inner.is_outside(outer)
+
+  prove every side in inner.sides {
+    every share: Share {
+      if share.is_valid() { not outer.surrounds(side.edge.at(share)) }
+    }
+  } by {
+    bounds.box_holds_share(side.bounds, side.edge, share)
+    outside_of_box(outer, side.bounds, side.edge.at(share))
+  }
+}
