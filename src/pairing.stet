@@ -48,9 +48,8 @@ pub spec fn may_coexist(first: Occupant, second: Occupant) -> Bool {
 // Returns none if the two aren't nearby, and then they're allowed.
 pub fn measure(first: Occupant, second: Occupant, margin: Margin) -> Pairing? {
   claim if result is some(pairing) { pairing.required == max(first.clearance, second.clearance) }
-  claim if result is none or (result is some(pairing) and pairing.has_room()) {
-    may_coexist(first, second)
-  }
+  claim (result is none or (result is some(pairing) and pairing.has_room()))
+    == may_coexist(first, second)
 
   // So a refusal always names real points that are too close, or one that both cover.
   claim if result is some(pairing) { pairing.approach.is_true_of(first.shape, second.shape) }
@@ -58,6 +57,7 @@ pub fn measure(first: Occupant, second: Occupant, margin: Margin) -> Pairing? {
   required = max(first.clearance, second.clearance)
   found = closest(first.shape, second.shape, required + margin)
   proof if found is some(near) {
+    approach.shows_conflict(near, first.shape, second.shape, required * required)
     larger_is_enough(
       first,
       second,

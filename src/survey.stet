@@ -11,21 +11,21 @@ pub data Encounter { first: Size, second: Size, pairing: Pairing }
 // The nearby pairings of two lists of occupants, and which of all their pairings conflict.
 pub data Comparison { encounters: List<Encounter>, conflicts: Conflicts }
 
-// Each pairing that this row of conflicts permits is one that the spec allows.
-pub spec fn is_safe(row: [Bool], occupant: Occupant, others: [Occupant]) -> Bool {
+// This row of conflicts marks just the pairings that the spec doesn't allow.
+pub spec fn is_right(row: [Bool], occupant: Occupant, others: [Occupant]) -> Bool {
   row.size == others.size
-    and every j in 0..others.size { row[j] or may_coexist(occupant, others[j]) }
+    and every j in 0..others.size { row[j] != may_coexist(occupant, others[j]) }
 }
 
 pub fn compare(first: [Occupant], second: [Occupant], margin: Margin) -> Comparison {
   claim result.conflicts.rows.size == first.size and result.conflicts.columns == second.size
-  claim every i in 0..first.size { is_safe(result.conflicts.rows[i], first[i], second) }
+  claim every i in 0..first.size { is_right(result.conflicts.rows[i], first[i], second) }
 
   var encounters = List<Encounter>(), rows = List<List<Bool>>()
   for i, occupant in first {
     var row = List<Bool>()
     for j, other in second {
-      invariant is_safe(row, occupant, second[..j])
+      invariant is_right(row, occupant, second[..j])
 
       measured = measure(occupant, other, margin)
       row.push(is_conflict(measured))

@@ -78,3 +78,20 @@ proof fn corners_are_enough(first: Shape, second: Shape, above: Int, below: Int)
     )
   }
 }
+
+// Shapes that are apart by a squared distance of `least` can't have given any nearer approach.
+pub proof fn shows_conflict(found: Approach, first: Shape, second: Shape, least: Int) {
+  require found.is_true_of(first, second)
+  claim if are_apart(first, second) and outlines_clear(first, second, least, 1) {
+    found.contact is :apart
+      and least * found.squared.denominator.value() <= found.squared.numerator.value()
+  }
+
+  if found.contact is :inside {
+    shape.inside_isnt_outside(first, second)
+    shape.inside_isnt_outside(second, first)
+  } else if found.contact is :apart and outlines_clear(first, second, least, 1) {
+    shape.places_are_clear(first, found.on_first.place(), second, found.on_second.place(), least)
+    geometry.clear_points(found.on_first, found.on_second, least)
+  }
+}

@@ -505,3 +505,61 @@ proof fn clear_places_differ(from: Place, to: Place, above: Int, below: Int) {
   require from.is_clear_of(to, above, below), above > 0, from.scale > 0, to.scale > 0
   claim not from.is_same(to)
 }
+
+pub proof fn places_are_clear(
+  first: Edge,
+  on_first: Place,
+  second: Edge,
+  on_second: Place,
+  least: Int,
+) {
+  require edges_clear(first, second, least, 1), first.covers(on_first), second.covers(on_second)
+  claim on_first.is_clear_of(on_second, least, 1)
+
+  prove every a: Share {
+    every b: Share {
+      if a.is_valid()
+          and b.is_valid()
+          and first.at(a).is_same(on_first)
+          and second.at(b).is_same(on_second) {
+        on_first.is_clear_of(on_second, least, 1)
+      }
+    }
+  } by {
+    same_is_as_clear(first.at(a), on_first, second.at(b), least)
+    same_is_as_clear(second.at(b), on_second, on_first, least)
+  }
+}
+
+// The claim has the two places the other way around, so that using it twice restores their order.
+proof fn same_is_as_clear(place: Place, same: Place, other: Place, least: Int) {
+  require place.is_same(same), place.scale > 0, place.is_clear_of(other, least, 1)
+  claim other.is_clear_of(same, least, 1)
+
+  (way, back) = (other.way_to(place), same.way_to(other))
+  prove way.x * same.scale == -back.x * place.scale and way.y * same.scale == -back.y * place.scale
+  rescale(way, place.scale, back, same.scale, other.scale, least)
+}
+
+proof fn rescale(way: Arrow, scale: Int, back: Arrow, back_scale: Int, other: Int, least: Int) {
+  require scale > 0, way.x * back_scale == -back.x * scale, way.y * back_scale == -back.y * scale
+  require least * ((scale * other) * (scale * other)) <= length_squared(way.x, way.y)
+  claim least * ((other * back_scale) * (other * back_scale)) <= length_squared(back.x, back.y)
+
+  same_lengths(way.x, way.y, back_scale, -back.x * scale, -back.y * scale)
+  mul_monotonic(
+    least * ((scale * other) * (scale * other)),
+    length_squared(way.x, way.y),
+    back_scale * back_scale,
+  )
+  plane.cancel(
+    least * ((other * back_scale) * (other * back_scale)),
+    length_squared(back.x, back.y),
+    scale * scale,
+  )
+}
+
+pub proof fn clear_points(from: Point, to: Point, least: Int) {
+  require from.place().is_clear_of(to.place(), least, 1)
+  claim least * scale_squared(from, to) <= offset_squared(from, to)
+}

@@ -192,7 +192,7 @@ proof fn smaller_square(small: Int, large: Int) {
   claim small * small <= large * large
 }
 
-proof fn cancel(a: Int, b: Int, factor: Int) {
+pub proof fn cancel(a: Int, b: Int, factor: Int) {
   require factor > 0, a * factor <= b * factor
   claim a <= b
 }

@@ -192,3 +192,32 @@ pub proof fn far_shape_is_outside(inner: Shape, outer: Shape) {
     outside_of_box(outer, side.bounds, side.edge.at(share))
   }
 }
+
+pub proof fn inside_isnt_outside(inner: Shape, outer: Shape) {
+  claim not (inner.is_inside(outer) and inner.is_outside(outer))
+
+  start = inner.sides[0].edge.at(Share { part: 0, whole: 1 })
+  prove if inner.is_inside(outer) { outer.surrounds(start) }
+}
+
+pub proof fn places_are_clear(
+  first: Shape,
+  on_first: Place,
+  second: Shape,
+  on_second: Place,
+  least: Int,
+) {
+  require outlines_clear(first, second, least, 1)
+  require first.passes_through(on_first), second.passes_through(on_second)
+  claim on_first.is_clear_of(on_second, least, 1)
+
+  prove every side in first.sides {
+    every other in second.sides {
+      if side.edge.covers(on_first) and other.edge.covers(on_second) {
+        on_first.is_clear_of(on_second, least, 1)
+      }
+    }
+  } by {
+    geometry.places_are_clear(side.edge, on_first, other.edge, on_second, least)
+  }
+}
