@@ -8,12 +8,20 @@ import ./shape { Shape, are_apart, outlines_clear, outlines_clear_by_less }
 // An aircraft on a stand, or an obstacle, which has no stand.
 pub data Occupant { name: Text, stand: Text?, clearance: Clearance, shape: Shape }
 
+pub spec fn Occupant.stands_for(self, body: Body, placement: Placement) -> Bool {
+  @name == body.name and @clearance == body.clearance and @shape.follows(body.outline, placement)
+}
+
 pub fn Occupant.parked(aircraft: Body, stand: Stand) -> Occupant {
+  claim result.stands_for(aircraft, stand.placement) and result.stand == stand.name
+
   shape = Shape(aircraft.outline, stand.placement)
   Occupant { name: aircraft.name, stand: stand.name, clearance: aircraft.clearance, shape }
 }
 
 pub fn Occupant.fixed(obstacle: Body) -> Occupant {
+  claim result.stands_for(obstacle, Placement.as_drawn()) and result.stand is none
+
   shape = Shape(obstacle.outline, Placement.as_drawn())
   Occupant { name: obstacle.name, stand: none, clearance: obstacle.clearance, shape }
 }

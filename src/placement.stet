@@ -1,7 +1,7 @@
 // Where an outline stands on the airport, and which way it faces.
 import big { Integer }
 import ./fraction { Fraction, Positive }
-import ./geometry { Point, Vector, length_squared, offset_squared, scale_squared }
+import ./geometry { Place, Point, Vector, length_squared, offset_squared, scale_squared }
 import ./outline { Corner }
 
 // A compass heading, clockwise from north, whose cosine and sine are `cos / scale` and
@@ -13,8 +13,15 @@ pub fn Heading.north() -> Heading {
   Heading { cos: Integer.from_int(1), sin: Integer.from_int(0), scale: Integer.from_int(1) }
 }
 
+pub spec fn Heading.has_ratios(self, cos: Fraction, sin: Fraction) -> Bool {
+  @cos.value() * cos.denominator.value() == cos.numerator.value() * @scale.value()
+    and @sin.value() * sin.denominator.value() == sin.numerator.value() * @scale.value()
+}
+
 // Returns none unless the squares add up to exactly 1. Anything else would stretch an aircraft.
 pub fn Heading.of(cos: Fraction, sin: Fraction) -> Heading? {
+  claim if result is some(heading) { heading.has_ratios(cos, sin) }
+
   // Smaller numbers make every later step faster, so an equal denominator isn't multiplied in.
   (north, east, scale) = if cos.denominator == sin.denominator {
     (cos.numerator, sin.numerator, cos.denominator)
@@ -36,16 +43,21 @@ pub data Placement { stop: Corner, heading: Heading }
 // Leaves an outline where it's drawn.
 pub fn Placement.as_drawn() -> Placement { Placement { stop: (0, 0), heading: Heading.north() } }
 
+pub proof fn stays_as_drawn(corner: Corner) {
+  claim Placement.as_drawn().place_of(corner) == Place { x: corner.0, y: corner.1, scale: 1 }
+}
+
+pub spec fn Placement.place_of(self, corner: Corner) -> Place {
+  (cos, sin, scale) = (@heading.cos.value(), @heading.sin.value(), @heading.scale.value())
+  Place {
+    x: @stop.0 * scale + cos * corner.0 + sin * corner.1,
+    y: @stop.1 * scale + cos * corner.1 - sin * corner.0,
+    scale,
+  }
+}
+
 pub fn Placement.place(self, corner: Corner) -> Point {
-  claim result.scale == @heading.scale
-  claim result.scaled.x.value()
-    == @stop.0 * @heading.scale.value()
-      + @heading.cos.value() * corner.0
-      + @heading.sin.value() * corner.1
-  claim result.scaled.y.value()
-    == @stop.1 * @heading.scale.value()
-      + @heading.cos.value() * corner.1
-      - @heading.sin.value() * corner.0
+  claim result.scale == @heading.scale and result.place() == @place_of(corner)
 
   heading = @heading
   (x, y) = corner

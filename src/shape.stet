@@ -81,20 +81,21 @@ pub spec fn outlines_cross(first: Shape, second: Shape) -> Bool {
   }
 }
 
-pub spec fn Side.joins(self, start: Point, end: Point) -> Bool {
+spec fn Side.joins(self, start: Point, end: Point) -> Bool {
   @edge.start == start and @edge.ends_at(end)
 }
 
-pub fn Shape.new(outline: Outline, placement: Placement) -> Shape {
-  // The sides join the outline's corners, in order, all the way around.
-  spec count = outline.corners.size
-  claim result.sides.size == count
-  claim every i in 0..count {
-    result.sides[i].joins(
-      placement.place(outline.corners[i]),
-      placement.place(outline.corners[(i + 1) % count]),
-    )
+// The sides join the outline's corners, in order, all the way around.
+pub spec fn Shape.follows(self, outline: Outline, placement: Placement) -> Bool {
+  count = outline.corners.size
+  @sides.size == count and every i in 0..count {
+    @sides[i].edge.start.place() == placement.place_of(outline.corners[i])
+      and @sides[i].edge.end_place() == placement.place_of(outline.corners[(i + 1) % count])
   }
+}
+
+pub fn Shape.new(outline: Outline, placement: Placement) -> Shape {
+  claim result.follows(outline, placement)
 
   corners = outline.corners.map(corner => placement.place(corner))
   var sides = List<Side>(), bounds = Bounds.around(corners[0])

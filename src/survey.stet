@@ -1,9 +1,10 @@
 // Builds the full table: each aircraft on each stand, against the obstacles and its neighbors.
 import parallel
-import ./airport { Airport, Clearance }
+import ./airport { Airport, Body, Clearance, Stand }
 import ./blocking { Conflicts }
 import ./bounds { Bounds }
 import ./pairing { Margin, Occupant, Pairing, is_conflict, may_coexist, measure }
+import ./placement { Placement }
 
 // A nearby pairing, with the positions of its two occupants in the lists that were compared.
 pub data Encounter { first: Size, second: Size, pairing: Pairing }
@@ -17,9 +18,14 @@ pub spec fn is_right(row: [Bool], occupant: Occupant, others: [Occupant]) -> Boo
     and every j in 0..others.size { row[j] != may_coexist(occupant, others[j]) }
 }
 
+pub spec fn Comparison.is_right(self, first: [Occupant], second: [Occupant]) -> Bool {
+  @conflicts.rows.size == first.size
+    and @conflicts.columns == second.size
+    and every i in 0..first.size { is_right(@conflicts.rows[i], first[i], second) }
+}
+
 pub fn compare(first: [Occupant], second: [Occupant], margin: Margin) -> Comparison {
-  claim result.conflicts.rows.size == first.size and result.conflicts.columns == second.size
-  claim every i in 0..first.size { is_right(result.conflicts.rows[i], first[i], second) }
+  claim result.is_right(first, second)
 
   var encounters = List<Encounter>(), rows = List<List<Bool>>()
   for i, occupant in first {
@@ -41,7 +47,8 @@ pub fn compare(first: [Occupant], second: [Occupant], margin: Margin) -> Compari
 // A stand, with what it can take when all the others are empty.
 pub data Berth {
   name: Text,
-  against_obstacles: Comparison,  // It has a row for every aircraft type.
+  tried: ProofOnly<List<Occupant>>,  // Every aircraft type, parked here.
+  against_obstacles: Comparison,     // It has a row for every aircraft type.
   takes: List<Occupant>,
   extent: Extent?,  // This is none if it takes nothing.
 }
@@ -61,35 +68,68 @@ fn Extent.of(occupants: [Occupant]) -> Extent? {
 
 // Says whether the stand takes the aircraft type at this position in the airport's list.
 pub fn Berth.fits(self, aircraft: Size) -> Bool {
+  require aircraft < @against_obstacles.conflicts.rows.size
+  claim never panics
+
   not @against_obstacles.conflicts.rows[aircraft].has(true)
 }
 
-pub data Survey { airport: Airport, obstacles: List<Occupant>, berths: List<Berth>, margin: Margin }
+pub spec fn clears_all(occupant: Occupant, obstacles: [Occupant]) -> Bool {
+  every obstacle in obstacles { may_coexist(occupant, obstacle) }
+}
+
+// The stand takes just the types that clear every obstacle, and its table says which obstacles rule
+// out the others.
+pub spec fn Berth.is_right(self, obstacles: [Occupant]) -> Bool {
+  opaque
+  @takes == @tried.filter(occupant => clears_all(occupant, obstacles))
+    and @against_obstacles.is_right(@tried, obstacles)
+    and every i, occupant in @tried { @fits(i) == clears_all(occupant, obstacles) }
+}
+
+// Every type of aircraft was tried on this stand, with its own outline and clearance.
+pub spec fn Berth.is_for(self, stand: Stand, aircraft: [Body]) -> Bool {
+  opaque
+  @name == stand.name
+    and @tried.size == aircraft.size
+    and every i, body in aircraft { @tried[i].stands_for(body, stand.placement) }
+}
+
+pub type Survey {
+  pub readonly airport: Airport,
+  pub readonly obstacles: List<Occupant>,
+  pub readonly berths: List<Berth>,
+  pub readonly margin: Margin,
+}
+  claim @obstacles.size == @airport.obstacles.size
+    and every i, body in @airport.obstacles { @obstacles[i].stands_for(body, Placement.as_drawn()) }
+  claim @berths.size == @airport.stands.size and every i, stand in @airport.stands {
+    @berths[i].is_for(stand, @airport.aircraft) and @berths[i].is_right(@obstacles)
+  }
 
 pub fn Survey.new(take airport: Airport, margin: Margin) -> Survey {
-  obstacles = airport.obstacles.map(obstacle => Occupant.fixed(obstacle))
-  berths = parallel.map(airport.stands, stand => {
-    parked = airport.aircraft.map(aircraft => Occupant.parked(aircraft, stand))
-    Berth(stand.name, parked, obstacles, margin)
-  })
+  claim result.airport == old airport and result.margin == margin
 
+  obstacles = airport.obstacles.map(obstacle => Occupant.fixed(obstacle))
+  berths = parallel.map(airport.stands, stand => Berth(stand, airport.aircraft, obstacles, margin))
   Survey { airport, obstacles, berths, margin }
 }
 
-fn Berth.new(
-  name: Str,
-  take parked: List<Occupant>,
-  obstacles: [Occupant],
-  margin: Margin,
-) -> Berth {
+fn Berth.new(stand: Stand, aircraft: [Body], obstacles: [Occupant], margin: Margin) -> Berth {
+  claim result.is_for(stand, aircraft) and result.is_right(obstacles)
+
+  parked = aircraft.map(body => Occupant.parked(body, stand))
   var berth = Berth {
-    name,
+    name: stand.name,
+    tried: proof_only(parked),
     against_obstacles: compare(parked, obstacles, margin),
     takes: [],
     extent: none,
   }
 
   for i, occupant in take parked {
+    invariant berth.takes == berth.tried[..i].filter(done => clears_all(done, obstacles))
+
     if berth.fits(i) { berth.takes.push(occupant) }
   }
 
@@ -114,5 +154,7 @@ pub fn Survey.neighbors(self) -> List<(Size, Size)> {
 
 // Compares the types that two stands take.
 pub fn Survey.compare_stands(self, first: Size, second: Size) -> Comparison {
+  claim result.is_right(@berths[first].takes, @berths[second].takes)
+
   compare(@berths[first].takes, @berths[second].takes, @margin)
 }
