@@ -1,6 +1,7 @@
 // Decides whether two things may be where they are, at the same time.
 import ./airport { Body, Clearance, Stand }
 import ./approach { Approach, closest }
+import ./bounds { gap_squared }
 import ./fraction { Fraction }
 import ./placement { Placement }
 import ./shape { Shape, are_apart, outlines_clear, outlines_clear_by_less }
@@ -53,11 +54,20 @@ pub spec fn may_coexist(first: Occupant, second: Occupant) -> Bool {
   keep_clearances(first, second) and are_apart(first.shape, second.shape)
 }
 
+// The outlines have at least the margin to spare, so the pairing isn't nearby.
+pub spec fn are_far(first: Occupant, second: Occupant, margin: Margin) -> Bool {
+  opaque
+  reach = max(first.clearance, second.clearance) + margin
+  outlines_clear(first.shape, second.shape, reach * reach, 1)
+}
+
 // Returns none if the two aren't nearby, and then they're allowed.
 pub fn measure(first: Occupant, second: Occupant, margin: Margin) -> Pairing? {
   claim if result is some(pairing) { pairing.required == max(first.clearance, second.clearance) }
   claim (result is none or (result is some(pairing) and pairing.has_room()))
     == may_coexist(first, second)
+
+  claim if result is none { are_far(first, second, margin) }
 
   // So a refusal always names real points that are too close, or one that both cover.
   claim if result is some(pairing) { pairing.approach.is_true_of(first.shape, second.shape) }
@@ -93,6 +103,17 @@ proof fn larger_is_enough(first: Occupant, second: Occupant, above: Int, below: 
     product_grows(least, least, most, most)
     outlines_clear_by_less(first.shape, second.shape, above, below, most * most)
   }
+}
+
+pub proof fn far_boxes_are_allowed(first: Occupant, second: Occupant, margin: Margin) {
+  spec reach = max(first.clearance, second.clearance) + margin
+
+  require gap_squared(first.shape.bounds, second.shape.bounds) >= reach * reach
+
+  claim may_coexist(first, second) and are_far(first, second, margin)
+
+  approach.far_shapes_clear(first.shape, second.shape, reach * reach)
+  larger_is_enough(first, second, reach * reach, 1)
 }
 
 pub fn is_conflict(measured: Pairing?) -> Bool {

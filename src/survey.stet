@@ -1,9 +1,11 @@
 // Builds the full table: each aircraft on each stand, against the obstacles and its neighbors.
+part proofs/survey
+
 import parallel
 import ./airport { Airport, Body, Clearance, Stand }
 import ./blocking { Conflicts }
-import ./bounds { Bounds }
-import ./pairing { Margin, Occupant, Pairing, is_conflict, may_coexist, measure }
+import ./bounds { Bounds, gap_squared }
+import ./pairing { Margin, Occupant, Pairing, are_far, is_conflict, may_coexist, measure }
 import ./placement { Placement }
 
 // A nearby pairing, with the positions of its two occupants in the lists that were compared.
@@ -56,7 +58,17 @@ pub data Berth {
 // A box around all that a stand takes, and the largest of their clearances.
 pub data Extent { bounds: Bounds, clearance: Clearance }
 
+spec fn Extent.holds(self, occupant: Occupant) -> Bool {
+  @bounds.encloses(occupant.shape.bounds) and occupant.clearance <= @clearance
+}
+
+spec fn holds_all(extent: Extent?, occupants: [Occupant]) -> Bool {
+  every occupant in occupants { extent is some(known) and known.holds(occupant) }
+}
+
 fn Extent.of(occupants: [Occupant]) -> Extent? {
+  claim holds_all(result, occupants)
+
   var extent = Extent { bounds: (try occupants.first()).shape.bounds, clearance: 0 }
   for occupant in occupants {
     extent.bounds = extent.bounds.union(occupant.shape.bounds)
@@ -106,6 +118,7 @@ pub type Survey {
   claim @berths.size == @airport.stands.size and every i, stand in @airport.stands {
     @berths[i].is_for(stand, @airport.aircraft) and @berths[i].is_right(@obstacles)
   }
+  claim every berth in @berths { holds_all(berth.extent, berth.takes) }
 
 pub fn Survey.new(take airport: Airport, margin: Margin) -> Survey {
   claim result.airport == old airport and result.margin == margin
@@ -117,6 +130,7 @@ pub fn Survey.new(take airport: Airport, margin: Margin) -> Survey {
 
 fn Berth.new(stand: Stand, aircraft: [Body], obstacles: [Occupant], margin: Margin) -> Berth {
   claim result.is_for(stand, aircraft) and result.is_right(obstacles)
+  claim holds_all(result.extent, result.takes)
 
   parked = aircraft.map(body => Occupant.parked(body, stand))
   var berth = Berth {
@@ -137,15 +151,45 @@ fn Berth.new(stand: Stand, aircraft: [Body], obstacles: [Occupant], margin: Marg
   berth
 }
 
+// Whatever is parked on the two stands, it's allowed, and has the whole margin to spare.
+pub spec fn are_independent(first: Berth, second: Berth, margin: Margin) -> Bool {
+  opaque
+  every a in first.takes {
+    every b in second.takes { may_coexist(a, b) and are_far(a, b, margin) }
+  }
+}
+
+// Each later stand before `end` is either paired with this one, or can't affect it.
+pub spec fn Survey.is_settled(self, pairs: [(Size, Size)], stand: Int, end: Int) -> Bool {
+  require 0 <= stand, end <= @berths.size
+
+  every other in stand + 1..end {
+    (any pair in pairs { pair.0 == stand and pair.1 == other })
+      or are_independent(@berths[stand], @berths[other], @margin)
+  }
+}
+
 // Returns each two stands, by position, on which aircraft could be nearby.
 pub fn Survey.neighbors(self) -> List<(Size, Size)> {
+  claim every pair in result { pair.0 < pair.1 < @berths.size }
+  claim every i in 0..@berths.size { @is_settled(result, i, @berths.size) }
+
   var pairs = List<(Size, Size)>()
   for i, berth in @berths {
+    invariant every done in 0..i { @is_settled(pairs, done, @berths.size) }
+
     extent = berth.extent else continue
     for j in i + 1..@berths.size {
+      invariant every done in 0..i { @is_settled(pairs, done, @berths.size) }
+      invariant @is_settled(pairs, i, j)
+
       other = @berths[j].extent else continue
       reach = i128(max(extent.clearance, other.clearance) + @margin)
-      if extent.bounds.squared_gap(other.bounds) < reach * reach { pairs.push((i, j)) }
+      if extent.bounds.squared_gap(other.bounds) < reach * reach {
+        pairs.push((i, j))
+      } else {
+        proof far_stands_are_independent(berth, extent, @berths[j], other, @margin)
+      }
     }
   }
 

@@ -22,7 +22,7 @@ proof fn far_side_is_cleared(search: Search, corner: Side, side: Side, around: B
   geometry.clear_by_less(corner.edge.start, side.edge, gap, 1, above, below)
 }
 
-proof fn far_shapes_clear(first: Shape, second: Shape, squared: Int) {
+pub proof fn far_shapes_clear(first: Shape, second: Shape, squared: Int) {
   require gap_squared(first.bounds, second.bounds) >= squared > 0
   claim outlines_clear(first, second, squared, 1) and are_apart(first, second)
 

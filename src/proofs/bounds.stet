@@ -194,3 +194,8 @@ proof fn ordered_by_ranges(a: Int, a_scale: Int, high: Int, low: Int, b: Int, b_
   require a_scale > 0, b_scale > 0, a <= high * a_scale, low * b_scale <= b
   claim if high < low { a * b_scale < b * a_scale }
 }
+
+pub proof fn smaller_boxes_are_farther(a: Bounds, in_a: Bounds, b: Bounds, in_b: Bounds) {
+  require a.encloses(in_a), b.encloses(in_b)
+  claim gap_squared(a, b) <= gap_squared(in_a, in_b)
+}
