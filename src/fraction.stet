@@ -47,9 +47,19 @@ pub fn Fraction.floor(self) -> i128 {
 // Returns the square root, rounded down.
 pub fn Fraction.floor_root(self) -> Int {
   require not @numerator.negative
+  claim result >= 0
+  claim result * result * @denominator.value()
+    <= @numerator.value()
+    < (result + 1) * (result + 1) * @denominator.value()
 
-  root = Integer.from_i128(@floor()).magnitude.sqrt()
-  root.to_integer().to_int() else panic("a length on the ground fits an Int")
+  square = @floor()
+  root = Integer.from_i128(square).magnitude.sqrt().to_integer().to_int()
+    else panic("a length on the ground fits an Int")
+
+  // The library's square root isn't proved, so its answer is checked.
+  (low, high) = (i128(root), i128(root) + 1)
+  if root < 0 or not low * low <= square < high * high { panic("a square root is rounded down") }
+  root
 }
 
 pub fn Fraction.times(self, factor: Int) -> Fraction {

@@ -61,16 +61,32 @@ pub spec fn are_far(first: Occupant, second: Occupant, margin: Margin) -> Bool {
   outlines_clear(first.shape, second.shape, reach * reach, 1)
 }
 
+// The verdict is the spec's, and it comes with real points: the closest two if the outlines are
+// apart, and otherwise one that both cover.
+pub spec fn Pairing.is_right(self, first: Occupant, second: Occupant) -> Bool {
+  opaque
+  squared = @approach.squared
+  @required == max(first.clearance, second.clearance)
+    and @has_room() == may_coexist(first, second)
+    and @approach.is_true_of(first.shape, second.shape)
+    and if @approach.contact is :apart {
+      outlines_clear(
+        first.shape,
+        second.shape,
+        squared.numerator.value(),
+        squared.denominator.value(),
+      )
+    } else {
+      squared.numerator.value() == 0
+    }
+}
+
 // Returns none if the two aren't nearby, and then they're allowed.
 pub fn measure(first: Occupant, second: Occupant, margin: Margin) -> Pairing? {
-  claim if result is some(pairing) { pairing.required == max(first.clearance, second.clearance) }
-  claim (result is none or (result is some(pairing) and pairing.has_room()))
-    == may_coexist(first, second)
-
-  claim if result is none { are_far(first, second, margin) }
-
-  // So a refusal always names real points that are too close, or one that both cover.
-  claim if result is some(pairing) { pairing.approach.is_true_of(first.shape, second.shape) }
+  claim if result is some(pairing) { pairing.is_right(first, second) }
+  claim if result is none {
+    may_coexist(first, second) and are_far(first, second, margin)
+  }
 
   required = max(first.clearance, second.clearance)
   found = closest(first.shape, second.shape, required + margin)
@@ -128,7 +144,17 @@ pub fn Pairing.is_allowed(self) -> Bool {
 }
 
 // The distance is rounded down, so a pairing that's too close never seems to have enough room.
-pub fn Pairing.millimeters(self) -> Int { @approach.squared.times(100).floor_root() }
+pub fn Pairing.millimeters(self) -> Int {
+  spec above = @approach.squared.numerator.value()
+  spec below = @approach.squared.denominator.value()
+  claim result >= 0 and result * result * below <= 100 * above < (result + 1) * (result + 1) * below
+
+  @approach.squared.times(100).floor_root()
+}
 
 // This is negative if the pairing is too close.
-pub fn Pairing.spare_millimeters(self) -> Int { @millimeters() - @required * 10 }
+pub fn Pairing.spare_millimeters(self) -> Int {
+  claim if @approach.contact is :apart { (result >= 0) == @has_room() }
+
+  @millimeters() - @required * 10
+}

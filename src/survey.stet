@@ -20,20 +20,53 @@ pub spec fn is_right(row: [Bool], occupant: Occupant, others: [Occupant]) -> Boo
     and every j in 0..others.size { row[j] != may_coexist(occupant, others[j]) }
 }
 
-pub spec fn Comparison.is_right(self, first: [Occupant], second: [Occupant]) -> Bool {
+pub spec fn Encounter.is_right(self, first: [Occupant], second: [Occupant]) -> Bool {
+  @first < first.size
+    and @second < second.size
+    and @pairing.is_right(first[@first], second[@second])
+}
+
+// Each pairing in this row is either listed, or is allowed and isn't nearby.
+pub spec fn lists_nearby(
+  encounters: [Encounter],
+  row: Int,
+  occupant: Occupant,
+  others: [Occupant],
+  margin: Margin,
+) -> Bool {
+  every j, other in others {
+    (any found in encounters { found.first == row and found.second == j })
+      or (may_coexist(occupant, other) and are_far(occupant, other, margin))
+  }
+}
+
+// The rules are made from `conflicts` and the table from `encounters`. Both follow the spec, so
+// they agree.
+pub spec fn Comparison.is_right(
+  self,
+  first: [Occupant],
+  second: [Occupant],
+  margin: Margin,
+) -> Bool {
   @conflicts.rows.size == first.size
     and @conflicts.columns == second.size
     and every i in 0..first.size { is_right(@conflicts.rows[i], first[i], second) }
+    and every found in @encounters { found.is_right(first, second) }
+    and every i in 0..first.size { lists_nearby(@encounters, i, first[i], second, margin) }
 }
 
 pub fn compare(first: [Occupant], second: [Occupant], margin: Margin) -> Comparison {
-  claim result.is_right(first, second)
+  claim result.is_right(first, second, margin)
 
   var encounters = List<Encounter>(), rows = List<List<Bool>>()
   for i, occupant in first {
+    invariant every done in 0..i { lists_nearby(encounters, done, first[done], second, margin) }
+
     var row = List<Bool>()
     for j, other in second {
       invariant is_right(row, occupant, second[..j])
+      invariant every done in 0..i { lists_nearby(encounters, done, first[done], second, margin) }
+      invariant lists_nearby(encounters, i, occupant, second[..j], margin)
 
       measured = measure(occupant, other, margin)
       row.push(is_conflict(measured))
@@ -92,10 +125,10 @@ pub spec fn clears_all(occupant: Occupant, obstacles: [Occupant]) -> Bool {
 
 // The stand takes just the types that clear every obstacle, and its table says which obstacles rule
 // out the others.
-pub spec fn Berth.is_right(self, obstacles: [Occupant]) -> Bool {
+pub spec fn Berth.is_right(self, obstacles: [Occupant], margin: Margin) -> Bool {
   opaque
   @takes == @tried.filter(occupant => clears_all(occupant, obstacles))
-    and @against_obstacles.is_right(@tried, obstacles)
+    and @against_obstacles.is_right(@tried, obstacles, margin)
     and every i, occupant in @tried { @fits(i) == clears_all(occupant, obstacles) }
 }
 
@@ -116,7 +149,7 @@ pub type Survey {
   claim @obstacles.size == @airport.obstacles.size
     and every i, body in @airport.obstacles { @obstacles[i].stands_for(body, Placement.as_drawn()) }
   claim @berths.size == @airport.stands.size and every i, stand in @airport.stands {
-    @berths[i].is_for(stand, @airport.aircraft) and @berths[i].is_right(@obstacles)
+    @berths[i].is_for(stand, @airport.aircraft) and @berths[i].is_right(@obstacles, @margin)
   }
   claim every berth in @berths { holds_all(berth.extent, berth.takes) }
 
@@ -129,7 +162,7 @@ pub fn Survey.new(take airport: Airport, margin: Margin) -> Survey {
 }
 
 fn Berth.new(stand: Stand, aircraft: [Body], obstacles: [Occupant], margin: Margin) -> Berth {
-  claim result.is_for(stand, aircraft) and result.is_right(obstacles)
+  claim result.is_for(stand, aircraft) and result.is_right(obstacles, margin)
   claim holds_all(result.extent, result.takes)
 
   parked = aircraft.map(body => Occupant.parked(body, stand))
@@ -198,7 +231,7 @@ pub fn Survey.neighbors(self) -> List<(Size, Size)> {
 
 // Compares the types that two stands take.
 pub fn Survey.compare_stands(self, first: Size, second: Size) -> Comparison {
-  claim result.is_right(@berths[first].takes, @berths[second].takes)
+  claim result.is_right(@berths[first].takes, @berths[second].takes, @margin)
 
   compare(@berths[first].takes, @berths[second].takes, @margin)
 }
