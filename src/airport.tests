@@ -25,6 +25,11 @@ test "aircraft are put in order of wingspan" {
   expect airport.obstacles[0].outline.corners == [(7, 7)]
 }
 
+test "types of equal wingspan keep their order in the file" {
+  airport = Airport.read(sample.replace("[10, -70], [-10, -70]", "[170, -70], [-10, -70]"))
+  expect airport.aircraft.map(body => body.name) == ["wide", "slim"]
+}
+
 test "an airport may have no obstacles" {
   expect Airport.read(`{"aircraft": [], "stands": []}`).obstacles.is_empty()
 }
@@ -38,6 +43,8 @@ test "a value of the wrong form is refused with its line and path" {
   expect refusal("[7, 7]", "[7, 7, 7]")
     == "line 10: obstacles[0].outline[0][2]: has the wrong number of items"
   expect refusal(`"mast"`, `" "`) == "line 10: obstacles[0].name: can't be blank"
+  expect refusal(`"mast"`, each(`" mast"`, `"mast "`))
+    == "line 10: obstacles[0].name: can't begin or end with a space"
   expect refusal(`"mast"`, `"ma\u001bst"`)
     == "line 10: obstacles[0].name: can't have control characters"
 }
@@ -50,6 +57,9 @@ test "a misspelled or repeated field is refused, since obstacles could go missin
 
 test "a name is used once" {
   expect refusal("slim", "wide") == `aircraft "wide": the name is used twice`
+  expect refusal("[[7, 7]]}", `[[7, 7]]}, {"name": "mast", "clearance": 0, "outline": [[9, 9]]}`)
+    == `obstacle "mast": the name is used twice`
+  expect refusal("slim", each("Wide", "mast")) == "accepted"
   expect refusal(`"2"`, `"1"`) == `stand "1": the name is used twice`
 }
 
@@ -65,4 +75,16 @@ test "a heading has to be an exact rotation" {
   expect refusal("4/5", "4/6")
     == `stand "2": the squares of cos and sin must add up to exactly 1. `
       + "`standclear heading DEGREES` finds such a pair"
+}
+
+test "each number in a heading may have 5,000 digits" {
+  zeros = "0".repeat(4999)
+  expect refusal("4/5", "4{zeros}/5{zeros}") == "accepted"
+  expect refusal("4/5", "40{zeros}/50{zeros}").contains("cos and sin must be fractions")
+}
+
+test "a file that's cut short or has more after it is refused with a line" {
+  for size in 0..sample.size { expect refusal(sample, sample[..size]).starts_with("line ") }
+
+  expect refusal(sample, sample + sample).starts_with("line 11: ")
 }

@@ -37,8 +37,9 @@ test "the report comes from a file or from standard input" with scenarios {
 }
 
 test "a mistake in the airport exits with 1, and prints no table" with scenarios {
+  command = each("report -", "table -", "draw - 1 small wall")
   with_tool(() => {
-    expect run_command("report -", input: sample.text.replace("450", "-450")) == CommandResult {
+    expect run_command(command, input: sample.text.replace("450", "-450")) == CommandResult {
       exit_code: 1,
       stderr: "standclear: line 5: aircraft[2].clearance: must be 0 to 2147483647\n",
     }

@@ -64,6 +64,25 @@ pub fn outlines_meet(first: [Spot], second: [Spot]) -> Bool {
   edges(first).any(((a, b)) => edges(second).any(((c, d)) => edges_meet(a, b, c, d)))
 }
 
+// Says whether a ring of three or more corners never meets itself. Edges that follow each other
+// share a corner, and meet elsewhere only if the second goes straight back.
+pub fn is_simple(ring: [Spot]) -> Bool {
+  sides = edges(ring)
+  for i, (a, b) in sides {
+    next = sides[(i + 1) % sides.size].1
+    if cross(minus(a, b), minus(next, b)) == 0 and dot(minus(a, b), minus(next, b)) > 0 {
+      return false
+    }
+
+    for step in 2..sides.size - 1 {
+      (c, d) = sides[(i + step) % sides.size]
+      if edges_meet(a, b, c, d) { return false }
+    }
+  }
+
+  true
+}
+
 fn edges_meet(a: Spot, b: Spot, c: Spot, d: Spot) -> Bool {
   ends = [to_edge(a, c, d), to_edge(b, c, d), to_edge(c, a, b), to_edge(d, a, b)]
   intersect(a, b, c, d) or ends.any(squared => squared.above == 0)

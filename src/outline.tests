@@ -1,3 +1,5 @@
+import ./model
+
 test "repeated corners count once" {
   expect Outline([(0, 0), (4, 0), (4, 0), (0, 3), (0, 0)]).corners == [(0, 0), (4, 0), (0, 3)]
   expect Outline([(1, 1), (1, 1)]).corners == [(1, 1)]
@@ -21,4 +23,37 @@ test "an outline can't cross, touch or run back along itself" {
 test "an outline may be as large as its coordinates allow" {
   (low, high) = (i32.min_value(), i32.max_value())
   expect Outline([(low, low), (high, low), (high, high), (low, high)]).width() == 4_294_967_295
+}
+
+fn expect_model(corners: [Corner]) {
+  for i, corner in corners {
+    if corner == corners[(i + 1) % corners.size] { return }  // The first test has repeats.
+  }
+
+  if model.is_simple(model.place(corners, (0, 0), :north)) {
+    expect Outline(corners).corners == corners
+  } else {
+    expect Outline(corners) fails :meets_itself(_, _)
+  }
+}
+
+test "every ring of up to five corners on a small grid is refused just if it meets itself" {
+  size = each(3, 4, 5)
+  for number in 0..9.pow(size) {
+    cells = List.filled_by(size, i => number / 9.pow(i) % 9)
+    expect_model(cells.map(cell => (i32(cell % 3), i32(cell / 3))))
+  }
+}
+
+test "so is a longer outline with one corner moved" {
+  figure = each(model.Figure.horseshoe, model.Figure.airplane)
+  for moved in 0..figure.corners.size {
+    for x in -9..=9 {
+      for y in -9..=9 {
+        var corners = copy figure.corners
+        corners[moved] = (i32(x), i32(y))
+        expect_model(corners)
+      }
+    }
+  }
 }

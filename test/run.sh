@@ -30,5 +30,13 @@ echo '{"aircraft": []}' > incomplete.json
 expect_exit 1 "$PROGRAM" report incomplete.json
 expect_text err 'stands: is needed'
 
+# A full disk mustn't pass for a short table.
+if [ -w /dev/full ]; then
+  for command in report table; do
+    expect_exit 3 sh -c '"$0" "$1" "$2" > /dev/full' "$PROGRAM" $command "$example"
+    expect_text err 'the output is incomplete'
+  done
+fi
+
 expect_exit 0 "$PROGRAM" --help
 expect_text out usage
