@@ -60,9 +60,18 @@ data Expected {
   rows: Set<Text> = Set(),
   rings: Map<Text, List<Spot>> = Map(),  // By stand and name, as the table gives them.
   least_spare: F64? = none,
+  ranks: Map<Text, Rank> = Map(),  // Each pairing that could be the tightest spot, by its title.
 }
 
+// Allowed before a conflict, then the fewest millimeters from what's required, then an obstacle
+// before a neighbor, and then the earlier stand.
+type Rank = (Bool, Int, Bool, Text)
+
 data Parked { stand: Text, name: Text, clearance: Int, ring: List<Spot> }
+
+fn title(a: Parked, b: Parked) -> Text {
+  "{a.name} at {a.stand} and {b.name}" + if b.stand == "" { "" } else { " at {b.stand}" }
+}
 
 // Returns the distance to spare, or none for a conflict.
 fn Expected.compare(edit self, a: Parked, b: Parked, margin: Int) -> F64? {
@@ -84,6 +93,8 @@ fn Expected.compare(edit self, a: Parked, b: Parked, margin: Int) -> F64? {
     distance = (F64(squared.millimeters()) / 10.0).to_fixed(1)
     names = "{a.stand},{a.name},{b.stand},{b.name}"
     @rows.add("{names},{verdict},{required},{distance},{exact.text()}")
+    off_by = (squared.millimeters() - 10 * required).abs()
+    @ranks[title(a, b)] = (not is_allowed, off_by, b.stand != "", a.stand)
     for parked in [a, b] { @rings["{parked.stand},{parked.name}"] = parked.ring }
   }
 
@@ -99,16 +110,21 @@ fn World.expected(self, margin: Int) -> Expected {
     for t, kind in @types {
       ring = model.place(kind.corners(), stand.stop, stand.turn)
       parked = Parked { stand: "{stand_name(s)}", name: "T{t}", clearance: kind.clearance, ring }
-      var spares = List<F64?>()
+      var spares = List<F64?>(), cleared = List<Text>()
       for o, obstacle in @obstacles {
         outline = model.place(obstacle.corners(), (0, 0), :north)
         fixed = Parked { stand: "", name: "O{o}", clearance: obstacle.clearance, ring: outline }
         spare = expected.compare(parked, fixed, margin)
         if spare is none { expected.too_close.add("{stand_name(s)} T{t} O{o}") }
+        if spare is not none { cleared.push(title(parked, fixed)) }
         spares.push(spare)
       }
 
-      if spares.any(spare => spare is none) { continue }
+      if spares.any(spare => spare is none) {
+        expected.ranks.retain((name, _) => not cleared.has(name))
+        continue
+      }
+
       for spare in spares.filter_map(it => it) { expected.note_spare(spare) }
       expected.fitting.add("{stand_name(s)} T{t}")
       fitting.push(parked)
@@ -193,6 +209,11 @@ fn expect_report(text: Str, expected: Expected, margin: Int) {
   }
 }
 
+fn expect_tightest(text: Str, expected: Expected) {
+  named = lines_under("Tightest spot", text).filter_map(line => expected.ranks.get(line))
+  expect named == expected.ranks.values().sorted().first_items(1)
+}
+
 fn number(cell: Str) -> F64 { cell.to_float() else panic("that's a number") }
 
 // Each of a row's points is on its own occupant, and they're the row's distance apart. The limits
@@ -223,7 +244,9 @@ fn expect_table(survey: Survey, expected: Expected) {
 fn expect_model(world: World, margin: Margin) {
   survey = Survey(Airport.read(world.json()), margin)
   expected = world.expected(margin)
-  expect_report(report(survey), expected, margin)
+  text = report(survey)
+  expect_report(text, expected, margin)
+  expect_tightest(text, expected)
   expect_table(survey, expected)
 }
 
