@@ -95,6 +95,38 @@ test "draw describes any pairing, near or far" with scenarios {
   })
 }
 
+// Returns the first picture that `draw` prints, with its heading.
+fn overview(arguments: Str, input: Str) -> Text {
+  run_command("draw - {arguments}", input: input).stdout.split_text("\n\n")[1]
+}
+
+test "the overview reaches an obstacle's closest point, and no further" with scenarios {
+  with_tool(() => {
+    picture = overview("1 small wall", sample.text)
+    expect picture.count("A") == 1 and picture.count("B") == 1
+    longer = overview("1 small wall", sample.text.replace("-9000]", "-900000]"))
+    expect longer.lines()[0] == picture.lines()[0]
+  })
+}
+
+test "every length in the file may be as large as 32 bits allow" with scenarios {
+  airport = `
+    {
+      "aircraft": [{"name": "vast", "clearance": M, "outline": [[M, M], [M, 0], [0, M]]}],
+      "stands": [
+        {"name": "1", "stop": [M, M], "heading": {"cos": "1", "sin": "0"}},
+        {"name": "2", "stop": [-M, -M], "heading": {"cos": "-1", "sin": "0"}}
+      ]
+    }
+    `.replace("M", "2147483647")
+  with_tool(() => {
+    // The distance is 3 × √2 × 2,147,483,647, whose square doesn't fit in 64 bits.
+    verdict = "Allowed: 9111001495.6 cm apart, and 2147483647 cm is required"
+    expect caption("1 vast 2 vast", airport).contains(verdict)
+    expect run_command("report - --margin 100000000000", input: airport).stdout.contains(verdict)
+  })
+}
+
 test "draw refuses a name that the airport doesn't have" with scenarios {
   (arguments, message) = each(
     ("9 small wall", `the airport has no stand "9"`),

@@ -23,8 +23,19 @@ pub fn Outline.new(given: [Corner]) -> Outline {
 
 // Returns the extent from side to side, which for an aircraft is its wingspan.
 pub fn Outline.width(self) -> Int {
+  claim every a in @corners {
+    every b in @corners { a.0 - b.0 <= result }
+  }
+
+  claim any a in @corners {
+    any b in @corners { a.0 - b.0 == result }
+  }
+
   var left = @corners[0].0, right = left
-  for (x, _) in @corners {
+  for i, (x, _) in @corners {
+    invariant every done in @corners[..i] { left <= done.0 <= right }
+    invariant (any a in @corners { a.0 == left }) and any b in @corners { b.0 == right }
+
     left = min(left, x)
     right = max(right, x)
   }
