@@ -1,5 +1,5 @@
 // Exact points and edges on the ground, in centimeters. x runs east and y runs north.
-part proofs/geometry
+part proofs/geometry, proofs/clearance, proofs/meeting, proofs/rays
 
 import big { Integer }
 import ./fraction { Fraction, Positive }

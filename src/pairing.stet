@@ -1,4 +1,6 @@
 // Decides whether two things may be where they are, at the same time.
+part proofs/pairing
+
 import ./airport { Body, Clearance, Stand }
 import ./approach { Approach, closest }
 import ./bounds { gap_squared }
@@ -104,32 +106,6 @@ pub fn measure(first: Occupant, second: Occupant, margin: Margin) -> Pairing? {
   }
 
   Pairing { approach: try found, required }
-}
-
-proof fn larger_is_enough(first: Occupant, second: Occupant, above: Int, below: Int) {
-  require below > 0
-
-  spec (least, most) =
-    (min(first.clearance, second.clearance), max(first.clearance, second.clearance))
-  spec is_enough =
-    outlines_clear(first.shape, second.shape, above, below) and most * most * below <= above
-  claim if is_enough { keep_clearances(first, second) }
-
-  if is_enough {
-    product_grows(least, least, most, most)
-    outlines_clear_by_less(first.shape, second.shape, above, below, most * most)
-  }
-}
-
-pub proof fn far_boxes_are_allowed(first: Occupant, second: Occupant, margin: Margin) {
-  spec reach = max(first.clearance, second.clearance) + margin
-
-  require gap_squared(first.shape.bounds, second.shape.bounds) >= reach * reach
-
-  claim may_coexist(first, second) and are_far(first, second, margin)
-
-  approach.far_shapes_clear(first.shape, second.shape, reach * reach)
-  larger_is_enough(first, second, reach * reach, 1)
 }
 
 pub fn is_conflict(measured: Pairing?) -> Bool {

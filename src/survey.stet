@@ -15,7 +15,7 @@ pub data Encounter { first: Size, second: Size, pairing: Pairing }
 pub data Comparison { encounters: List<Encounter>, conflicts: Conflicts }
 
 // This row of conflicts marks just the pairings that the spec doesn't allow.
-pub spec fn is_right(row: [Bool], occupant: Occupant, others: [Occupant]) -> Bool {
+pub spec fn marks_conflicts(row: [Bool], occupant: Occupant, others: [Occupant]) -> Bool {
   row.size == others.size
     and every j in 0..others.size { row[j] != may_coexist(occupant, others[j]) }
 }
@@ -50,7 +50,7 @@ pub spec fn Comparison.is_right(
 ) -> Bool {
   @conflicts.rows.size == first.size
     and @conflicts.columns == second.size
-    and every i in 0..first.size { is_right(@conflicts.rows[i], first[i], second) }
+    and every i in 0..first.size { marks_conflicts(@conflicts.rows[i], first[i], second) }
     and every found in @encounters { found.is_right(first, second) }
     and every i in 0..first.size { lists_nearby(@encounters, i, first[i], second, margin) }
 }
@@ -64,7 +64,7 @@ pub fn compare(first: [Occupant], second: [Occupant], margin: Margin) -> Compari
 
     var row = List<Bool>()
     for j, other in second {
-      invariant is_right(row, occupant, second[..j])
+      invariant marks_conflicts(row, occupant, second[..j])
       invariant every done in 0..i { lists_nearby(encounters, done, first[done], second, margin) }
       invariant lists_nearby(encounters, i, occupant, second[..j], margin)
 
