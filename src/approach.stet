@@ -93,6 +93,8 @@ pub fn closest(first: Shape, second: Shape, reach: Reach) -> Approach? {
   if search.squared.is_zero() {
     proof if search.best is some(found) {
       geometry.no_offset_is_same(found.on_first, found.on_second)
+
+      // A corner is on an edge of the other outline.
       shape.shared_place_meets(first, found.on_first.place(), second, found.on_second.place())
     }
 
@@ -106,6 +108,8 @@ pub fn closest(first: Shape, second: Shape, reach: Reach) -> Approach? {
     search.squared.denominator.value(),
   )
   proof geometry.covers_start(first.sides[0].edge)
+
+  // Either shape may be the inner one.
   proof geometry.covers_start(second.sides[0].edge)
   inside = first.surrounded_point(second) else second.surrounded_point(first)
   if inside is some(point) { Approach.at(:inside, point) } else { search.best }

@@ -74,14 +74,4 @@ pub fn Placement.place(self, corner: Corner) -> Point {
 pub proof fn keeps_distances(placement: Placement, a: Corner, b: Corner) {
   claim offset_squared(placement.place(a), placement.place(b))
     == length_squared(a.0 - b.0, a.1 - b.1) * scale_squared(placement.place(a), placement.place(b))
-
-  heading = placement.heading
-  (cos, sin, scale) = (heading.cos.value(), heading.sin.value(), heading.scale.value())
-  (x, y) = (a.0 - b.0, a.1 - b.1)
-  turning_keeps_length(cos, sin, scale, x, y)
-}
-
-proof fn turning_keeps_length(cos: Int, sin: Int, scale: Int, x: Int, y: Int) {
-  require cos * cos + sin * sin == scale * scale
-  claim length_squared(cos * x + sin * y, cos * y - sin * x) == length_squared(x, y) * scale * scale
 }

@@ -172,7 +172,6 @@ pub fn Shape.surrounded_point(self, inner: Shape) -> Point? {
     side.bounds.overlaps(ray) and passes_east_of(side.edge, corner.edge.start)
   })
 
-  prove crossings == @sides.count(side => side.edge.is_east_of(place))
   if crossings % 2 == 1 { corner.edge.start } else { none }
 }
 

@@ -66,7 +66,6 @@ pub fn compare(first: [Occupant], second: [Occupant], margin: Margin) -> Compari
     for j, other in second {
       invariant marks_conflicts(row, occupant, second[..j])
       invariant every done in 0..i { lists_nearby(encounters, done, first[done], second, margin) }
-      invariant lists_nearby(encounters, i, occupant, second[..j], margin)
 
       measured = measure(occupant, other, margin)
       row.push(is_conflict(measured))
@@ -209,8 +208,6 @@ pub fn Survey.neighbors(self) -> List<(Size, Size)> {
 
   var pairs = List<(Size, Size)>()
   for i, berth in @berths {
-    invariant every done in 0..i { @is_settled(pairs, done, @berths.size) }
-
     extent = berth.extent else continue
     for j in i + 1..@berths.size {
       invariant every done in 0..i { @is_settled(pairs, done, @berths.size) }

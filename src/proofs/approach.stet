@@ -26,15 +26,17 @@ pub proof fn far_shapes_clear(first: Shape, second: Shape, squared: Int) {
   require gap_squared(first.bounds, second.bounds) >= squared > 0
   claim outlines_clear(first, second, squared, 1) and are_apart(first, second)
 
-  prove not first.bounds.overlaps(second.bounds)
-
   shape.crossings_overlap(first, second)
+
+  // The gap keeps each shape's corners clear of the other.
   far_corners_clear(first, second, squared)
   far_corners_clear(second, first, squared)
   corners_are_enough(first, second, squared, 1)
   shape.clear_outlines_dont_meet(first, second, squared, 1)
-  shape.far_shape_is_outside(first, second)
+
+  // And it keeps each shape outside the other.
   shape.far_shape_is_outside(second, first)
+  shape.far_shape_is_outside(first, second)
 }
 
 proof fn far_corners_clear(from: Shape, to: Shape, squared: Int) {
@@ -87,10 +89,7 @@ pub proof fn shows_conflict(found: Approach, first: Shape, second: Shape, least:
       and least * found.squared.denominator.value() <= found.squared.numerator.value()
   }
 
-  if found.contact is :inside {
-    shape.inside_isnt_outside(first, second)
-    shape.inside_isnt_outside(second, first)
-  } else if found.contact is :apart and outlines_clear(first, second, least, 1) {
+  if found.contact is :apart and outlines_clear(first, second, least, 1) {
     shape.places_are_clear(first, found.on_first.place(), second, found.on_second.place(), least)
     geometry.clear_points(found.on_first, found.on_second, least)
   }

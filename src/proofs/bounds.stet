@@ -129,19 +129,17 @@ proof fn boxes_overlap(a: Bounds, in_a: Place, b: Bounds, in_b: Place) {
     in_b.scale > 0
   claim a.overlaps(b)
 
-  ranges_overlap(a.west, in_a.x, in_a.scale, b.east, in_b.x, in_b.scale)
-  ranges_overlap(b.west, in_b.x, in_b.scale, a.east, in_a.x, in_a.scale)
-  ranges_overlap(a.south, in_a.y, in_a.scale, b.north, in_b.y, in_b.scale)
-  ranges_overlap(b.south, in_b.y, in_b.scale, a.north, in_a.y, in_a.scale)
-}
+  // The first box doesn't begin east of the second.
+  ordered_by_ranges(in_b.x, in_b.scale, b.east, a.west, in_a.x, in_a.scale)
 
-proof fn ranges_overlap(low: Int, a: Int, a_scale: Int, high: Int, b: Int, b_scale: Int) {
-  require a_scale > 0,
-    b_scale > 0,
-    a * b_scale == b * a_scale,
-    low * a_scale <= a,
-    b <= high * b_scale
-  claim low <= high
+  // Nor does it end west of it.
+  ordered_by_ranges(in_a.x, in_a.scale, a.east, b.west, in_b.x, in_b.scale)
+
+  // It doesn't begin north of it.
+  ordered_by_ranges(in_b.y, in_b.scale, b.north, a.south, in_a.y, in_a.scale)
+
+  // Nor does it end south of it.
+  ordered_by_ranges(in_a.y, in_a.scale, a.north, b.south, in_b.y, in_b.scale)
 }
 
 pub proof fn crossing_needs_overlap(a: Bounds, first: Edge, b: Bounds, second: Edge) {
@@ -153,6 +151,8 @@ pub proof fn crossing_needs_overlap(a: Bounds, first: Edge, b: Bounds, second: E
       (geometry.crossing_share(first, second), geometry.crossing_share(second, first))
     geometry.crossing_edges_meet(first, second)
     box_holds_share(a, first, on_first)
+
+    // The same place is on the second edge, and so in its box.
     box_holds_share(b, second, on_second)
     boxes_overlap(a, first.at(on_first), b, second.at(on_second))
   }
@@ -184,6 +184,7 @@ proof fn ordered_by_boxes(around: Bounds, place: Place, box: Bounds, end: Place)
   claim if around.east < box.west { end.is_east_of(place) }
   claim if box.east < around.west { not end.is_east_of(place) }
 
+  // There's a step for each of the claims, in their order.
   ordered_by_ranges(place.y, place.scale, around.north, box.south, end.y, end.scale)
   ordered_by_ranges(end.y, end.scale, box.north, around.south, place.y, place.scale)
   ordered_by_ranges(place.x, place.scale, around.east, box.west, end.x, end.scale)

@@ -41,8 +41,10 @@ pub proof fn ends_clear_edges(
   pair = pair_of(first, second)
   scaled = above * scale_squared(first.start, second.start)
   prove pair_of(second, first) == pair.swapped()
-  sides_in_pair(first, second)
+
+  // Crossing needs each edge to straddle the other.
   sides_in_pair(second, first)
+  sides_in_pair(first, second)
   prove every at: Shares {
     if at.is_valid() and at.has_end() { pair.is_clear(at, scaled, below) }
   } by {
@@ -181,6 +183,8 @@ pub proof fn places_are_clear(
     }
   } by {
     same_is_as_clear(first.at(a), on_first, second.at(b), least)
+
+    // Then replace the other place too.
     same_is_as_clear(second.at(b), on_second, on_first, least)
   }
 }
@@ -191,7 +195,6 @@ proof fn same_is_as_clear(place: Place, same: Place, other: Place, least: Int) {
   claim other.is_clear_of(same, least, 1)
 
   (way, back) = (other.way_to(place), same.way_to(other))
-  prove way.x * same.scale == -back.x * place.scale and way.y * same.scale == -back.y * place.scale
   rescale(way, place.scale, back, same.scale, other.scale, least)
 }
 
@@ -201,11 +204,6 @@ proof fn rescale(way: Arrow, scale: Int, back: Arrow, back_scale: Int, other: In
   claim least * ((other * back_scale) * (other * back_scale)) <= length_squared(back.x, back.y)
 
   same_lengths(way.x, way.y, back_scale, -back.x * scale, -back.y * scale)
-  mul_monotonic(
-    least * ((scale * other) * (scale * other)),
-    length_squared(way.x, way.y),
-    back_scale * back_scale,
-  )
   plane.cancel(
     least * ((other * back_scale) * (other * back_scale)),
     length_squared(back.x, back.y),

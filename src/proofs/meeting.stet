@@ -90,33 +90,4 @@ pub proof fn shared_place_meets(first: Edge, on_first: Place, second: Edge, on_s
   require on_first.is_same(on_second), on_first.scale > 0, on_second.scale > 0
   require first.covers(on_first), second.covers(on_second)
   claim edges_meet(first, second)
-
-  prove every a: Share {
-    every b: Share {
-      if a.is_valid()
-          and b.is_valid()
-          and first.at(a).is_same(on_first)
-          and second.at(b).is_same(on_second) {
-        first.at(a).is_same(second.at(b))
-      }
-    }
-  } by {
-    same_through(first.at(a), on_first, on_second)
-    same_through(first.at(a), on_second, second.at(b))
-  }
-}
-
-proof fn same_through(first: Place, middle: Place, last: Place) {
-  require first.is_same(middle), middle.is_same(last), middle.scale > 0
-  claim first.is_same(last)
-
-  equal_through(first.x, first.scale, middle.x, middle.scale, last.x, last.scale)
-  equal_through(first.y, first.scale, middle.y, middle.scale, last.y, last.scale)
-}
-
-proof fn equal_through(a: Int, a_scale: Int, b: Int, b_scale: Int, c: Int, c_scale: Int) {
-  require a * b_scale == b * a_scale, b * c_scale == c * b_scale, b_scale > 0
-  claim a * c_scale == c * a_scale
-
-  prove (a * c_scale - c * a_scale) * b_scale == 0
 }

@@ -70,17 +70,16 @@ pub proof fn ends_are_nearest(pair: Pair, at: Shares, above: Int, below: Int) {
   claim pair.is_clear(at, above, below)
 
   if not pair.straddles() {
+    // This is the argument. The other case only swaps the edges.
     slide_to_an_end(pair, at, above, below)
   } else {
     prove every end: Shares {
       if end.is_valid() and end.has_end() { pair.swapped().is_clear(end, above, below) }
     } by {
-      prove pair.is_clear(end.swapped(), above, below)
       swapping_keeps_distance(pair, end.swapped(), above, below)
     }
 
     slide_to_an_end(pair.swapped(), at.swapped(), above, below)
-    swapping_keeps_distance(pair, at, above, below)
   }
 }
 
@@ -106,12 +105,10 @@ proof fn slide_to_an_end(pair: Pair, at: Shares, above: Int, below: Int) {
   abreast = at.second * length + (goal - at.first) * lean
   if 0 <= abreast <= at.whole * length {
     to = Shares { first: goal * length, second: abreast, whole: at.whole * length }
-    prove is_between(to.first, at.first * length, goal * length)
     slide(pair, at, to, length, above, below)
   } else {
     stop = if abreast < 0 { 0 } else { at.whole }
     moved = (stop - at.second) * length * lean.sign()
-    stops_short(at.first, goal, at.second, at.whole, length, lean)
     factor = lean.abs()
     to = Shares {
       first: at.first * factor + moved,
@@ -130,21 +127,6 @@ spec fn Pair.lower_end(self) -> Int {
   if @start_turn().abs() <= @end_turn().abs() { 0 } else { 1 }
 }
 
-// If the second place would overrun its edge, it reaches the end before the first does.
-proof fn stops_short(first: Int, goal: Int, second: Int, whole: Int, length: Int, lean: Int) {
-  spec abreast = second * length + (goal - first) * lean
-
-  require length > 0, 0 <= second <= whole, not 0 <= abreast <= whole * length
-
-  spec stop = if abreast < 0 { 0 } else { whole }
-  claim lean != 0
-  claim is_between(
-    first * lean.abs() + (stop - second) * length * lean.sign(),
-    first * lean.abs(),
-    goal * lean.abs(),
-  )
-}
-
 // `to` is written over a denominator that's `factor` times that of `at`.
 proof fn slide(pair: Pair, at: Shares, to: Shares, factor: Int, above: Int, below: Int) {
   require not pair.straddles(), pair.ends_are_clear(above, below), at.is_valid(), below > 0
@@ -155,13 +137,11 @@ proof fn slide(pair: Pair, at: Shares, to: Shares, factor: Int, above: Int, belo
     == (to.second - at.second * factor) * dot(pair.second, pair.second)
   claim pair.is_clear(at, above, below)
 
-  prove 0 <= at.first * factor <= to.whole
   prove pair.is_clear(to, above, below)
 
   (from, onto) = (pair.start_turn(), pair.end_turn())
   height_falls(from, onto, at.first * factor, to.first, to.whole)
   (far, near) = (pair.offset(at).times(factor), pair.offset(to))
-  prove cross(pair.second, far) == height(from, onto, at.first * factor, to.whole)
   prove cross(pair.second, near) == height(from, onto, to.first, to.whole)
   lower_is_shorter(near, far, pair.second)
   shorter_is_clear(near, pair.offset(at), at.whole, factor, above, below)
@@ -210,7 +190,6 @@ proof fn shorter_is_clear(
   claim above * (whole * whole) <= dot(far, far) * below
 
   mul_monotonic(dot(near, near), dot(far.times(factor), far.times(factor)), below)
-  cancel(above * (whole * whole), dot(far, far) * below, factor * factor)
 }
 
 pub proof fn same_sign(scaled: Int, number: Int, factor: Int) {
@@ -256,24 +235,11 @@ pub proof fn ray_changes_at_ends(pair: Pair) {
   by_signs(from, to, top, p, q, a, b)
 }
 
-// The four turns are the weights by which the four ends balance. Measured from the height of each
-// end in turn, that leaves three products whose signs can't all agree.
+// The four turns are the weights by which the heights of the four ends balance, which leaves only
+// some patterns of signs.
 proof fn by_signs(from: Int, to: Int, top: Int, p: Int, q: Int, a: Int, b: Int) {
   require q - p == a - b, q * from - p * to - a * top == 0
   require not (reaches(p, q) and reaches(a, b))
   claim (is_east(top, from, p) != is_east(top, to, q))
     == (is_swept(0 > from, 0 > to, a) != is_swept(top > from, top > to, b))
-
-  balance(q, from, -p, to, -a, top)
-  balance(q, from - top, -p, to - top, -b, top)
-  balance(-p, to - from, -b, from, -a, top - from)
-  balance(q, from - to, -b, to, -a, top - to)
-}
-
-spec fn is_positive_product(a: Int, b: Int) -> Bool { (a > 0 and b > 0) or (a < 0 and b < 0) }
-
-proof fn balance(a: Int, x: Int, b: Int, y: Int, c: Int, z: Int) {
-  require a * x + b * y + c * z == 0
-  claim (is_positive_product(a, x) or is_positive_product(b, y) or is_positive_product(c, z))
-    == (is_positive_product(a, -x) or is_positive_product(b, -y) or is_positive_product(c, -z))
 }

@@ -193,13 +193,6 @@ pub proof fn far_shape_is_outside(inner: Shape, outer: Shape) {
   }
 }
 
-pub proof fn inside_isnt_outside(inner: Shape, outer: Shape) {
-  claim not (inner.is_inside(outer) and inner.is_outside(outer))
-
-  start = inner.sides[0].edge.at(Share { part: 0, whole: 1 })
-  prove if inner.is_inside(outer) { outer.surrounds(start) }
-}
-
 pub proof fn places_are_clear(
   first: Shape,
   on_first: Place,

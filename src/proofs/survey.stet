@@ -17,8 +17,6 @@ proof fn far_stands_are_independent(
   prove every a in first.takes {
     every b in second.takes { may_coexist(a, b) and are_far(a, b, margin) }
   } by {
-    own_reach = max(a.clearance, b.clearance) + margin
-    product_grows(own_reach, own_reach, reach, reach)
     bounds.smaller_boxes_are_farther(extent.bounds, a.shape.bounds, other.bounds, b.shape.bounds)
     pairing.far_boxes_are_allowed(a, b, margin)
   }
