@@ -172,6 +172,8 @@ pub fn Shape.surrounded_point(self, inner: Shape) -> Point? {
     side.bounds.overlaps(ray) and passes_east_of(side.edge, corner.edge.start)
   })
 
+  // So skipping the sides that miss the ray's box didn't change the count.
+  prove crossings == @sides.count(side => side.edge.is_east_of(place))
   if crossings % 2 == 1 { corner.edge.start } else { none }
 }
 
