@@ -91,22 +91,46 @@ Give `-` as the file to read standard input. The exit code is 1 for a mistake in
 wrong argument or a file that can't be read, and 3 if output was lost. Conflicts aren't errors.
 
 ## What's proved, and what's tested
-Proved, for every input:
-- The rules that are worked out for two stands block exactly the conflicts in their table.
-- When two things are compared and allowed, no corner of either is nearer than the larger clearance
-  to any point on the other's outline. The shortcuts inside that comparison never hide one.
-- When two nearby outlines are found to be apart, the two points lie on them, the squared distance
-  is exactly theirs, and no corner is nearer to an edge. They're allowed if and only if that
-  distance meets the larger clearance.
-- Parking an aircraft keeps every distance between its corners.
+Proved, for every airport once its file has been read:
+- **A pairing is allowed if and only if** the outlines don't touch or cross, no part of either is
+  inside the other, and no point on one is nearer to the other than the larger clearance. That's
+  about all of each outline, and not just its corners (`may_coexist` in src/pairing.stet).
+- **What's found for a nearby pairing is true.** If the outlines are apart, the two points lie on
+  them, the squared distance is exactly theirs, and no two points are closer. If they're said to
+  meet, the point is on both. If one is said to be inside, all of it is, and so is the point.
+- **A stand takes exactly the types that are allowed beside every obstacle,** and the obstacles that
+  are marked against each other type are exactly those that it conflicts with.
+- **No nearby pairing is missed.** Two stands go uncompared only if all that they take is allowed
+  together, with the whole margin to spare. Where things are compared, the same goes for each
+  pairing that's left off the list.
+- **The rules that are worked out for two stands block exactly their conflicts,** which are the
+  pairings that aren't allowed.
+- **Each aircraft is compared with its own outline and clearance,** turned by the stand's heading
+  and moved to its stop. That keeps every distance between its corners.
+
+Where the proofs stop:
+- They begin after the file is read, and end before anything is put into words or printed.
+- "Inside" means that a ray going east passes through an odd number of edges. It's proved that
+  nothing beyond a box around the outline is inside it, and that a straight path can't get in or
+  out without meeting it. That every enclosed point counts as inside is only tested.
+- A point is one whose coordinates are fractions.
+- They rely on the claims of Stet's own libraries, such as its big integers, and they don't say that
+  the program never panics.
+
+Checked on every call:
+- A distance in millimeters is the exact one rounded down, so outlines that are too close never seem
+  to have room. The library's square root isn't proved, so the program checks each answer, and
+  would stop at a wrong one.
 
 Only tested:
-- Finding that outlines cross or that one is inside the other, and that otherwise a corner is
-  always one of the closest points.
-- Choosing which stands to compare, leaving out the types that an obstacle rules out, putting the
-  rules into words, and picking the tightest spot. On generated airports, the printed report and
-  table are read back and compared with a separate, plain model of the geometry.
-- Reading the file, `heading`, rounding for display, and the pictures.
+- Printing the report and the table: the wording of the stands, the "too close to" lines and the
+  rules, the table's rows and verdicts, that only nearby pairings are listed and each once, and
+  picking the tightest spot. On generated airports of up to 40 stands in no order, both are read
+  back and compared with a separate, plain model of the geometry.
+- Refusing an outline that meets itself, which is compared with that model on every ring of three to
+  five corners on a 3 × 3 grid, and on some longer ones.
+- The rest of reading the file, the order of the types, the exit codes, `heading`, `draw`, rounding
+  coordinates, and the pictures.
 
 An airport of 400 stands and 40 types, with 230,000 nearby pairings, takes about a second on four
 cores and 260 MB (test/large.sh).
