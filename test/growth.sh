@@ -1,0 +1,36 @@
+#!/bin/sh
+# Whichever outlines make an airport file larger, the work grows about as fast as the file does.
+# With 16 times as much, work that's quadratic would take 256 times as long, and 64 is allowed.
+set -eu
+
+generator=$(dirname "$0")/detailed_airport.awk
+
+# Prints the milliseconds of processor time that a command takes, for an airport of this size.
+cost() (
+  awk -v stands="$2" -v types=4 -v aircraft_corners="$3" -v terminal_corners="$4" \
+    -f "$generator" > airport.json
+  (
+    "$PROGRAM" "$1" airport.json > output
+    times > times
+  )
+  awk -F '[ms ]+' 'NR == 2 { printf "%d", 1000 * (60 * ($1 + $3) + $2 + $4) }' times
+)
+
+is_too_slow=false
+
+# Takes two sizes, each as the stands, an aircraft's corners and the terminal's corners.
+check() {
+  for command in report table; do
+    small=$(cost $command $2)
+    large=$(cost $command $3)
+    echo "$command, with 16 times the $1: $small ms, and then $large ms"
+
+    # The clock may lose two ticks of 10 ms.
+    if [ "$large" -gt $((64 * (small + 20))) ]; then is_too_slow=true; fi
+  done
+}
+
+check "corners of each aircraft" "40 400 0" "40 6400 0"
+check "corners of the terminal" "40 0 6000" "40 0 96000"
+check "stands, along a terminal that's as much longer" "50 100 2000" "800 100 32000"
+! $is_too_slow
