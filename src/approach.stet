@@ -154,14 +154,20 @@ fn Search.try_corners(edit self, from: Shape, to: Shape, is_reversed: Bool) {
   claim @is_between(from, to, is_reversed) and @follows(old self)
   claim corners_clear(from, to, @squared.numerator.value(), @squared.denominator.value())
 
-  for i, corner in from.sides {
-    invariant every done in from.sides[..i] {
-      every side in to.sides { @clears(done.edge.start, side.edge) }
+  var next: Size = 0
+  while from.tree.next_near(next, to.bounds, @ceiling) is some(at) {
+    invariant @is_between(from, to, is_reversed) and @follows(old self)
+    invariant next <= from.sides.size and every done in 0..next {
+      every side in to.sides { @clears(from.sides[done].edge.start, side.edge) }
     }
 
-    proof geometry.covers_start(corner.edge)
-    @try_corner(corner, to, is_reversed)
+    proof far_corners_are_cleared(self, from, to)
+    proof geometry.covers_start(from.sides[at].edge)
+    @try_corner(from.sides[at], to, is_reversed)
+    next = at + 1
   }
+
+  proof far_corners_are_cleared(self, from, to)
 }
 
 fn Search.try_corner(edit self, corner: Side, to: Shape, is_reversed: Bool) {
@@ -169,16 +175,19 @@ fn Search.try_corner(edit self, corner: Side, to: Shape, is_reversed: Bool) {
   claim every side in to.sides { @clears(corner.edge.start, side.edge) }
   claim self == old self or @is_from(corner.edge.start, to, is_reversed)
 
-  point = corner.edge.start
-  if corner.start_bounds.squared_gap(to.bounds) >= @ceiling { return }
+  var next: Size = 0
+  while to.tree.next_near(next, corner.start_bounds, @ceiling) is some(at) {
+    invariant @follows(old self)
+    invariant self == old self or @is_from(corner.edge.start, to, is_reversed)
+    invariant next <= to.sides.size
+    invariant every done in 0..next { @clears(corner.edge.start, to.sides[done].edge) }
 
-  for side in to.sides {
-    if corner.start_bounds.squared_gap(side.bounds) < @ceiling {
-      @try_edge(point, side.edge, is_reversed)
-    } else {
-      proof far_side_is_cleared(self, corner, side, side.bounds)
-    }
+    proof far_sides_are_cleared(self, corner, to)
+    @try_edge(corner.edge.start, to.sides[at].edge, is_reversed)
+    next = at + 1
   }
+
+  proof far_sides_are_cleared(self, corner, to)
 }
 
 spec fn Search.is_from(self, corner: Point, to: Shape, is_reversed: Bool) -> Bool {

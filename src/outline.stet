@@ -1,4 +1,6 @@
 // The outlines that planners supply, in whole centimeters.
+import ./bounds { Bounds }
+import ./box_tree { BoxTree }
 
 // An i32 of centimeters reaches over 21,000 km each way, which covers any map grid.
 pub type Corner = (i32, i32)
@@ -43,10 +45,14 @@ pub fn Outline.width(self) -> Int {
   Int(right) - left
 }
 
+// Only edges whose boxes overlap can meet.
 fn check_edges(corners: [Corner]) {
+  tree = BoxTree(List.filled_by(corners.size, i => edge_box(corners, i)))
   for i, start in corners {
     end = corners[(i + 1) % corners.size]
-    for j in i + 1..corners.size {
+    var next = i + 1
+    while tree.next_overlap(next, tree.boxes[i]) is some(j) {
+      next = j + 1
       other_start = corners[j]
       other_end = corners[(j + 1) % corners.size]
       is_wrong = if j == i + 1 {
@@ -60,6 +66,11 @@ fn check_edges(corners: [Corner]) {
       if is_wrong { fail OutlineError.meets_itself(start, other_start) }
     }
   }
+}
+
+fn edge_box(corners: [Corner], at: Size) -> Bounds {
+  (a, b) = (corners[at], corners[(at + 1) % corners.size])
+  Bounds { west: min(a.0, b.0), south: min(a.1, b.1), east: max(a.0, b.0), north: max(a.1, b.1) }
 }
 
 // Edges that share a corner can only meet elsewhere by running back along each other.

@@ -57,3 +57,20 @@ test "so is a longer outline with one corner moved" {
     }
   }
 }
+
+test "so is a comb of many teeth, wherever one tooth is bent to" {
+  y: i32 = each(-3, -2, 0, 3, 4)
+  var comb: List<Corner> = [(0, -2)]
+  for x in 0..=36 {
+    comb.push((i32(x), if x % 2 == 0 { 3 } else { 0 }))
+  }
+
+  comb.push((36, -2))
+  for moved in 0..comb.size {
+    for x in -1..=37 by 2 {
+      var corners = copy comb
+      corners[moved] = (i32(x), y)
+      expect_model(corners)
+    }
+  }
+}

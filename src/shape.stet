@@ -2,6 +2,7 @@
 part proofs/shape
 
 import ./bounds { Bounds, larger_box_holds }
+import ./box_tree { BoxTree }
 import ./geometry { Edge, Place, Point, Share, edges_clear, edges_cross, edges_meet }
 import ./outline { Outline }
 import ./placement { Placement }
@@ -14,7 +15,13 @@ pub type Side {
 }
   claim @start_bounds.holds(@edge.start) and @bounds.holds(@edge.start) and @bounds.holds_end(@edge)
 
-pub type Shape { pub readonly sides: List<Side>, pub readonly bounds: Bounds } where sides.size > 0
+pub type Shape {
+  pub readonly sides: List<Side>,
+  pub readonly bounds: Bounds,
+  pub readonly tree: BoxTree,  // It has the box of each side.
+} where sides.size > 0
+  claim @tree.boxes.size == @sides.size
+    and every i, side in @sides { @tree.boxes[i] == side.bounds }
   claim every side in @sides { @bounds.encloses(side.bounds) }
   // The sides make a closed ring.
   claim every i in 0..@sides.size {
@@ -99,6 +106,7 @@ pub fn Shape.new(outline: Outline, placement: Placement) -> Shape {
 
   corners = outline.corners.map(corner => placement.place(corner))
   var sides = List<Side>(), bounds = Bounds.around(corners[0])
+  sides.reserve(corners.size)
   for i, start in corners {
     invariant sides.size == i
     invariant every done in 0..i {
@@ -110,7 +118,8 @@ pub fn Shape.new(outline: Outline, placement: Placement) -> Shape {
     sides.push(side)
   }
 
-  Shape { sides, bounds }
+  tree = BoxTree(sides.map(side => side.bounds))
+  Shape { sides, bounds, tree }
 }
 
 // The corners of one shape all have the same scale.
@@ -133,12 +142,40 @@ pub fn Shape.crossing(self, other: Shape) -> Point? {
   }
 
   proof crossings_overlap(self, other)
-  for side in @sides {
-    if not side.bounds.overlaps(other.bounds) { continue }
-    for other_side in other.sides {
-      if not side.bounds.overlaps(other_side.bounds) { continue }
-      if side.edge.crossing(other_side.edge) is some(point) { return point }
-    }
+  var next: Size = 0
+  while @tree.next_overlap(next, other.bounds) is some(at) {
+    invariant next <= @sides.size and every i in 0..next { not @sides[i].crosses(other) }
+
+    if @sides[at].crossing(other) is some(point) { return point }
+    next = at + 1
+  }
+
+  none
+}
+
+spec fn Side.crosses(self, other: Shape) -> Bool {
+  any side in other.sides { edges_cross(@edge, side.edge) }
+}
+
+fn Side.crossing(self, other: Shape) -> Point? {
+  claim (result is not none) == @crosses(other)
+  claim if result is some(point) {
+    @edge.covers(point.place()) and other.passes_through(point.place())
+  }
+
+  prove every side in other.sides {
+    if edges_cross(@edge, side.edge) { side.bounds.overlaps(@bounds) }
+  } by {
+    bounds.crossing_needs_overlap(@bounds, @edge, side.bounds, side.edge)
+  }
+
+  var next: Size = 0
+  while other.tree.next_overlap(next, @bounds) is some(at) {
+    invariant next <= other.sides.size
+    invariant every i in 0..next { not edges_cross(@edge, other.sides[i].edge) }
+
+    if @edge.crossing(other.sides[at].edge) is some(point) { return point }
+    next = at + 1
   }
 
   none
@@ -168,9 +205,17 @@ pub fn Shape.surrounded_point(self, inner: Shape) -> Point? {
     bounds.ray_and_box(corner.start_bounds, place, side.bounds, side.edge)
   }
 
-  crossings = @sides.count(side => {
-    side.bounds.overlaps(ray) and passes_east_of(side.edge, corner.edge.start)
-  })
+  var crossings = 0, next: Size = 0
+  while @tree.next_overlap(next, ray) is some(at) {
+    invariant next <= @sides.size
+    invariant crossings == @sides[..next].count(side => side.edge.is_east_of(place))
+
+    proof skipped_sides_add_nothing(self, place, next, at)
+    if passes_east_of(@sides[at].edge, corner.edge.start) { crossings += 1 }
+    next = at + 1
+  }
+
+  proof skipped_sides_add_nothing(self, place, next, @sides.size)
 
   // So skipping the sides that miss the ray's box didn't change the count.
   prove crossings == @sides.count(side => side.edge.is_east_of(place))

@@ -67,6 +67,15 @@ proof fn parity_so_far(
   }
 }
 
+proof fn skipped_sides_add_nothing(shape: Shape, place: Place, from: Int, to: Int) {
+  require 0 <= from <= to <= shape.sides.size
+  require every i in from..to { not shape.sides[i].edge.is_east_of(place) }
+  claim shape.sides[..to].count(side => side.edge.is_east_of(place))
+    == shape.sides[..from].count(side => side.edge.is_east_of(place))
+
+  if from < to { skipped_sides_add_nothing(shape, place, from, to - 1) }
+}
+
 // A shape surrounds nothing that's outside its box.
 proof fn outside_of_box(shape: Shape, around: Bounds, place: Place) {
   require around.holds_place(place), place.scale > 0, not shape.bounds.overlaps(around)
