@@ -26,6 +26,28 @@ test "if no allowed pairing is nearby, the narrowest miss is drawn" {
   ]
 }
 
+// Stand 1 is deep inside a terminal, and stand 2 is too close to a road by 150 cm.
+const buried = `
+  {
+    "aircraft": [{"name": "dart", "clearance": 100, "outline": [[0, 0], [900, -900], [-900, -900]]}],
+    "stands": [
+      {"name": "1", "stop": [0, 0], "heading": {"cos": "1", "sin": "0"}},
+      {"name": "2", "stop": [90000, 0], "heading": {"cos": "1", "sin": "0"}}
+    ],
+    "obstacles": [
+      {"name": "terminal", "clearance": 0, "outline": [[0, 9000], [9000, -9000], [-9000, -9000]]},
+      {"name": "road", "clearance": 750, "outline": [[80000, 600], [99000, 600]]}
+    ]
+  }
+  `
+
+test "an aircraft that's inside a building isn't the narrowest miss" {
+  expect tightest(buried, 500) == [
+    "Every allowed pairing has at least 500 cm to spare. This conflict misses by the least.",
+    "dart at 2 and road",
+  ]
+}
+
 test "an empty airport has nothing to draw" {
   expect tightest(`{"aircraft": [], "stands": []}`, 500)
     == ["Every allowed pairing has at least 500 cm to spare. A larger --margin looks further."]
