@@ -63,9 +63,9 @@ data Expected {
   ranks: Map<Text, Rank> = Map(),  // Each pairing that could be the tightest spot, by its title.
 }
 
-// Allowed before a conflict, then the fewest millimeters from what's required, then an obstacle
-// before a neighbor, and then the earlier stand.
-type Rank = (Bool, Int, Bool, Text)
+// Allowed before a conflict, then outlines that are apart before those that aren't, then the fewest
+// millimeters from what's required, then an obstacle before a neighbor, and then the earlier stand.
+type Rank = (Bool, Bool, Int, Bool, Text)
 
 data Parked { stand: Text, name: Text, clearance: Int, ring: List<Spot> }
 
@@ -94,7 +94,7 @@ fn Expected.compare(edit self, a: Parked, b: Parked, margin: Int) -> F64? {
     names = "{a.stand},{a.name},{b.stand},{b.name}"
     @rows.add("{names},{verdict},{required},{distance},{exact.text()}")
     off_by = (squared.millimeters() - 10 * required).abs()
-    @ranks[title(a, b)] = (not is_allowed, off_by, b.stand != "", a.stand)
+    @ranks[title(a, b)] = (not is_allowed, squared.above == 0, off_by, b.stand != "", a.stand)
     for parked in [a, b] { @rings["{parked.stand},{parked.name}"] = parked.ring }
   }
 
@@ -212,6 +212,10 @@ fn expect_report(text: Str, expected: Expected, margin: Int) {
 fn expect_tightest(text: Str, expected: Expected) {
   named = lines_under("Tightest spot", text).filter_map(line => expected.ranks.get(line))
   expect named == expected.ranks.values().sorted().first_items(1)
+
+  // Only outlines that are apart can be said to miss by some distance.
+  expect text.contains("misses by the least")
+    == (text.contains("Conflict: ") and text.contains("cm apart"))
 }
 
 fn number(cell: Str) -> F64 { cell.to_float() else panic("that's a number") }
@@ -257,6 +261,15 @@ test "the printed rules and the table permit just what the model does" (
   margin: Margin,
 ) {
   expect_model(World { types, stands, obstacles: obstacles.filter_map(it => it) }, margin)
+}
+
+// With so few pairings and the least margin, it's often a conflict that's drawn.
+test "so they do for one stand among many obstacles" (
+  kind: Type,
+  turn: Turn,
+  obstacles: [Obstacle; 6],
+) {
+  expect_model(World { types: [kind], stands: [Stand { stop: (0, 0), turn }], obstacles }, 1)
 }
 
 fn any_coordinate(edit rng: random.Rng) -> Coordinate { Coordinate(rng.between(-20, 20)) }
