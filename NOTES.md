@@ -27,6 +27,7 @@
 - The tightest spot is chosen by the spare distance as it's shown. In a tie, an obstacle comes
   before a neighbor, and then the stand that's earlier in the file.
 - If no allowed pairing is nearby, the report says so and draws the conflict that misses by least.
+  Outlines that touch or overlap aren't a miss, and are drawn only if every conflict is like that.
 - A type that an obstacle keeps off a stand isn't compared with that stand's neighbors, so it's in
   no rule. `draw` still shows any pairing, and judges only those two.
 - Where outlines touch, cross or nest, the distance is 0 and one point that both cover is given.

@@ -91,9 +91,10 @@ fn beside_obstacle(survey: Survey) -> Spot? {
 }
 
 // Orders the allowed pairings from the least room to spare, and after them the conflicts from the
-// narrowest miss.
-fn looseness(pairing: Pairing) -> (Bool, Int) {
-  (not pairing.is_allowed(), pairing.spare_millimeters().abs())
+// narrowest miss. Outlines that aren't apart come last, since how far they overlap isn't measured.
+fn looseness(pairing: Pairing) -> (Bool, Bool, Int) {
+  is_apart = pairing.approach.contact is :apart
+  (not pairing.is_allowed(), not is_apart, pairing.spare_millimeters().abs())
 }
 
 fn describe_tightest(spots: [Spot], margin: Int) -> List<Text> {
@@ -102,6 +103,12 @@ fn describe_tightest(spots: [Spot], margin: Int) -> List<Text> {
     else return ["{all_loose} A larger --margin looks further."]
   if tightest.pairing.is_allowed() { return tightest.lines() }
 
-  var lines: List<Text> = ["{all_loose} This conflict misses by the least."]
+  why_drawn = if tightest.pairing.approach.contact is :apart {
+    "This conflict misses by the least."
+  } else {
+    "In each conflict the outlines touch or overlap, as here."
+  }
+
+  var lines: List<Text> = ["{all_loose} {why_drawn}"]
   lines + tightest.lines()
 }

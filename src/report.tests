@@ -48,6 +48,14 @@ test "an aircraft that's inside a building isn't the narrowest miss" {
   ]
 }
 
+test "if every conflict is an overlap, one is drawn, and it isn't called a miss" {
+  expect tightest(buried.replace("750", "100"), 500) == [
+    "Every allowed pairing has at least 500 cm to spare. "
+      + "In each conflict the outlines touch or overlap, as here.",
+    "dart at 1 and terminal",
+  ]
+}
+
 test "an empty airport has nothing to draw" {
   expect tightest(`{"aircraft": [], "stands": []}`, 500)
     == ["Every allowed pairing has at least 500 cm to spare. A larger --margin looks further."]
