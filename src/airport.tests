@@ -49,6 +49,12 @@ test "a value of the wrong form is refused with its line and path" {
     == "line 10: obstacles[0].name: can't have control characters"
 }
 
+test "a name can't pass for another by a space that isn't ASCII" {
+  expect refusal(`"slim"`, each(`"wide\u00a0"`, `"\u2003wide"`, `"wide\u3000"`))
+    == "line 4: aircraft[1].name: can't begin or end with a space"
+  expect refusal(`"slim"`, `"wide\u00a0body"`) == "accepted"
+}
+
 test "a misspelled or repeated field is refused, since obstacles could go missing" {
   expect refusal("obstacles", "obstacle")
     == "line 10: obstacle isn't allowed here. Did you mean obstacles?"
