@@ -1,6 +1,7 @@
 // Reads an airport file, and checks everything in it.
 import json { Json }
 import scan
+import unicode
 import ./fraction { Fraction }
 import ./outline { Corner, Outline }
 import ./placement { Heading, Placement }
@@ -21,7 +22,7 @@ pub data Mistake { message: Text }
 
 type Name = Text
   where not it.is_blank(), "can't be blank",
-    it == it.trim(), "can't begin or end with a space",
+    it == unicode.trim(it), "can't begin or end with a space",
     not it.chars.any(c => c.is_unsafe_to_print()), "can't have control characters"
 
 data BodyEntry is Json { name: Name, clearance: Clearance, outline: List<Corner> }
