@@ -43,10 +43,17 @@ test "a mistake in the airport exits with 1, and prints no table" with scenarios
       exit_code: 1,
       stderr: "standclear: line 5: aircraft[2].clearance: must be 0 to 2147483647\n",
     }
+  })
+}
 
-    scenarios.write_file("latin", [u8(0xe9)][..])
-    expect run_command("report latin")
-      == CommandResult { exit_code: 1, stderr: "standclear: the airport file isn't UTF-8\n" }
+test "a file that isn't UTF-8 is refused with the line of its first wrong byte" with scenarios {
+  with_tool(() => {
+    (before, some(after)) = sample.text.cut_text("remote") else panic("the sample has that stand")
+    scenarios.write_file("latin", concat([before, "S", [u8(0xfc)][..], "d", after])[..])
+    expect run_command("report latin") == CommandResult {
+      exit_code: 1,
+      stderr: "standclear: line 10: the airport file isn't UTF-8\n",
+    }
   })
 }
 
