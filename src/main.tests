@@ -57,6 +57,22 @@ test "a file that isn't UTF-8 is refused with the line of its first wrong byte" 
   })
 }
 
+test "whichever byte of the file is damaged, a refusal names a line or an entry" (
+  position: u16,
+  byte: u8,
+) with scenarios {
+  var damaged = copy sample.text.bytes
+  damaged[Int(position) % damaged.size] = byte
+  with_tool(() => {
+    scenarios.write_file("damaged", damaged[..])
+    result = run_command("table damaged")
+    if result.exit_code == 0 { return }
+    expect result.exit_code == 1 and result.stdout == ""
+    places = ["line ", `aircraft "`, `stand "`, `obstacle "`]
+    expect places.any(place => result.stderr.starts_with("standclear: {place}"))
+  })
+}
+
 test "a missing file or a wrong option exits with 2" with scenarios {
   with_tool(() => {
     expect run_command("report x")
