@@ -33,7 +33,12 @@ data Unreadable { message: Text }
 
 fn read_airport(file: cli.FileOrDash) -> Airport {
   bytes = io.reader_or_stdin(file.path()).read_all() catch e { fail Unreadable { message: "{e}" } }
-  Airport.read(bytes.utf8() else fail Mistake { message: "the airport file isn't UTF-8" })
+  if bytes.find_invalid_utf8() is some(at) {
+    line = 1 + bytes[..at].count(byte => byte == '\n')
+    fail Mistake { message: "line {line}: the airport file isn't UTF-8" }
+  }
+
+  Airport.read(bytes.utf8() else panic("no byte is invalid"))
 }
 
 data WrongName { message: Text }
