@@ -82,6 +82,14 @@ test "a missing file or a wrong option exits with 2" with scenarios {
   })
 }
 
+test "the help says what each command does" with scenarios {
+  with_tool(() => {
+    commands = run_command("--help").stdout.lines()[2..].filter(line => not line.contains("--help"))
+    expect commands.size == 4
+    for line in commands { expect line.trim().contains("  ") }
+  })
+}
+
 test "a reader that goes away ends the tool with 141" with scenarios {
   with_tool(() => {
     process = start_command("report airport.json")
