@@ -17,9 +17,9 @@ data Options { command: Command }
 
 type Command =
   | report(airport: cli.FileOrDash, Nearby)  // list what fits and what blocks what
-  // draw one pairing
   | heading(degrees: Degrees)                // turn compass degrees into exact fractions
   | table(airport: cli.FileOrDash, Nearby)   // list every nearby pairing, as CSV
+  // draw an aircraft beside another on the stand OTHER, or beside the obstacle OTHER
   | draw(airport: cli.FileOrDash, stand: Text, aircraft: Text, other: Text, other_aircraft: Text?)
 
 data Nearby {
