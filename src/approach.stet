@@ -156,7 +156,6 @@ fn Search.try_corners(edit self, from: Shape, to: Shape, is_reversed: Bool) {
 
   var next: Size = 0
   while from.tree.next_near(next, to.bounds, @ceiling) is some(at) {
-    invariant @is_between(from, to, is_reversed) and @follows(old self)
     invariant next <= from.sides.size and every done in 0..next {
       every side in to.sides { @clears(from.sides[done].edge.start, side.edge) }
     }
@@ -177,9 +176,6 @@ fn Search.try_corner(edit self, corner: Side, to: Shape, is_reversed: Bool) {
 
   var next: Size = 0
   while to.tree.next_near(next, corner.start_bounds, @ceiling) is some(at) {
-    invariant @follows(old self)
-    invariant self == old self or @is_from(corner.edge.start, to, is_reversed)
-    invariant next <= to.sides.size
     invariant every done in 0..next { @clears(corner.edge.start, to.sides[done].edge) }
 
     proof far_sides_are_cleared(self, corner, to)

@@ -28,8 +28,6 @@ fn Run.at(boxes: [Bounds], start: Size) -> Run {
   var run = Run { bounds: boxes[start], end: start + 1 }
   last = if start == 0 { boxes.size } else { min(start + (start & -start), boxes.size) }
   while run.end < last {
-    invariant run.covers(boxes, start)
-
     run = Run { bounds: run.bounds.union(boxes[run.end]), end: run.end + 1 }
   }
 
@@ -46,6 +44,7 @@ pub fn BoxTree.next_near(self, from: Size, other: Bounds, limit: i128) -> Size? 
 
   var at = from
   while at < @runs.size {
+    // Each box that has been passed is far, whether it was looked at or skipped with its run.
     invariant from <= at
       and every i in from..min(at, @boxes.size) { gap_squared(@boxes[i], other) >= limit }
 

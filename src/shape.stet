@@ -171,7 +171,6 @@ fn Side.crossing(self, other: Shape) -> Point? {
 
   var next: Size = 0
   while other.tree.next_overlap(next, @bounds) is some(at) {
-    invariant next <= other.sides.size
     invariant every i in 0..next { not edges_cross(@edge, other.sides[i].edge) }
 
     if @edge.crossing(other.sides[at].edge) is some(point) { return point }
@@ -207,7 +206,6 @@ pub fn Shape.surrounded_point(self, inner: Shape) -> Point? {
 
   var crossings = 0, next: Size = 0
   while @tree.next_overlap(next, ray) is some(at) {
-    invariant next <= @sides.size
     invariant crossings == @sides[..next].count(side => side.edge.is_east_of(place))
 
     proof skipped_sides_add_nothing(self, place, next, at)

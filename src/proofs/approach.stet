@@ -32,7 +32,6 @@ proof fn far_corners_are_cleared(search: Search, from: Shape, to: Shape) {
       }
     }
   } by {
-    bounds.larger_box_holds(to.bounds, side.bounds, side.edge)
     far_box_is_cleared(search, corner.bounds, corner.edge.start, to.bounds, side.edge)
   }
 }
