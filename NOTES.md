@@ -10,6 +10,15 @@
   spare, since that's the closest call that can really happen on the apron.
 - **What is "nearby"?** It's taken to be closer than the required clearance plus a margin. The
   margin changes what's listed and drawn, and never what's allowed.
+- **Should `draw` warn of a type that can't use its stand?** It judges only the two that it's given.
+  In the example, `draw … A1 A388 A3 A388` says "Allowed", though an A388 on A1 crosses the blast
+  fence. It could add a line for each obstacle that rules either aircraft out.
+- **Is a fence with a bend needed?** Three or more corners always make a closed, solid outline, so a
+  bent or perimeter fence refuses every stand within it. Today each straight piece has to be an
+  obstacle of its own. The file could mark an obstacle as an open line.
+- **Will the table be opened in a spreadsheet?** It's taken to be for programs, so names aren't
+  escaped, and a spreadsheet would run one such as `=1+1` as a formula. Escaping would change the
+  names that other programs read.
 
 ## Rules that must always hold
 1. Two things are never allowed closer than the larger of their two clearances, not even by a
@@ -29,14 +38,15 @@
 - If no allowed pairing is nearby, the report says so and draws the conflict that misses by least.
   Outlines that touch or overlap aren't a miss, and are drawn only if every conflict is like that.
 - A type that an obstacle keeps off a stand isn't compared with that stand's neighbors, so it's in
-  no rule. `draw` still shows any pairing, and judges only those two.
+  no rule. The table may list it as allowed beside another obstacle, but the report doesn't count
+  that as an allowed pairing when it looks for the tightest spot.
 - Where outlines touch, cross or nest, the distance is 0 and one point that both cover is given.
 - The rules for two stands are few, but not always the fewest possible, and they may overlap.
 - Types of equal wingspan keep their order in the file. A type's name is quoted in the report if it
   has a space, a comma or a quote.
 - Names are case-sensitive, and distinct among aircraft, among stands and among obstacles. They
-  can't be blank, begin or end with a space, or hold control characters.
+  can't be blank, begin or end with a space, such as a no-break space, or hold control characters.
+  They're compared exactly, so two that only look alike are distinct.
 - An unknown or repeated field in the file is a mistake. Only the first mistake is reported.
 - A corner that's repeated at once counts once, and an outline may end with its first corner.
 - An aircraft needs at least three corners. Each number in a heading has at most 5,000 digits.
-- The CSV is for programs: names aren't escaped against a spreadsheet's formulas.

@@ -65,6 +65,8 @@ A pairing is allowed if the outlines are apart by at least the larger of their t
 Outlines that touch or cross, or lie one inside the other, conflict. A stand can take a type that's
 allowed beside every obstacle, and two such aircraft may park together unless a rule blocks them.
 
+`draw` judges only the two that it's given, so see the report for whether a stand can take a type.
+
 A rule works both ways. "AT76 to B752" and "B763 and up" follow the order at the top of the report,
 and include their ends. In a rule, they and "any type" cover only the types that the stand can take.
 
@@ -85,7 +87,8 @@ stands only on the types that each can take, and among those, a pairing that isn
 - A heading turns it clockwise, as on a compass. The squares of `cos` and `sin` must add up to
   exactly 1. `heading` finds such a pair within 0.0005° of any angle.
 - An outline may be concave, but can't cross or touch itself. An obstacle may also be a line of two
-  corners or a single point, and `obstacles` may be left out.
+  corners or a single point, and `obstacles` may be left out. Three or more corners always make a
+  closed, solid outline, so give a fence with a bend as an obstacle for each straight piece.
 
 Give `-` as the file to read standard input. The exit code is 1 for a mistake in the file, 2 for a
 wrong argument or a file that can't be read, and 3 if output was lost. Conflicts aren't errors.
@@ -133,4 +136,6 @@ Only tested:
   coordinates, and the pictures.
 
 An airport of 400 stands and 40 types, with 230,000 nearby pairings, takes about a second on four
-cores and 260 MB (test/large.sh).
+cores and 270 MB (test/large.sh). Time grows about in step with the outlines' detail
+(test/growth.sh). Memory is about 400 bytes for each corner of each type on each stand, so with
+aircraft of 500 corners in place of 43, such an airport takes about 6 seconds and 3.2 GB.
