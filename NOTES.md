@@ -1,37 +1,39 @@
 # Notes
 
 ## Open questions about the spec
-- **What is an "exact fractional rotation"?** It's taken to be a cosine and a sine that are both
-  fractions, such as 4/5 and 3/5. A fraction of a full turn would make most distances irrational,
-  and they couldn't be compared exactly.
-- **May two outlines touch if both clearances are 0?** The distance would meet the clearance, but
-  the safer reading is kept: outlines that touch or overlap always conflict.
-- **Which spot is "the tightest"?** It's taken to be the allowed pairing with the least distance to
-  spare, since that's the closest call that can really happen on the apron.
-- **What is "nearby"?** It's taken to be closer than the required clearance plus a margin. The
-  margin changes what's listed and drawn, and never what's allowed.
-- **Should `draw` warn of a type that can't use its stand?** It judges only the two that it's given.
-  In the example, `draw … A1 A388 A3 A388` says "Allowed", though an A388 on A1 crosses the blast
-  fence. It could add a line for each obstacle that rules either aircraft out.
-- **Is a fence with a bend needed?** Three or more corners always make a closed, solid outline, so a
-  bent or perimeter fence refuses every stand within it. Today each straight piece has to be an
-  obstacle of its own. The file could mark an obstacle as an open line.
-- **Will the table be opened in a spreadsheet?** It's taken to be for programs, so names aren't
-  escaped, and a spreadsheet would run one such as `=1+1` as a formula. Escaping would change the
-  names that other programs read.
+None.
 
 ## Rules that must always hold
 1. Two things are never allowed closer than the larger of their two clearances, not even by a
    rounding error.
-2. Outlines that touch or cross, or of which one lies inside the other, are never allowed.
+2. Outlines that touch or cross, or of which one lies inside the other, are never allowed, even if
+   both clearances are 0. An open line has no inside, but it can lie inside an aircraft.
 3. Nothing is refused that keeps its clearance, even if it has nothing to spare.
 4. The short rules permit exactly the same pairings as the full table.
 5. The closest points that are shown really are the closest, and no distance is shown as more than
    it is.
 6. Parking an aircraft never changes its size or shape.
 7. An airport file with a mistake in it gives an error that says where, and never a table.
+8. `draw` warns of an aircraft exactly when the report says that its stand can't take it.
+9. An open line keeps off a stand exactly the types that its straight pieces would, if each were an
+   obstacle of its own with the same clearance.
+10. A file that doesn't use `open` gets the same report and table as before there were open lines.
 
 ## Other rules that a user would notice
+- A heading is a cosine and a sine that are both fractions, and not a fraction of a full turn.
+- The tightest spot is the allowed pairing with the least distance to spare.
+- `--margin` says what is nearby. It changes what's listed and drawn, and never what's allowed.
+- The table is for programs, so a name such as `=1+1` isn't escaped for a spreadsheet.
+- `draw` begins with a warning for each obstacle that keeps a drawn aircraft off its stand, whether
+  or not that obstacle is drawn. The aircraft that's named first comes first, and then the obstacles
+  follow their order in the file. A type's name is quoted as in the report. The exit code is still 0.
+- An obstacle with `"open": true` is the line through its corners, in order. It has no inside, even
+  if it ends with its first corner, and it may cross, touch or run back along itself. With one or
+  two corners it's the same as without `open`, and with none it's a mistake.
+- An open line is one obstacle, with at most one row for each stand and type, and one "too close to"
+  line for each stand. It's `inside` if the aircraft covers all of it. Pictures show only its pieces.
+- `open` is `true` or `false`, which is the same as leaving it out. Any other value is a mistake,
+  even `null`, and so is `open` on an aircraft or a stand.
 - Distances are shown rounded down to a millimeter, and coordinates to the nearest one.
 - The tightest spot is chosen by the spare distance as it's shown. In a tie, an obstacle comes
   before a neighbor, and then the stand that's earlier in the file.
@@ -48,5 +50,5 @@
   can't be blank, begin or end with a space, such as a no-break space, or hold control characters.
   They're compared exactly, so two that only look alike are distinct.
 - An unknown or repeated field in the file is a mistake. Only the first mistake is reported.
-- A corner that's repeated at once counts once, and an outline may end with its first corner.
+- A corner that's repeated at once counts once, and a closed outline may end with its first corner.
 - An aircraft needs at least three corners. Each number in a heading has at most 5,000 digits.
