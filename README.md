@@ -65,7 +65,10 @@ A pairing is allowed if the outlines are apart by at least the larger of their t
 Outlines that touch or cross, or lie one inside the other, conflict. A stand can take a type that's
 allowed beside every obstacle, and two such aircraft may park together unless a rule blocks them.
 
-`draw` judges only the two that it's given, so see the report for whether a stand can take a type.
+`draw` judges the two that it's given. Before that, it warns of each obstacle that keeps a drawn
+aircraft off its stand, so `draw examples/pier.json A1 A388 A3 A388` begins:
+
+    Warning: A1 can't take A388: too close to Blast fence
 
 A rule works both ways. "AT76 to B752" and "B763 and up" follow the order at the top of the report,
 and include their ends. In a rule, they and "any type" cover only the types that the stand can take.

@@ -9,7 +9,7 @@ import ./compass { Degrees, exact_heading }
 import ./full_table
 import ./pairing { Margin, Occupant }
 import ./report { report }
-import ./spot { Spot }
+import ./spot { Spot, warnings }
 import ./survey { Survey }
 
 // Works out which aircraft can park beside each other, from their outlines.
@@ -77,7 +77,9 @@ fn run(command: Command) {
         Occupant.fixed(find_body(airport.obstacles, "obstacle", other))
       }
 
-      print(Spot.between(first, second).lines().join("\n") + "\n")
+      obstacles = airport.obstacles.map(obstacle => Occupant.fixed(obstacle))
+      warned = warnings(first, obstacles) + warnings(second, obstacles)
+      print((warned + Spot.between(first, second).lines()).join("\n") + "\n")
     }
   }
 }

@@ -114,6 +114,7 @@ test "draw describes any pairing, near or far" with scenarios {
       B is (4000.0, -3000.0), on small at 2
       """
     expect caption("2 large wall") == """
+      Warning: 2 can't take large: too close to wall
       large at 2 and wall
       Conflict: the outlines touch or cross
       X is (7500.0, -2500.0), which both cover
@@ -123,6 +124,161 @@ test "draw describes any pairing, near or far" with scenarios {
     expect caption("1 small wall", sample.text.replace("[7500, 0], [7500, -9000]", "[0, -2000]"))
       .contains("Conflict: one outline lies inside the other\nX is (0.0, -2000.0)")
     expect caption("remote small wall").contains("Allowed: 97500.0 cm apart")
+  })
+}
+
+// Returns the output of a command that succeeds.
+fn printed(command: Str, input: Str) -> Text {
+  result = run_command(command, input: input)
+  expect result.exit_code == 0 and result.stderr == ""
+  result.stdout
+}
+
+// The big jet is too close to the road on both stands, and to the mast on stand 2.
+const crowded = `
+  {
+    "aircraft": [
+      {"name": "dart", "clearance": 300, "outline": [[0, 0], [1000, -2000], [-1000, -2000]]},
+      {"name": "big jet", "clearance": 500, "outline": [[0, 0], [3000, -5000], [-3000, -5000]]}
+    ],
+    "stands": [
+      {"name": "1", "stop": [0, 0], "heading": {"cos": "1", "sin": "0"}},
+      {"name": "2", "stop": [9000, 0], "heading": {"cos": "1", "sin": "0"}}
+    ],
+    "obstacles": [
+      {"name": "Road", "clearance": 100, "outline": [[-5000, -5400], [15000, -5400]]},
+      {"name": "Mast", "clearance": 100, "outline": [[12000, -4900]]},
+      {"name": "Pier", "clearance": 200,
+        "outline": [[-5000, 500], [15000, 500], [15000, 2000], [-5000, 2000]]}
+    ]
+  }
+  `
+
+test "draw warns of the first aircraft first, and of the obstacles in the file's order"
+    with scenarios {
+  with_tool(() => {
+    expect printed(`draw - 2 "big jet" 1 "big jet"`, crowded) == """
+      Warning: 2 can't take "big jet": too close to Road
+      Warning: 2 can't take "big jet": too close to Mast
+      Warning: 1 can't take "big jet": too close to Road
+      "big jet" at 2 and "big jet" at 1
+      Allowed: 3000.0 cm apart, and 500 cm is required, which leaves 2500.0 cm
+      A is (6000.0, -5000.0), on "big jet" at 2
+      B is (3000.0, -5000.0), on "big jet" at 1
+
+      Overview, 153.2 m across, north up
+      ┌────────────────────────────────────────────────────────────────────────┐
+      │              ⢠⡀                                        ⢀⡄              │
+      │             ⡰⠁⠑⡄                                      ⢠⠊⠈⢆             │
+      │            ⡔⠁  ⠘⢄                                    ⡠⠃  ⠈⢢            │
+      │          ⢀⠜     ⠈⢆                                  ⡰⠁     ⠣⡀          │
+      │         ⢀⠎        ⢣                                ⡜        ⠱⡀         │
+      │        ⢠⠃          ⠱⡀                            ⢀⠎          ⠘⡄        │
+      │       ⡰⠁            ⠑⡄                          ⢠⠊            ⠈⢆       │
+      │      ⡔⠁              ⠘⢄                        ⡠⠃              ⠈⢢      │
+      │    ⢀⠜                 ⠈⢆                      ⡰⠁                 ⠣⡀    │
+      │   ⢀⠎                    ⢣                    ⡜                    ⠱⡀   │
+      │  ⢠⠃                      ⠱⡀                ⢀⠎                      ⠘⡄  │
+      │ ⡰⠁                        ⠑⡄              ⢠⠊                        ⠈⢆ │
+      │⠐⠓⠒⠒⠒⠒⠒⠒⠒⠒⠒⠒⠒⠒⠒⠒⠒⠒⠒⠒⠒⠒⠒⠒⠒⠒⠒⠒B ⠂⠐ ⠂⠐ ⠂⠐ ⠂⠐ ⠂A⠒⠒⠒⠒⠒⠒⠒⠒⠒⠒⠒⠒⠒⠒⠒⠒⠒⠒⠒⠒⠒⠒⠒⠒⠒⠒⠚⠂│
+      └────────────────────────────────────────────────────────────────────────┘
+
+      Close-up, 35.7 m across, north up
+      ┌────────────────────────────────────────────────────────────────────────┐
+      │  ⠱⡀                                                                ⢀⠎  │
+      │   ⠘⡄                                                              ⢠⠃   │
+      │⣀⣀⣀⣀⣈B⡀⢀ ⡀⢀ ⡀⢀ ⡀⢀ ⡀⢀ ⡀⢀ ⡀⢀ ⡀⢀ ⡀⢀ ⡀⢀ ⡀⢀ ⡀⢀ ⡀⢀ ⡀⢀ ⡀⢀ ⡀⢀ ⡀⢀ ⡀⢀ ⡀⢀ ⡀⢀ A⣁⣀⣀⣀⣀│
+      │                                                                        │
+      │                                                                        │
+      │                                                                        │
+      └────────────────────────────────────────────────────────────────────────┘
+
+      """
+  })
+}
+
+test "draw warns of an obstacle that isn't drawn, and not of one that's exactly clear"
+    with scenarios {
+  with_tool(() => {
+    expect printed(`draw - 1 "big jet" Pier`, crowded) == """
+      Warning: 1 can't take "big jet": too close to Road
+      "big jet" at 1 and Pier
+      Allowed: 500.0 cm apart, and 500 cm is required, which leaves 0.0 cm
+      A is (0.0, 0.0), on "big jet" at 1
+      B is (0.0, 500.0), on Pier
+
+      Overview, 102.9 m across, north up
+      ┌────────────────────────────────────────────────────────────────────────┐
+      │ ⠓⠒⠒⠒⠒⠒⠒⠒⠒⠒⠒⠒⠒⠒⠒⠒⠒⠒⠒⠒⠒⠒⠒⠒⠒⠒⠒⠒⠒⠒⠒⠒⠒⠒⠒B⠒⠒⠒⠒⠒⠒⠒⠒⠒⠒⠒⠒⠒⠒⠒⠒⠒⠒⠒⠒⠒⠒⠒⠒⠒⠒⠒⠒⠒⠒⠒⠒⠒⠒⠒│
+      │                                    ⠄                                   │
+      │                                   ⡔A                                   │
+      │                                 ⢀⠜  ⠱⡀                                 │
+      │                                ⢀⠎    ⠑⡄                                │
+      │                               ⢠⠃      ⠘⢄                               │
+      │                              ⡰⠁        ⠈⢆                              │
+      │                             ⡔⠁           ⢣                             │
+      │                           ⢀⠜              ⠱⡀                           │
+      │                          ⢀⠎                ⠑⡄                          │
+      │                         ⢠⠃                  ⠘⢄                         │
+      │                        ⡰⠁                    ⠈⢆                        │
+      │                       ⡔⠁                       ⢣                       │
+      │                     ⢀⠜                          ⠱⡀                     │
+      │                    ⢀⠎                            ⠑⡄                    │
+      │                   ⢠⠃                              ⠘⢄                   │
+      │                  ⡰⠁                                ⠈⢆                  │
+      │                 ⡔⠁                                   ⢣                 │
+      │               ⢀⠜                                      ⠱⡀               │
+      │               ⠮⠤⠤⠤⠤⠤⠤⠤⠤⠤⠤⠤⠤⠤⠤⠤⠤⠤⠤⠤⠤⠤⠤⠤⠤⠤⠤⠤⠤⠤⠤⠤⠤⠤⠤⠤⠤⠤⠤⠤⠤⠵⠄              │
+      └────────────────────────────────────────────────────────────────────────┘
+
+      Close-up, 32.0 m across, north up
+      ┌────────────────────────────────────────────────────────────────────────┐
+      │                                                                        │
+      │                                                                        │
+      │                                                                        │
+      │⠉⠉⠉⠉⠉⠉⠉⠉⠉⠉⠉⠉⠉⠉⠉⠉⠉⠉⠉⠉⠉⠉⠉⠉⠉⠉⠉⠉⠉⠉⠉⠉⠉⠉⠉⠉B⠉⠉⠉⠉⠉⠉⠉⠉⠉⠉⠉⠉⠉⠉⠉⠉⠉⠉⠉⠉⠉⠉⠉⠉⠉⠉⠉⠉⠉⠉⠉⠉⠉⠉⠉│
+      │                                    ⠄                                   │
+      │                                    ⠂                                   │
+      │                                    ⡁                                   │
+      │                                    ⠄                                   │
+      │                                   ⢀A                                   │
+      │                                  ⢀⠎⠱⡀                                  │
+      │                                 ⢠⠃  ⠘⡄                                 │
+      │                                ⡰⠁    ⠈⢆                                │
+      └────────────────────────────────────────────────────────────────────────┘
+
+      """
+  })
+}
+
+test "draw has no warning for types that their stands can take" with scenarios {
+  with_tool(() => {
+    expect printed(`draw - 1 dart 2 dart`, crowded) == """
+      dart at 1 and dart at 2
+      Allowed: 7000.0 cm apart, and 300 cm is required, which leaves 6700.0 cm
+      A is (1000.0, -2000.0), on dart at 1
+      B is (8000.0, -2000.0), on dart at 2
+
+      Overview, 112.3 m across, north up
+      ┌────────────────────────────────────────────────────────────────────────┐
+      │       ⡀                                                        ⢀       │
+      │      ⡜⠱⡀                                                      ⢀⠎⢣      │
+      │     ⡜  ⠱⡀                                                    ⢀⠎  ⢣     │
+      │    ⡜    ⠱⡀                                                  ⢀⠎    ⢣    │
+      │   ⡜      ⠱⡀                                                ⢀⠎      ⢣   │
+      │  ⡜        ⠱⡀                                              ⢀⠎        ⢣  │
+      │ ⡜          ⠱⡀                                            ⢀⠎          ⢣ │
+      │⠈⠉⠉⠉⠉⠉⠉⠉⠉⠉⠉⠉⠉A ⠁⠈ ⠁⠈ ⠁⠈ ⠁⠈ ⠁⠈ ⠁⠈ ⠁⠈ ⠁⠈ ⠁⠈ ⠁⠈ ⠁⠈ ⠁⠈ ⠁⠈ ⠁⠈ ⠁B⠉⠉⠉⠉⠉⠉⠉⠉⠉⠉⠉⠉⠁│
+      └────────────────────────────────────────────────────────────────────────┘
+
+      Close-up, 74.6 m across, north up
+      ┌────────────────────────────────────────────────────────────────────────┐
+      │⠈⢆                                                                    ⡰⠁│
+      │⠤⠬A⠄⠠ ⠄⠠ ⠄⠠ ⠄⠠ ⠄⠠ ⠄⠠ ⠄⠠ ⠄⠠ ⠄⠠ ⠄⠠ ⠄⠠ ⠄⠠ ⠄⠠ ⠄⠠ ⠄⠠ ⠄⠠ ⠄⠠ ⠄⠠ ⠄⠠ ⠄⠠ ⠄⠠ ⠄⠠ B⠥⠤│
+      │                                                                        │
+      └────────────────────────────────────────────────────────────────────────┘
+
+      """
   })
 }
 
@@ -162,6 +318,7 @@ test "draw refuses a name that the airport doesn't have" with scenarios {
   (arguments, message) = each(
     ("9 small wall", `the airport has no stand "9"`),
     ("1 small 2 huge", `the airport has no aircraft "huge"`),
+    ("2 large 1 huge", `the airport has no aircraft "huge"`),
     ("1 small 2", `the airport has no obstacle "2"`),
     ("1 small 1 large", "a stand can't be beside itself"),
   )

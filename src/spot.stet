@@ -3,6 +3,7 @@ import ./canvas { Canvas, Position }
 import ./geometry { Point }
 import ./pairing { Occupant, Pairing, measure, widest_margin }
 import ./shape { Shape }
+import ./survey { in_the_way }
 import ./wording { centimeters, coordinate, type_name }
 
 pub data Spot { first: Occupant, second: Occupant, pairing: Pairing }
@@ -24,6 +25,14 @@ pub fn Spot.lines(self) -> List<Text> {
   }
 
   lines + @picture("Overview", @overview()) + @picture("Close-up", @close_up())
+}
+
+// Returns a line for each obstacle that keeps this aircraft off its stand. An obstacle gets none.
+pub fn warnings(occupant: Occupant, obstacles: [Occupant]) -> List<Text> {
+  stand = occupant.stand else return []
+  in_the_way(occupant, obstacles).map(obstacle => {
+    "Warning: {stand} can't take {type_name(occupant.name)}: too close to {obstacle}"
+  })
 }
 
 fn title(occupant: Occupant) -> Text {

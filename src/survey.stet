@@ -122,6 +122,22 @@ pub spec fn clears_all(occupant: Occupant, obstacles: [Occupant]) -> Bool {
   every obstacle in obstacles { may_coexist(occupant, obstacle) }
 }
 
+// Names the obstacles that keep a parked aircraft off its stand, without surveying the airport.
+pub fn in_the_way(parked: Occupant, obstacles: [Occupant]) -> List<Text> {
+  claim result == obstacles.filter(other => not may_coexist(parked, other)).map(other => other.name)
+
+  // This is the same test that decides what a stand takes.
+  claim result.is_empty() == clears_all(parked, obstacles)
+
+  var names = List<Text>()
+  for obstacle in obstacles {
+    // The margin never changes a verdict, and the least one is the quickest.
+    if is_conflict(measure(parked, obstacle, margin: 1)) { names.push(obstacle.name) }
+  }
+
+  names
+}
+
 // The stand takes just the types that clear every obstacle, and its table says which obstacles rule
 // out the others.
 pub spec fn Berth.is_right(self, obstacles: [Occupant], margin: Margin) -> Bool {

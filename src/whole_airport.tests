@@ -5,7 +5,9 @@ import ./airport { Airport }
 import ./fraction { Fraction }
 import ./full_table
 import ./model { Figure, Spot, Turn }
+import ./pairing { Occupant }
 import ./report { report }
+import ./spot { warnings }
 import ./survey { Survey }
 
 type Coordinate = i32 where -20 <= it <= 20
@@ -245,6 +247,21 @@ fn expect_table(survey: Survey, expected: Expected) {
   expect rows.size == expected.rows.size
 }
 
+// The report's "too close to" lines are compared with the same set.
+fn expect_warnings(survey: Survey, expected: Expected) {
+  for stand in survey.airport.stands {
+    for aircraft in survey.airport.aircraft {
+      too_close = survey.obstacles.filter(
+        obstacle => expected.too_close.has("{stand.name} {aircraft.name} {obstacle.name}")
+      )
+      expect warnings(Occupant.parked(aircraft, stand), survey.obstacles)
+        == too_close.map(obstacle => {
+          "Warning: {stand.name} can't take {aircraft.name}: too close to {obstacle.name}"
+        })
+    }
+  }
+}
+
 fn expect_model(world: World, margin: Margin) {
   survey = Survey(Airport.read(world.json()), margin)
   expected = world.expected(margin)
@@ -252,6 +269,7 @@ fn expect_model(world: World, margin: Margin) {
   expect_report(text, expected, margin)
   expect_tightest(text, expected)
   expect_table(survey, expected)
+  expect_warnings(survey, expected)
 }
 
 test "the printed rules and the table permit just what the model does" (

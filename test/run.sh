@@ -23,6 +23,10 @@ example=$(dirname "$0")/../examples/pier.json
 expect_exit 0 "$PROGRAM" report "$example"
 diff "$(dirname "$0")/pier.report" out
 
+expect_exit 0 "$PROGRAM" draw "$example" A1 A388 A3 A388
+[ "$(head -n 2 out)" = "Warning: A1 can't take A388: too close to Blast fence
+A388 at A1 and A388 at A3" ]
+
 expect_exit 2 "$PROGRAM" report missing
 expect_text err 'no such file or folder'
 
