@@ -40,16 +40,37 @@ test "a shape in a notch isn't inside" {
   expect described(drawn(Figure.horseshoe.corners), drawn([(1, 4)])) == "apart 16 5,4 1,4"
 }
 
+fn line(corners: [Corner]) -> Shape { Shape(Outline.open(corners), Placement.as_drawn()) }
+
+test "an open line's last corner isn't joined to its first, and either may be the closest" {
+  bend = line([(0, 0), (10, 10), (20, 0)])
+  expect described(bend, drawn([(8, 0)])) == "apart 32 4,4 8,0"
+  expect described(bend, drawn([(-9, -1), (9, -2)])) == "apart 729/325 0,0 -27/325,-486/325"
+  expect described(bend, drawn([(0, -9), (40, 1)])) == "apart 256/17 20,0 356/17,-64/17"
+}
+
+test "an open line that ends where it began has that last piece, and still no inside" {
+  perimeter = line([(0, 0), (90, 0), (90, 90), (0, 90), (0, 0)])
+  expect described(perimeter, drawn([(3, 40)])) == "apart 9 0,40 3,40"
+  expect described(drawn([(3, 40)]), perimeter) == "apart 9 3,40 0,40"
+}
+
+test "an open line may lie inside a shape" {
+  expect described(square(0, 0, 99), line([(40, 40), (50, 50), (60, 40)]), 1)
+    == "inside 0 40,40 40,40"
+}
+
 test "the far corners of the map are within an unlimited reach" {
   (low, high) = (i32.min_value(), i32.max_value())
   expect described(drawn([(low, low)]), drawn([(high, high)]))
     .starts_with("apart 36893488130239234050 ")
 }
 
-fn parked(corners: [Corner], stop: Corner, turn: Turn) -> Shape {
+fn parked(corners: [Corner], stop: Corner, turn: Turn, is_open: Bool) -> Shape {
   (cos, sin) = (in_65ths(turn.cos), in_65ths(turn.sin))
   heading = Heading.of(cos, sin) else panic("the model's headings are exact")
-  Shape(Outline(corners), Placement { stop, heading })
+  outline = if is_open { Outline.open(corners) } else { Outline(corners) }
+  Shape(outline, Placement { stop, heading })
 }
 
 // In lowest terms, so that shapes have different scales.
@@ -64,10 +85,12 @@ fn expect_model(
   stop: Corner,
   turns: (Turn, Turn),
   reach: Reach,
+  open: (Bool, Bool) = (false, false),
 ) {
-  rings = (model.place(first, (0, 0), turns.0), model.place(second, stop, turns.1))
+  rings = (model.place(first, (0, 0), turns.0, open.0), model.place(second, stop, turns.1, open.1))
   expected = model.distance(rings.0, rings.1)
-  found = closest(parked(first, (0, 0), turns.0), parked(second, stop, turns.1), reach)
+  found =
+    closest(parked(first, (0, 0), turns.0, open.0), parked(second, stop, turns.1, open.1), reach)
   expect (found is not none) == expected.is_below(reach)
   approach = found else return
   exact = Fraction.parse("{expected.above}/{expected.below}") else panic("that's a fraction")
@@ -99,6 +122,19 @@ test "so are any two outlines" (
   expect_model(valid_outline(first), valid_outline(second), (0, 0), turns, reach)
 }
 
+test "so are a figure and any open line, in either order" (
+  figure: Figure,
+  start: (Near, Near),
+  rest: List<(Near, Near)>,
+  turns: (Turn, Turn),
+  reach: ShortReach,
+) {
+  var corners: List<Corner> = [start]
+  for corner in rest { corners.push(corner) }
+  expect_model(figure.corners, corners, (0, 0), turns, reach, open: (false, true))
+  expect_model(corners, figure.corners, (0, 0), turns, reach, open: (true, false))
+}
+
 // Keeps each corner that leaves the outline valid.
 fn valid_outline(wanted: [(Near, Near)]) -> List<Corner> {
   var corners: List<Corner> = [wanted.first() else (0, 0)]
@@ -117,6 +153,17 @@ test "so is a small figure at every place in and around a large one" {
   for x in -10..=10 {
     for y in -10..=10 {
       expect_model(large.corners, small.corners, (i32(x), i32(y)), (turn, :north), 2)
+    }
+  }
+}
+
+test "and so it is if either one is left open" {
+  large = each(Figure.diamond, Figure.horseshoe)
+  open = each((true, false), (false, true))
+  for x in -10..=10 {
+    for y in -10..=10 {
+      stop = (i32(x), i32(y))
+      expect_model(large.corners, Figure.triangle.corners, stop, (:north_east, :north), 2, open)
     }
   }
 }

@@ -31,22 +31,27 @@ pub fn Squared.is_below(self, distance: Int) -> Bool { @above < @below * distanc
 // Rounds the distance down.
 pub fn Squared.millimeters(self) -> Int { Int(@above * 100 / @below).isqrt() }
 
-pub fn place(corners: [(i32, i32)], stop: (i32, i32), turn: Turn) -> List<Spot> {
-  corners.map(((x, y)) => {
+// A filled ring, or else the open line through the spots.
+pub data Form { spots: List<Spot>, is_open: Bool = false }
+
+pub fn place(corners: [(i32, i32)], stop: (i32, i32), turn: Turn, is_open: Bool = false) -> Form {
+  spots = corners.map(((x, y)) => {
     (
       Int(stop.0) * grid + x * turn.cos + y * turn.sin,
       Int(stop.1) * grid - x * turn.sin + y * turn.cos,
     )
   })
+
+  Form { spots, is_open }
 }
 
-// The squared distance between two filled outlines.
-pub fn distance(first: [Spot], second: [Spot]) -> Squared {
+// The squared distance between two outlines, with whatever is inside them.
+pub fn distance(first: Form, second: Form) -> Squared {
   zero = Squared { above: 0, below: 1 }
-  if first.any(spot => winds_around(second, spot)) { return zero }
-  if second.any(spot => winds_around(first, spot)) { return zero }
+  if not second.is_open and first.spots.any(spot => winds_around(second, spot)) { return zero }
+  if not first.is_open and second.spots.any(spot => winds_around(first, spot)) { return zero }
 
-  var least = to_edge(first[0], second[0], second[0])
+  var least = to_edge(first.spots[0], second.spots[0], second.spots[0])
   for (a, b) in edges(first) {
     for (c, d) in edges(second) {
       if intersect(a, b, c, d) { return zero }
@@ -60,13 +65,13 @@ pub fn distance(first: [Spot], second: [Spot]) -> Squared {
 }
 
 // Says whether the outlines themselves share a point, whatever is inside them.
-pub fn outlines_meet(first: [Spot], second: [Spot]) -> Bool {
+pub fn outlines_meet(first: Form, second: Form) -> Bool {
   edges(first).any(((a, b)) => edges(second).any(((c, d)) => edges_meet(a, b, c, d)))
 }
 
 // Says whether a ring of three or more corners never meets itself. Edges that follow each other
 // share a corner, and meet elsewhere only if the second goes straight back.
-pub fn is_simple(ring: [Spot]) -> Bool {
+pub fn is_simple(ring: Form) -> Bool {
   sides = edges(ring)
   for i, (a, b) in sides {
     next = sides[(i + 1) % sides.size].1
@@ -88,8 +93,11 @@ fn edges_meet(a: Spot, b: Spot, c: Spot, d: Spot) -> Bool {
   intersect(a, b, c, d) or ends.any(squared => squared.above == 0)
 }
 
-fn edges(ring: [Spot]) -> List<(Spot, Spot)> {
-  List.filled_by(ring.size, i => (ring[i], ring[(i + 1) % ring.size]))
+// An open line's last corner isn't joined back to the first, unless it's the only one.
+fn edges(form: Form) -> List<(Spot, Spot)> {
+  spots = form.spots
+  count = if form.is_open and spots.size > 1 { spots.size - 1 } else { spots.size }
+  List.filled_by(count, i => (spots[i], spots[(i + 1) % spots.size]))
 }
 
 fn minus(a: Spot, b: Spot) -> Spot { (a.0 - b.0, a.1 - b.1) }
@@ -116,7 +124,7 @@ fn to_edge(spot: Spot, a: Spot, b: Spot) -> Squared {
 }
 
 // Adds up the angles that the edges make at the spot: a full turn inside, and nothing outside.
-fn winds_around(ring: [Spot], spot: Spot) -> Bool {
+fn winds_around(ring: Form, spot: Spot) -> Bool {
   var angle = 0.0
   for (a, b) in edges(ring) {
     (to_a, to_b) = (minus(a, spot), minus(b, spot))

@@ -6,8 +6,10 @@ import ./box_tree { BoxTree }
 pub type Corner = (i32, i32)
 
 // A ring of corners that never meets itself, so that it's clear what's inside it. Two corners make
-// a line, such as a fence, and one makes a point, such as a mast.
-pub type Outline { pub readonly corners: List<Corner> } where corners.size > 0
+// a line, such as a fence, and one makes a point, such as a mast. An open outline is instead the
+// line through its corners, which has no inside, and so may meet itself.
+pub type Outline { pub readonly corners: List<Corner>, pub readonly is_open: Bool }
+  where corners.size > 0
 
 pub type OutlineError =
   | no_corners
@@ -20,7 +22,15 @@ pub fn Outline.new(given: [Corner]) -> Outline {
   if corners.is_empty() { fail OutlineError.no_corners }
   if corners.size > 1 and corners.first() == corners.last() { _ = corners.pop() }
   if corners.size > 2 { check_edges(corners) }
-  Outline { corners }
+  Outline { corners, is_open: false }
+}
+
+// The line through the corners, in order. One or two corners are a point or a line as they are.
+pub fn Outline.open(given: [Corner]) -> Outline {
+  var corners = copy given
+  corners.dedup()
+  if corners.is_empty() { fail OutlineError.no_corners }
+  Outline { corners, is_open: corners.size > 2 }
 }
 
 // Returns the extent from side to side, which for an aircraft is its wingspan.

@@ -11,7 +11,27 @@ test "a line, a notch and a corner in the middle of a side are all outlines" {
   expect Outline([(0, 0), (2, 0), (4, 0), (0, 3)]).width() == 4
 }
 
-test "an outline needs a corner" { expect Outline([]) fails :no_corners }
+test "an outline needs a corner" {
+  expect Outline([]) fails :no_corners
+  expect Outline.open([]) fails :no_corners
+}
+
+test "an open line keeps its last corner, and may cross, touch or run back along itself" {
+  corners: List<Corner> = each(
+    [(0, 0), (4, 0), (0, 3), (0, 0)],
+    [(0, 0), (4, 4), (4, 0), (0, 4)],
+    [(0, 0), (6, 0), (6, 6), (3, 0)],
+    [(0, 0), (4, 0), (2, 0)],
+    [(0, 0), (4, 0), (0, 0)],
+  )
+  expect Outline.open(corners) == Outline { corners, is_open: true }
+}
+
+test "with one or two corners, an open outline is the same as any other" {
+  corners: List<Corner> =
+    each([(1, 2)], [(1, 2), (1, 2), (1, 2)], [(1, 2), (3, 4)], [(1, 2), (3, 4), (3, 4)])
+  expect Outline.open(corners) == Outline(corners)
+}
 
 test "an outline can't cross, touch or run back along itself" {
   expect Outline([(0, 0), (4, 4), (4, 0), (0, 4)]) fails :meets_itself((0, 0), (4, 0))

@@ -15,28 +15,36 @@ pub type Side {
 }
   claim @start_bounds.holds(@edge.start) and @bounds.holds(@edge.start) and @bounds.holds_end(@edge)
 
+// Each corner starts a side. At the last corner of an open line, that side has no length.
 pub type Shape {
   pub readonly sides: List<Side>,
+  pub readonly is_open: Bool,
   pub readonly bounds: Bounds,
   pub readonly tree: BoxTree,  // It has the box of each side.
 } where sides.size > 0
   claim @tree.boxes.size == @sides.size
     and every i, side in @sides { @tree.boxes[i] == side.bounds }
   claim every side in @sides { @bounds.encloses(side.bounds) }
-  // The sides make a closed ring.
+  // The sides make a closed ring, or one unbroken line.
   claim every i in 0..@sides.size {
-    @sides[i].edge.ends_at(@sides[(i + 1) % @sides.size].edge.start)
+    @sides[i].edge.ends_at(@sides[end_corner(i, @sides.size, @is_open)].edge.start)
   }
+
+// The position of the corner that a side ends at.
+pub spec fn end_corner(side: Int, count: Int, is_open: Bool) -> Int {
+  if side + 1 < count { side + 1 } else if is_open { side } else { 0 }
+}
 
 // The place is on the outline itself.
 pub spec fn Shape.passes_through(self, place: Place) -> Bool {
   any side in @sides { side.edge.covers(place) }
 }
 
-// The place is inside the outline: a ray from it passes through an odd number of sides.
+// The place is inside the outline: it's closed, and a ray from the place passes through an odd
+// number of sides.
 pub spec fn Shape.surrounds(self, place: Place) -> Bool {
   opaque
-  @sides.count(side => side.edge.is_east_of(place)) % 2 == 1
+  not @is_open and @sides.count(side => side.edge.is_east_of(place)) % 2 == 1
 }
 
 // Every place on this outline is inside the other one.
@@ -92,12 +100,13 @@ spec fn Side.joins(self, start: Point, end: Point) -> Bool {
   @edge.start == start and @edge.ends_at(end)
 }
 
-// The sides join the outline's corners, in order, all the way around.
+// The sides join the outline's corners, in order, and all the way around unless it's open.
 pub spec fn Shape.follows(self, outline: Outline, placement: Placement) -> Bool {
   count = outline.corners.size
-  @sides.size == count and every i in 0..count {
+  @is_open == outline.is_open and @sides.size == count and every i in 0..count {
     @sides[i].edge.start.place() == placement.place_of(outline.corners[i])
-      and @sides[i].edge.end_place() == placement.place_of(outline.corners[(i + 1) % count])
+      and @sides[i].edge.end_place()
+        == placement.place_of(outline.corners[end_corner(i, count, @is_open)])
   }
 }
 
@@ -110,16 +119,17 @@ pub fn Shape.new(outline: Outline, placement: Placement) -> Shape {
   for i, start in corners {
     invariant sides.size == i
     invariant every done in 0..i {
-      sides[done].joins(corners[done], corners[(done + 1) % corners.size])
+      sides[done].joins(corners[done], corners[end_corner(done, corners.size, outline.is_open)])
     }
 
-    side = Side.between(start, corners[(i + 1) % corners.size])
+    next = if outline.is_open { min(i + 1, corners.size - 1) } else { (i + 1) % corners.size }
+    side = Side.between(start, corners[next])
     bounds = bounds.union(side.bounds)
     sides.push(side)
   }
 
   tree = BoxTree(sides.map(side => side.bounds))
-  Shape { sides, bounds, tree }
+  Shape { sides, is_open: outline.is_open, bounds, tree }
 }
 
 // The corners of one shape all have the same scale.
@@ -190,6 +200,8 @@ pub fn Shape.surrounded_point(self, inner: Shape) -> Point? {
   }
 
   proof one_corner_answers(inner, self)
+  if @is_open { return none }
+
   corner = inner.sides[0]
   spec place = corner.edge.start.place()
   if not @bounds.overlaps(corner.start_bounds) {

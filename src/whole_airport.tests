@@ -4,7 +4,7 @@ import random
 import ./airport { Airport }
 import ./fraction { Fraction }
 import ./full_table
-import ./model { Figure, Spot, Turn }
+import ./model { Figure, Form, Turn }
 import ./pairing { Occupant }
 import ./report { report }
 import ./spot { warnings }
@@ -60,7 +60,7 @@ data Expected {
   too_close: Set<Text> = Set(),
   blocked: Set<Text> = Set(),
   rows: Set<Text> = Set(),
-  rings: Map<Text, List<Spot>> = Map(),  // By stand and name, as the table gives them.
+  rings: Map<Text, Form> = Map(),  // By stand and name, as the table gives them.
   least_spare: F64? = none,
   ranks: Map<Text, Rank> = Map(),  // Each pairing that could be the tightest spot, by its title.
 }
@@ -69,7 +69,7 @@ data Expected {
 // millimeters from what's required, then an obstacle before a neighbor, and then the earlier stand.
 type Rank = (Bool, Bool, Int, Bool, Text)
 
-data Parked { stand: Text, name: Text, clearance: Int, ring: List<Spot> }
+data Parked { stand: Text, name: Text, clearance: Int, ring: Form }
 
 fn title(a: Parked, b: Parked) -> Text {
   "{a.name} at {a.stand} and {b.name}" + if b.stand == "" { "" } else { " at {b.stand}" }
@@ -227,7 +227,8 @@ fn number(cell: Str) -> F64 { cell.to_float() else panic("that's a number") }
 fn expect_points(cells: [Str], expected: Expected) {
   for (names, x, y) in [(cells[..2], cells[8], cells[9]), (cells[2..4], cells[10], cells[11])] {
     ring = expected.rings.get(names.join(",")) else panic("the model has this row too")
-    expect model.distance([model.nearest_spot(number(x), number(y))], ring).millimeters() == 0
+    point = Form { spots: [model.nearest_spot(number(x), number(y))] }
+    expect model.distance(point, ring).millimeters() == 0
   }
 
   apart = (number(cells[8]) - number(cells[10])).hypot(number(cells[9]) - number(cells[11]))
