@@ -90,8 +90,11 @@ stands only on the types that each can take, and among those, a pairing that isn
 - A heading turns it clockwise, as on a compass. The squares of `cos` and `sin` must add up to
   exactly 1. `heading` finds such a pair within 0.0005° of any angle.
 - An outline may be concave, but can't cross or touch itself. An obstacle may also be a line of two
-  corners or a single point, and `obstacles` may be left out. Three or more corners always make a
-  closed, solid outline, so give a fence with a bend as an obstacle for each straight piece.
+  corners or a single point, and `obstacles` may be left out. Three or more corners make a
+  closed, solid outline.
+- An obstacle with `"open": true` is instead the line through its corners, such as a fence with
+  bends. The last corner isn't joined back to the first, so end a perimeter fence with its first
+  corner. Either way it has no inside, and it may cross, touch or run back along itself.
 
 Give `-` as the file to read standard input. The exit code is 1 for a mistake in the file, 2 for a
 wrong argument or a file that can't be read, and 3 if output was lost. Conflicts aren't errors.

@@ -25,14 +25,21 @@ type Name = Text
     it == unicode.trim(it), "can't begin or end with a space",
     not it.chars.any(c => c.is_unsafe_to_print()), "can't have control characters"
 
-data BodyEntry is Json { name: Name, clearance: Clearance, outline: List<Corner> }
+data AircraftEntry is Json { name: Name, clearance: Clearance, outline: List<Corner> }
 data HeadingEntry is Json { cos: Text, sin: Text }
 data StandEntry is Json { name: Name, stop: Corner, heading: HeadingEntry }
 
+data ObstacleEntry is Json {
+  name: Name,
+  clearance: Clearance,
+  outline: List<Corner>,
+  open: Bool = false,
+}
+
 data AirportFile is Json {
-  aircraft: List<BodyEntry>,
+  aircraft: List<AircraftEntry>,
   stands: List<StandEntry>,
-  obstacles: List<BodyEntry> = [],
+  obstacles: List<ObstacleEntry> = [],
 }
 
 pub fn Airport.read(source: Str) -> Airport {
@@ -45,7 +52,7 @@ pub fn Airport.read(source: Str) -> Airport {
       .map(entry => read_aircraft(entry))
       .sorted_by(body => body.outline.width()),
     stands: file.stands.map(entry => read_stand(entry)),
-    obstacles: file.obstacles.map(entry => read_body("obstacle", entry)),
+    obstacles: file.obstacles.map(entry => read_obstacle(entry)),
   }
 }
 
@@ -71,25 +78,28 @@ fn check_distinct(kind: Str, names: [Name]) {
   }
 }
 
-fn read_aircraft(entry: BodyEntry) -> Body {
-  body = read_body("aircraft", entry)
-  if body.outline.corners.size < 3 {
+fn read_aircraft(entry: AircraftEntry) -> Body {
+  outline = read_outline("aircraft", entry.name, entry.outline, is_open: false)
+  if outline.corners.size < 3 {
     fail mistake("aircraft", entry.name, "the outline needs at least three corners")
   }
 
-  body
+  Body { name: entry.name, clearance: entry.clearance, outline }
 }
 
-fn read_body(kind: Str, entry: BodyEntry) -> Body {
-  outline = Outline(entry.outline) catch e {
-    fail mistake(kind, entry.name, match e {
+fn read_obstacle(entry: ObstacleEntry) -> Body {
+  outline = read_outline("obstacle", entry.name, entry.outline, is_open: entry.open)
+  Body { name: entry.name, clearance: entry.clearance, outline }
+}
+
+fn read_outline(kind: Str, name: Str, corners: [Corner], is_open: Bool) -> Outline {
+  (if is_open { Outline.open(corners) } else { Outline(corners) }) catch e {
+    fail mistake(kind, name, match e {
       :no_corners => "the outline has no corners"
       :meets_itself(a, b) =>
         "the outline meets itself, on the edges that start at [{a.0}, {a.1}] and [{b.0}, {b.1}]"
     })
   }
-
-  Body { name: entry.name, clearance: entry.clearance, outline }
 }
 
 const not_a_rotation = "the squares of cos and sin must add up to exactly 1. `standclear heading DEGREES` finds such a pair"

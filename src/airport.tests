@@ -76,6 +76,23 @@ test "a bad outline is refused by name" {
     == `aircraft "wide": the outline meets itself, on the edges that start at [0, 0] and [-90, -50]`
 }
 
+test "only an obstacle that's open may meet itself, and it still needs a corner" {
+  bow = "[[0, 0], [4, 4], [4, 0], [0, 4]]"
+  expect refusal("[[7, 7]]", bow + `, "open": true`) == "accepted"
+  expect refusal("[[7, 7]]", bow + each("", `, "open": false`))
+    == `obstacle "mast": the outline meets itself, on the edges that start at [0, 0] and [4, 0]`
+  expect refusal("[[7, 7]]", `[], "open": true`) == `obstacle "mast": the outline has no corners`
+}
+
+test "open is true or false, and only an obstacle may have it" {
+  expect refusal(`"mast"`, `"mast", "open": ` + each("1", `"true"`, "[]"))
+    == "line 10: obstacles[0].open: must be true or false"
+  expect refusal(`"mast"`, `"mast", "open": null`) == "line 10: obstacles[0].open: is null"
+  field = each(`, "open": true`, `, "open": false`)
+  expect refusal(`"wide"`, `"wide"` + field) == "line 3: the name at column 22 isn't allowed here"
+  expect refusal(`"2"`, `"2"` + field) == "line 8: the name at column 19 isn't allowed here"
+}
+
 test "a heading has to be an exact rotation" {
   expect refusal("4/5", "0.8") == `stand "2": cos and sin must be fractions, such as "-3/5" or "1"`
   expect refusal("4/5", "4/6")

@@ -346,3 +346,118 @@ test "heading takes the degrees of a compass" with scenarios {
     expect run_command("heading {each("361", "-1", "nan", "north")}").exit_code == 2
   })
 }
+
+const dart =
+  `{"name": "dart", "clearance": 300, "outline": [[0, 0], [1000, -2000], [-1000, -2000]]}`
+
+const big_jet =
+  `{"name": "big jet", "clearance": 500, "outline": [[0, 0], [3000, -5000], [-3000, -5000]]}`
+
+const perimeter = "[[-9000, -9000], [9000, -9000], [9000, 9000], [-9000, 9000], [-9000, -9000]]"
+
+// An airport of one stand and one obstacle.
+fn fenced(outline: Str, is_open: Bool = true, name: Str = "Fence", aircraft: Str = dart) -> Text {
+  `
+    {
+      "aircraft": [AIRCRAFT],
+      "stands": [{"name": "1", "stop": [0, 0], "heading": {"cos": "1", "sin": "0"}}],
+      "obstacles": [{"name": "NAME", "clearance": 100, "open": OPEN, "outline": OUTLINE}]
+    }
+    `
+    .replace("AIRCRAFT", aircraft)
+    .replace("NAME", name)
+    .replace("OPEN", "{is_open}")
+    .replace("OUTLINE", outline)
+}
+
+test "an open line has one row, with the closest points of all of it" with scenarios {
+  (outline, row) = each(
+    ("[[-3000, -4000], [-3000, 300], [4000, 300]]", "allowed,300,300.0,90000,0.0,0.0,0.0,300.0"),
+    (
+      "[[-4000, 299], [4000, 6000], [-4000, 6000], [4000, 299], [-4000, 299]]",
+      "too_close,300,299.0,89401,0.0,0.0,0.0,299.0",
+    ),
+    ("[[-1100, -900], [-1100, 0], [0, 0]]", "outlines_meet,300,0.0,0,0.0,0.0,0.0,0.0"),
+    ("[[0, -900], [90, -990], [-90, -990]]", "inside,300,0.0,0,0.0,-900.0,0.0,-900.0"),
+  )
+  with_tool(() => {
+    expect printed("table -", fenced(outline)).lines()[1..] == ["1,dart,,Fence," + row]
+  })
+}
+
+test "a stand within a perimeter fence takes every type" with scenarios {
+  airport = fenced(perimeter, name: "Perimeter", aircraft: "{dart}, {big_jet}")
+  with_tool(() => {
+    expect printed("report -", airport) == """
+      Aircraft types, narrowest first
+        dart, "big jet"
+
+      What each stand can take
+        1: any type
+
+      Blocking rules
+        No stand blocks another.
+
+      Tightest spot
+        Every allowed pairing has at least 500 cm to spare. A larger --margin looks further.
+
+      """
+  })
+}
+
+test "an obstacle that isn't open is solid" with scenarios {
+  with_tool(() => {
+    expect printed("table -", fenced(perimeter, is_open: false, name: "Perimeter")).lines()[1..]
+      == ["1,dart,,Perimeter,inside,300,0.0,0,0.0,0.0,0.0,0.0"]
+  })
+}
+
+test "an aircraft can't be open" with scenarios {
+  with_tool(() => {
+    result = run_command(
+      "table -",
+      input: fenced("[[0, 9]]", aircraft: dart.replace("]]", `]], "open": true`)),
+    )
+    expect result.exit_code == 1 and result.stdout == ""
+  })
+}
+
+test "with one or two corners, open changes nothing that's printed" with scenarios {
+  command = each("report -", "table -", "draw - 1 dart Fence")
+  outline = each("[[70, 310]]", "[[-900, 700], [800, 100]]", "[[-900, -700], [800, -100]]")
+  with_tool(() => {
+    expect printed(command, fenced(outline)) == printed(command, fenced(outline, is_open: false))
+  })
+}
+
+test "a picture shows only the real pieces of an open line" with scenarios {
+  with_tool(() => {
+    // Joined back to its first corner, this fence would pass through the aircraft.
+    airport = fenced("[[-1500, -1800], [-1500, 400], [1500, 400], [1500, -1000]]")
+    expect overview("1 dart Fence", airport) == """
+      Overview, 44.9 m across, north up
+      ┌────────────────────────────────────────────────────────────────────────┐
+      │           ⢰⠒⠒⠒⠒⠒⠒⠒⠒⠒⠒⠒⠒⠒⠒⠒⠒⠒⠒⠒⠒⠒⠒⠒⠒B⠒⠒⠒⠒⠒⠒⠒⠒⠒⠒⠒⠒⠒⠒⠒⠒⠒⠒⠒⠒⠒⠒⠒⡆           │
+      │           ⢸                        ⠄                       ⡇           │
+      │           ⢸                        ⠂                       ⡇           │
+      │           ⢸                       ⢠A                       ⡇           │
+      │           ⢸                      ⢠⠃⠘⡄                      ⡇           │
+      │           ⢸                     ⢠⠃  ⠘⡄                     ⡇           │
+      │           ⢸                    ⢠⠃    ⠘⡄                    ⡇           │
+      │           ⢸                   ⢠⠃      ⠘⡄                   ⡇           │
+      │           ⢸                  ⢠⠃        ⠘⡄                  ⡇           │
+      │           ⢸                 ⢠⠃          ⠘⡄                 ⡇           │
+      │           ⢸                ⢠⠃            ⠘⡄                ⡇           │
+      │           ⢸               ⢠⠃              ⠘⡄               ⠇           │
+      │           ⢸              ⢠⠃                ⠘⡄                          │
+      │           ⢸             ⢠⠃                  ⠘⡄                         │
+      │           ⢸            ⢠⠃                    ⠘⡄                        │
+      │           ⢸           ⢠⠃                      ⠘⡄                       │
+      │           ⢸          ⢠⠃                        ⠘⡄                      │
+      │           ⢸         ⢠⠃                          ⠘⡄                     │
+      │           ⠈        ⢠⠃                            ⠘⡄                    │
+      │                   ⠠⠧⠤⠤⠤⠤⠤⠤⠤⠤⠤⠤⠤⠤⠤⠤⠤⠤⠤⠤⠤⠤⠤⠤⠤⠤⠤⠤⠤⠤⠤⠤⠼⠄                   │
+      └────────────────────────────────────────────────────────────────────────┘
+      """
+  })
+}

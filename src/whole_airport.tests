@@ -15,9 +15,19 @@ type Length = Int where 0 <= it <= 6
 type Stretch = i32 where 1 <= it <= 3
 type Margin = Int where 1 <= it <= 9
 
+// A perimeter is an open line that ends with its first corner.
+type Style = solid | open | perimeter
+
 data Type { is_airplane: Bool, span: Stretch, length: Stretch, clearance: Length }
 data Stand { stop: (Coordinate, Coordinate), turn: Turn }
-data Obstacle { figure: Figure, at: (Coordinate, Coordinate), clearance: Length }
+
+data Obstacle {
+  figure: Figure,
+  at: (Coordinate, Coordinate),
+  clearance: Length,
+  style: Style = :solid,
+}
+
 data World { types: List<Type>, stands: List<Stand>, obstacles: List<Obstacle> }
 
 fn Type.corners(self) -> List<(i32, i32)> {
@@ -26,15 +36,20 @@ fn Type.corners(self) -> List<(i32, i32)> {
 }
 
 fn Obstacle.corners(self) -> List<(i32, i32)> {
-  @figure.corners.map(((x, y)) => (x + @at.0, y + @at.1))
+  var corners = @figure.corners.map(((x, y)) => (x + @at.0, y + @at.1))
+  if @style is :perimeter { corners.push(corners[0]) }
+  corners
 }
+
+fn Obstacle.is_open(self) -> Bool { @style is not :solid }
 
 // The names sort in the order of the file.
 fn stand_name(position: Int) -> Text { "S{position.zero_pad(2)}" }
 
-fn body_json(name: Str, clearance: Int, corners: [(i32, i32)]) -> Text {
+fn body_json(name: Str, clearance: Int, corners: [(i32, i32)], is_open: Bool = false) -> Text {
   outline = corners.map(((x, y)) => "[{x}, {y}]").join(", ")
-  "\{\"name\": \"{name}\", \"clearance\": {clearance}, \"outline\": [{outline}]}"
+  open = if is_open { `, "open": true` } else { "" }
+  "\{\"name\": \"{name}\", \"clearance\": {clearance}, \"outline\": [{outline}]{open}}"
 }
 
 fn World.json(self) -> Text {
@@ -42,7 +57,12 @@ fn World.json(self) -> Text {
     List.filled_by(@types.size, i => body_json("T{i}", @types[i].clearance, @types[i].corners()))
   fixed = List.filled_by(
     @obstacles.size,
-    i => body_json("O{i}", @obstacles[i].clearance, @obstacles[i].corners()),
+    i => body_json(
+      "O{i}",
+      @obstacles[i].clearance,
+      @obstacles[i].corners(),
+      @obstacles[i].is_open(),
+    ),
   )
   stands = List.filled_by(@stands.size, i => {
     (stop, turn) = (@stands[i].stop, @stands[i].turn)
@@ -114,7 +134,7 @@ fn World.expected(self, margin: Int) -> Expected {
       parked = Parked { stand: "{stand_name(s)}", name: "T{t}", clearance: kind.clearance, ring }
       var spares = List<F64?>(), cleared = List<Text>()
       for o, obstacle in @obstacles {
-        outline = model.place(obstacle.corners(), (0, 0), :north)
+        outline = model.place(obstacle.corners(), (0, 0), :north, obstacle.is_open())
         fixed = Parked { stand: "", name: "O{o}", clearance: obstacle.clearance, ring: outline }
         spare = expected.compare(parked, fixed, margin)
         if spare is none { expected.too_close.add("{stand_name(s)} T{t} O{o}") }
@@ -346,4 +366,28 @@ test "each verdict is written out, and each obstacle that rules a type out is na
   expect Set.of(expected.rows.map(row => "{row.split(',').list()[4]}")).size == 4
   expect expected.too_close.has("S00 T0 O0") and expected.too_close.has("S00 T0 O1")
   expect_model(world, 9)
+}
+
+// Returns the lines of the report that say what each stand takes, among these obstacles.
+fn World.takes_among(self, obstacles: [Text]) -> List<Text> {
+  source = @json().replace(`"obstacles": [`, `"obstacles": [` + obstacles.join(", "))
+  lines_under("can take", report(Survey(Airport.read(source), 1)))
+    .filter(line => not line.starts_with("too close to"))
+}
+
+test "an open line keeps off a stand just the types that its pieces would" (
+  types: [Type; 4],
+  stands: [Stand; 4],
+  corners: [(Coordinate, Coordinate); 5],
+  count: Stretch,
+  is_perimeter: Bool,
+  clearance: Length,
+) {
+  var line = List<(i32, i32)>()
+  for corner in corners[..Int(count) + 2] { line.push(corner) }
+  if is_perimeter { line.push(line[0]) }
+  pieces = List.filled_by(line.size - 1, i => body_json("O{i}", clearance, line[i..i + 2]))
+  world = World { types, stands, obstacles: [] }
+  expect world.takes_among([body_json("O", clearance, line, is_open: true)])
+    == world.takes_among(pieces)
 }
