@@ -1,6 +1,7 @@
 # Prints an airport whose outlines are as detailed as a drawing program's. It has a row of `stands`
 # in the crook of an L-shaped terminal of about `terminal_corners` corners, and `types` of aircraft,
-# each of about `aircraft_corners` corners.
+# each of about `aircraft_corners` corners. With `fence_corners`, an open line of about that many
+# goes around all the stands, just clear of the tails.
 
 function distance(x, y) { return sqrt(x * x + y * y) }
 
@@ -43,5 +44,10 @@ BEGIN {
   print "], \"obstacles\": [{\"name\": \"Terminal\", \"clearance\": 450, \"outline\": "
   print_outline("-9000 900 " east " 1000 " east " 9000 -20000 9000 -20000 -30000 -9000 -30000",
     terminal_corners)
+  if (fence_corners) {
+    print "}, {\"name\": \"Fence\", \"clearance\": 300, \"open\": true, \"outline\": "
+    print_outline("-21000 -7000 " east " -7000 " east " 9900 -21000 9900", fence_corners)
+  }
+
   print "}]}"
 }

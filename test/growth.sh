@@ -8,7 +8,7 @@ generator=$(dirname "$0")/detailed_airport.awk
 # Prints the milliseconds of processor time that a command takes, for an airport of this size.
 cost() (
   awk -v stands="$2" -v types=4 -v aircraft_corners="$3" -v terminal_corners="$4" \
-    -f "$generator" > airport.json
+    -v fence_corners="${5:-0}" -f "$generator" > airport.json
   (
     "$PROGRAM" "$1" airport.json > output
     times > times
@@ -18,7 +18,7 @@ cost() (
 
 is_too_slow=false
 
-# Takes two sizes, each as the stands, an aircraft's corners and the terminal's corners.
+# Takes two sizes, each as the stands, an aircraft's corners, the terminal's and any fence's.
 check() {
   for command in report table; do
     small=$(cost $command $2)
@@ -32,5 +32,6 @@ check() {
 
 check "corners of each aircraft" "40 400 0" "40 6400 0"
 check "corners of the terminal" "40 0 6000" "40 0 96000"
+check "corners of a perimeter fence" "40 0 0 6000" "40 0 0 96000"
 check "stands, along a terminal that's as much longer" "50 100 2000" "800 100 32000"
 ! $is_too_slow
