@@ -96,9 +96,9 @@ proof fn corners_are_enough(first: Shape, second: Shape, above: Int, below: Int)
   } by {
     geometry.ends_clear_edges(
       first.sides[i].edge,
-      first.sides[(i + 1) % first.sides.size].edge.start,
+      first.sides[shape.end_corner(i, first.sides.size, first.is_open)].edge.start,
       second.sides[j].edge,
-      second.sides[(j + 1) % second.sides.size].edge.start,
+      second.sides[shape.end_corner(j, second.sides.size, second.is_open)].edge.start,
       above,
       below,
     )

@@ -35,6 +35,7 @@ proof fn same_parity(
   other: fn(Side) -> Bool,
   mark: fn(Place) -> Bool,
 ) {
+  require not shape.is_open
   require every side in shape.sides {
     (one(side) != other(side)) == (mark(side.edge.start.place()) != mark(side.edge.end_place()))
   }
@@ -53,7 +54,7 @@ proof fn parity_so_far(
 ) {
   spec sides = shape.sides
 
-  require 0 <= done <= sides.size
+  require not shape.is_open, 0 <= done <= sides.size
   require every side in sides {
     (one(side) != other(side)) == (mark(side.edge.start.place()) != mark(side.edge.end_place()))
   }
@@ -81,6 +82,7 @@ proof fn outside_of_box(shape: Shape, around: Bounds, place: Place) {
   require around.holds_place(place), place.scale > 0, not shape.bounds.overlaps(around)
   claim not shape.surrounds(place)
 
+  if shape.is_open { return }
   if around.east < shape.bounds.west {
     prove every side in shape.sides {
       side.edge.is_east_of(place)
@@ -142,6 +144,8 @@ proof fn corners_agree(inner: Shape, outer: Shape, i: Int) {
 pub proof fn stays_on_its_side(path: Edge, share: Share, shape: Shape) {
   require share.is_valid(), every side in shape.sides { not edges_meet(path, side.edge) }
   claim shape.surrounds(path.at(share)) == shape.surrounds(path.start.place())
+
+  if shape.is_open { return }
 
   (from, to) = (path.start.place(), path.at(share))
   prove every side in shape.sides {
