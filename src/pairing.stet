@@ -1,10 +1,11 @@
 // Decides whether two things may be where they are, at the same time.
-part proofs/pairing
+part proofs/pairing, proofs/pieces
 
 import ./airport { Body, Clearance, Stand }
 import ./approach { Approach, closest }
 import ./bounds { gap_squared }
 import ./fraction { Fraction }
+import ./geometry { Edge, Place, Share, edges_clear, edges_meet }
 import ./placement { Placement }
 import ./shape { Shape, are_apart, outlines_clear, outlines_clear_by_less }
 
