@@ -40,7 +40,6 @@ pub proof fn ends_clear_edges(
 
   pair = pair_of(first, second)
   scaled = above * scale_squared(first.start, second.start)
-  prove pair_of(second, first) == pair.swapped()
 
   // Crossing needs each edge to straddle the other.
   sides_in_pair(second, first)
@@ -66,7 +65,6 @@ pub proof fn ends_clear_edges(
         above,
         below,
       )
-      prove scale_squared(second.start, first.start) == scale_squared(first.start, second.start)
       plane.swapping_keeps_distance(pair, at, scaled, below)
     }
   }

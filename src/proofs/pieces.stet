@@ -65,6 +65,7 @@ proof fn piece_is_its_edge(parked: Occupant, piece: Occupant, edge: Edge) {
 
   claim may_coexist(parked, piece) == avoids(parked, edge, piece.clearance)
 
+  // With no inside, only its two sides matter, and each covers just what the edge does.
   two_sides_have_no_inside(piece.shape)
   sides_decide(parked, piece)
   avoids_less(parked, edge, sides[0].edge, piece.clearance)
@@ -124,23 +125,5 @@ proof fn avoids_less(parked: Occupant, inner: Edge, edge: Edge, clearance: Clear
     edges_clear(side.edge, inner, parked.clearance * parked.clearance, 1)
       and edges_clear(side.edge, inner, clearance * clearance, 1)
       and not edges_meet(side.edge, inner)
-  } by {
-    inner_is_no_nearer(side.edge, inner, edge, parked.clearance * parked.clearance)
-    inner_is_no_nearer(side.edge, inner, edge, clearance * clearance)
-  }
-}
-
-proof fn inner_is_no_nearer(side: Edge, inner: Edge, edge: Edge, least: Int) {
-  require lies_along(inner, edge), edges_clear(side, edge, least, 1), not edges_meet(side, edge)
-  claim edges_clear(side, inner, least, 1) and not edges_meet(side, inner)
-
-  prove every a: Share {
-    every b: Share {
-      if a.is_valid() and b.is_valid() {
-        side.at(a).is_clear_of(inner.at(b), least, 1) and not side.at(a).is_same(inner.at(b))
-      }
-    }
-  } by {
-    is_on_edge(inner, b, edge)
   }
 }

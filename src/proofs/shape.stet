@@ -135,7 +135,6 @@ proof fn corners_agree(inner: Shape, outer: Shape, i: Int) {
 
   if i > 0 {
     corners_agree(inner, outer, i - 1)
-    prove inner.sides[i - 1].edge.end_place() == inner.sides[i].edge.start.place()
     stays_on_its_side(inner.sides[i - 1].edge, Share { part: 1, whole: 1 }, outer)
   }
 }
