@@ -100,7 +100,7 @@ Give `-` as the file to read standard input. The exit code is 1 for a mistake in
 wrong argument or a file that can't be read, and 3 if output was lost. Conflicts aren't errors.
 
 ## What's proved, and what's tested
-Proved, for every airport once its file has been read:
+Proved, for every airport once its file has been read, whether its obstacles are solid or open:
 - **A pairing is allowed if and only if** the outlines don't touch or cross, no part of either is
   inside the other, and no point on one is nearer to the other than the larger clearance. That's
   about all of each outline, and not just its corners (`may_coexist` in src/pairing.stet).
@@ -109,6 +109,11 @@ Proved, for every airport once its file has been read:
   meet, the point is on both. If one is said to be inside, all of it is, and so is the point.
 - **A stand takes exactly the types that are allowed beside every obstacle,** and the obstacles that
   are marked against each other type are exactly those that it conflicts with.
+- **The obstacles that are found for `draw`'s warnings are exactly those that the aircraft conflicts
+  with,** in the file's order. So there are none just if it passes the test for what a stand takes.
+- **An open line is compared as its own pieces,** with none from its last corner back to its first.
+  An aircraft is allowed beside it if and only if it would be allowed beside each straight piece,
+  taken as an obstacle with the same clearance (src/proofs/pieces.stet).
 - **No nearby pairing is missed.** Two stands go uncompared only if all that they take is allowed
   together, with the whole margin to spare. Where things are compared, the same goes for each
   pairing that's left off the list.
@@ -119,9 +124,10 @@ Proved, for every airport once its file has been read:
 
 Where the proofs stop:
 - They begin after the file is read, and end before anything is put into words or printed.
-- "Inside" means that a ray going east passes through an odd number of edges. It's proved that
-  nothing beyond a box around the outline is inside it, and that a straight path can't get in or
-  out without meeting it. That every enclosed point counts as inside is only tested.
+- "Inside" means that the outline isn't an open line, and a ray going east passes through an odd
+  number of its edges. It's proved that nothing beyond a box around the outline is inside it, and
+  that a straight path can't get in or out without meeting it. That every enclosed point counts as
+  inside is only tested.
 - A point is one whose coordinates are fractions.
 - They rely on the claims of Stet's own libraries, such as its big integers, and they don't say that
   the program never panics.
@@ -136,10 +142,13 @@ Only tested:
   rules, the table's rows and verdicts, that only nearby pairings are listed and each once, and
   picking the tightest spot. On generated airports of up to 40 stands in no order, both are read
   back and compared with a separate, plain model of the geometry.
+- Printing `draw`'s warnings: their wording, and that each drawn aircraft gets its own, in order.
+  One aircraft's lines are compared with the same model, on the same airports.
+- Reading `open`, dropping a repeated corner, and that `open` changes nothing for one or two corners.
 - Refusing an outline that meets itself, which is compared with that model on every ring of three to
   five corners on a 3 × 3 grid, and on some longer ones.
-- The rest of reading the file, the order of the types, the exit codes, `heading`, `draw`, rounding
-  coordinates, and the pictures.
+- The rest of reading the file, the order of the types, the exit codes, `heading`, the rest of `draw`,
+  rounding coordinates, and the pictures.
 
 An airport of 400 stands and 40 types, with 230,000 nearby pairings, takes about a second on four
 cores and 270 MB (test/large.sh). Time grows about in step with the outlines' detail
