@@ -18,6 +18,11 @@ None.
 9. An open line keeps off a stand exactly the types that its straight pieces would, if each were an
    obstacle of its own with the same clearance.
 10. A file that doesn't use `open` gets the same report and table as before there were open lines.
+11. A plan passes exactly when every visit has a stand that can take it, and no two hold, at the same
+    moment, one stand or a pairing that the report's rules block.
+12. A stand is offered exactly when moving that visit alone to it would leave that visit with no
+    problem.
+13. The order of a plan's rows never changes which visits clash or which stands are offered.
 
 ## Other rules that a user would notice
 - A heading is a cosine and a sine that are both fractions, and not a fraction of a full turn.
@@ -52,3 +57,15 @@ None.
 - An unknown or repeated field in the file is a mistake. Only the first mistake is reported.
 - A corner that's repeated at once counts once, and a closed outline may end with its first corner.
 - An aircraft needs at least three corners. Each number in a heading has at most 5,000 digits.
+- A plan's header is its first row that isn't ignored, and ignored lines still count in the line
+  numbers. A line of only spaces is blank. A plan with no header at all is a mistake on line 1.
+- A plan's cells aren't trimmed, and its column names are case-sensitive. Other columns may share a
+  name, or have none.
+- A row is malformed if it has more or fewer cells than the header, a stray or unclosed quote, a CR
+  that's neither quoted nor at the end of a line, or bytes that aren't UTF-8, even in a column that's
+  ignored. A mistake is reported at the line that its row starts on.
+- A time has every digit of `2027-03-01 06:30`, and no seconds. `24:00` is impossible, and every day
+  has 24 hours.
+- `check` reads the airport before it opens the plan, so a mistake in the airport is reported even
+  if the plan can't be read. `-` for both is a wrong argument.
+- `check` doesn't quote an obstacle's name, as the report doesn't.
