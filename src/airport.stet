@@ -20,7 +20,7 @@ pub data Airport { aircraft: List<Body>, stands: List<Stand>, obstacles: List<Bo
 // Says where the file is wrong, and how.
 pub data Mistake { message: Text }
 
-type Name = Text
+pub type Name = Text
   where not it.is_blank(), "can't be blank",
     it == unicode.trim(it), "can't begin or end with a space",
     not it.chars.any(c => c.is_unsafe_to_print()), "can't have control characters"
