@@ -1,7 +1,7 @@
-// Works out which visits of a plan clash.
+// Works out which visits of a plan clash, and which stands they could use instead.
 import parallel
 import ./airport { Airport }
-import ./pairing { Occupant, Pairing, is_conflict, measure }
+import ./pairing { Occupant, Pairing, are_out_of_reach, is_conflict, measure }
 import ./plan { Visit }
 import ./survey { in_the_way }
 
@@ -69,4 +69,49 @@ fn Apron.is_fine(self, visits: [Visit], at: Size) -> Bool {
   visits[at].stand is some(stand)
     and @too_close(stand, visits[at].aircraft).is_empty()
     and @clashes(visits, at).is_empty()
+}
+
+// For each visit in `wanting`, returns the stands where it would have no problem if it alone were
+// moved there, in the airport's order.
+pub fn Apron.offers(self, visits: [Visit], wanting: [Size]) -> List<List<Size>> {
+  by_type = List.filled_by(@airport.aircraft.size, aircraft => {
+    wanting.filter(at => visits[at].aircraft == aircraft)
+  })
+
+  stands = List.filled_by(@parked.size, stand => Size(stand))
+  is_free = parallel.map(stands, stand => @mark_movable(visits, by_type, stand))
+  wanting.map(at => stands.filter(stand => is_free[stand][at]))
+}
+
+// Marks, by position in the plan, those of the listed visits that could move to this stand.
+fn Apron.mark_movable(self, visits: [Visit], by_type: [List<Size>], stand: Size) -> List<Bool> {
+  var marks = List.filled(visits.size, false)
+  for aircraft, group in by_type {
+    for at in @movable(visits, group, aircraft, stand) { marks[at] = true }
+  }
+
+  marks
+}
+
+// Returns those of a group of visits, all of one type, that could move to this stand. Measuring is
+// what takes the time, so each other visit is measured at most once for the whole group.
+fn Apron.movable(self, visits: [Visit], group: [Size], aircraft: Size, stand: Size) -> List<Size> {
+  if group.is_empty() or not @too_close(stand, aircraft).is_empty() { return [] }
+
+  moved = @parked[stand][aircraft]
+  var left = copy group
+  for other, visit in visits {
+    there = visit.stand else continue
+    neighbor = @parked[there][visit.aircraft]
+    if there != stand {
+      if are_out_of_reach(moved, neighbor) { continue }
+      if not left.any(at => @overlap(visits[at], visit)) { continue }
+      if not is_conflict(measure(moved, neighbor, margin: 1)) { continue }
+    }
+
+    // A visit that's moved is no longer in its own way.
+    left.retain(at => at == other or not @overlap(visits[at], visit))
+  }
+
+  left
 }

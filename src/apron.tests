@@ -40,3 +40,18 @@ test "a visit without a stand has a problem, but clashes with nothing" {
   expect sample_apron().troubled(visits) == [0, 1]
   expect sample_apron().clashes(visits, 0).is_empty()
 }
+
+test "a stand is offered if it can take the type, and nothing holds or blocks it" {
+  visits = [visit(large, one), visit(small, none), visit(medium, none), visit(large, none, 60, 90)]
+  expect sample_apron().offers(visits, [1, 2, 3]) == [[two, remote], [remote], [one, remote]]
+  expect sample_apron(1m).offers(visits, [3]) == [[remote]]
+}
+
+test "a visit doesn't block its own move" {
+  expect sample_apron().offers([visit(large, two)], [0]) == [[one, remote]]
+}
+
+test "a visit on a stand that can't take it still blocks offers" {
+  visits = [visit(large, two), visit(medium, none), visit(medium, none)]
+  expect sample_apron().offers(visits, [1, 2]) == [[remote], [remote]]
+}

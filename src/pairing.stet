@@ -109,6 +109,12 @@ pub fn measure(first: Occupant, second: Occupant, margin: Margin) -> Pairing? {
   Pairing { approach: try found, required }
 }
 
+// A quick test by their boxes alone. If it's false, the two may still be allowed.
+pub fn are_out_of_reach(first: Occupant, second: Occupant) -> Bool {
+  reach = i128(max(first.clearance, second.clearance) + 1)
+  first.shape.bounds.squared_gap(second.shape.bounds) >= reach * reach
+}
+
 pub fn is_conflict(measured: Pairing?) -> Bool {
   measured is some(pairing) and not pairing.is_allowed()
 }
