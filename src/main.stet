@@ -5,9 +5,12 @@ import io
 import json
 import system
 import ./airport { Airport, Body, Mistake }
+import ./apron { Apron }
+import ./check
 import ./compass { Degrees, exact_heading }
 import ./full_table
 import ./pairing { Margin, Occupant }
+import ./plan { read_plan }
 import ./report { report }
 import ./spot { Spot, warnings }
 import ./survey { Survey }
@@ -21,18 +24,31 @@ type Command =
   | table(airport: cli.FileOrDash, Nearby)   // list every nearby pairing, as CSV
   // draw an aircraft beside another on the stand OTHER, or beside the obstacle OTHER
   | draw(airport: cli.FileOrDash, stand: Text, aircraft: Text, other: Text, other_aircraft: Text?)
+  // list the visits in a stand plan that have a problem, and offer free stands
+  | check(airport: cli.FileOrDash, plan: cli.FileOrDash, Holding)
 
 data Nearby {
   margin: Margin = 500,  // a pairing with less than this to spare is nearby
 }
 
+type Minutes = Int where 0 <= it <= 1440
+
+data Holding {
+  buffer: Minutes = 0,  // a stand is held for this long after a visit
+}
+
 Options is cli.Cli { command as "COMMAND" }
 Nearby is cli.Cli { margin as "--margin CM" }
+Holding is cli.Cli { buffer as "--buffer MINUTES" }
 
 data Unreadable { message: Text }
 
+fn read_bytes(file: cli.FileOrDash) -> List<u8> {
+  io.reader_or_stdin(file.path()).read_all() catch e { fail Unreadable { message: "{e}" } }
+}
+
 fn read_airport(file: cli.FileOrDash) -> Airport {
-  bytes = io.reader_or_stdin(file.path()).read_all() catch e { fail Unreadable { message: "{e}" } }
+  bytes = read_bytes(file)
   if bytes.find_invalid_utf8() is some(at) {
     line = 1 + bytes[..at].count(byte => byte == '\n')
     fail Mistake { message: "line {line}: the airport file isn't UTF-8" }
@@ -59,7 +75,8 @@ fn park(airport: Airport, stand_name: Str, aircraft_name: Str) -> Occupant {
 
 fn print(text: Str) { io.with_stdout(add => add(text)) }
 
-fn run(command: Command) {
+// Returns the exit code.
+fn run(command: Command) -> u8 {
   match command {
     :report(file, nearby) => print(report(Survey(read_airport(file), nearby.margin)))
     :table(file, nearby) => {
@@ -81,7 +98,21 @@ fn run(command: Command) {
       warned = warnings(first, obstacles) + warnings(second, obstacles)
       print((warned + Spot.between(first, second).lines()).join("\n") + "\n")
     }
+    :check(airport_file, plan_file, holding) => {
+      if airport_file.path() is none and plan_file.path() is none {
+        fail WrongName { message: "the airport and the plan can't both be standard input" }
+      }
+
+      airport = read_airport(airport_file)
+      visits = read_plan(read_bytes(plan_file), airport)
+      apron = Apron(airport, holding.buffer * 1m)
+      var passes = false
+      io.with_stdout(add => { passes = check.write(apron, visits, add) })
+      if not passes { return 4 }
+    }
   }
+
+  0
 }
 
 // Prints the message on standard error, with any control characters escaped, and returns the code.
@@ -92,13 +123,11 @@ fn report_error(exit_code: u8, message: Str) -> u8 {
 fn main() -> u8 {
   options = cli.read<Options>("standclear") catch e { return cli.report(e) }
   run(options.command) catch failure {
-    return match failure {
+    match failure {
       Mistake(mistake) => report_error(1, mistake.message)
       Unreadable(unreadable) => report_error(2, unreadable.message)
       WrongName(wrong) => report_error(2, wrong.message)
       io.Error(e) => report_error(3, "the output is incomplete: {e}")
     }
   }
-
-  0
 }

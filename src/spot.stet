@@ -46,14 +46,16 @@ fn title(occupant: Occupant) -> Text {
 fn located(point: Point) -> Text { "({coordinate(point.x())}, {coordinate(point.y())})" }
 
 fn Spot.verdict(self) -> Text {
-  measured =
-    "{centimeters(@pairing.millimeters())} cm apart, and {@pairing.required} cm is required"
-  match @pairing.approach.contact {
-    :apart if @pairing.is_allowed() =>
-      "Allowed: {measured}, which leaves {centimeters(@pairing.spare_millimeters())} cm"
-    :apart => "Conflict: {measured}"
-    :outlines_meet => "Conflict: the outlines touch or cross"
-    :inside => "Conflict: one outline lies inside the other"
+  if not @pairing.is_allowed() { return "Conflict: {separation(@pairing)}" }
+  "Allowed: {separation(@pairing)}, which leaves {centimeters(@pairing.spare_millimeters())} cm"
+}
+
+// Says how far apart the outlines are, or how they overlap.
+pub fn separation(pairing: Pairing) -> Text {
+  match pairing.approach.contact {
+    :apart => "{centimeters(pairing.millimeters())} cm apart, and {pairing.required} cm is required"
+    :outlines_meet => "the outlines touch or cross"
+    :inside => "one outline lies inside the other"
   }
 }
 

@@ -1,5 +1,6 @@
-// How groups of aircraft types, and lengths, are written.
+// How groups of aircraft types, lengths and times are written.
 import json
+import time
 import ./fraction { Fraction }
 
 // Describes the marked ones among `names`, which are in order of wingspan.
@@ -43,4 +44,9 @@ pub fn centimeters(millimeters: Int) -> Text {
 pub fn coordinate(exact: Fraction) -> Text {
   half_millimeters = Int(exact.times(20).floor())
   centimeters((half_millimeters + 1).floor_div(2))
+}
+
+pub fn date_and_time(moment: Moment) -> Text {
+  clock = time.time_of_day(moment)
+  "{time.date(moment)} {clock.hour.zero_pad(2)}:{clock.minute.zero_pad(2)}"
 }
