@@ -1,11 +1,14 @@
 // Generates whole airports, reads the printed report and table back as a planner would, and
-// compares every pairing with the model.
+// compares every pairing with the model. The answers to generated plans are compared with it too.
 import random
 import ./airport { Airport }
+import ./apron { Apron }
+import ./check
 import ./fraction { Fraction }
 import ./full_table
 import ./model { Figure, Form, Turn }
 import ./pairing { Occupant }
+import ./plan { read_plan }
 import ./report { report }
 import ./spot { warnings }
 import ./survey { Survey }
@@ -390,4 +393,156 @@ test "an open line keeps off a stand just the types that its pieces would" (
   world = World { types, stands, obstacles: [] }
   expect world.takes_among([body_json("O", clearance, line, is_open: true)])
     == world.takes_among(pieces)
+}
+
+// A visit, whose times are minutes past one hour.
+data Stay { flight: Text, kind: Int, stand: Int?, on: Int, off: Int }
+data Day { world: World, stays: List<Stay>, buffer: Int }
+
+fn Day.random(take world: World, edit rng: random.Rng, count: Int) -> Day {
+  stays = List.filled_by(count, i => {
+    stand: Int? = if rng.below(8) == 0 { none } else { rng.below(world.stands.size) }
+    on = rng.below(8)
+    Stay {
+      flight: "F{i}",
+      kind: rng.below(world.types.size),
+      stand,
+      on,
+      off: on + 1 + rng.below(4),
+    }
+  })
+
+  Day { world, stays, buffer: rng.below(3) }
+}
+
+fn clock(minute: Int) -> Text { "2027-03-01 06:{minute.zero_pad(2)}" }
+
+// Returns what the program prints, and whether the plan passes.
+fn Day.checked(self) -> (Text, Bool) {
+  rows = @stays.map(stay => {
+    stand = stay.stand.map(position => stand_name(position)) else ""
+    "{stay.flight},T{stay.kind},{stand},{clock(stay.on)},{clock(stay.off)}\n"
+  })
+
+  airport = Airport.read(@world.json())
+  visits = read_plan("flight,type,stand,on,off\n" + rows.join(""), airport)
+  var bytes = List<u8>()
+  passes = check.write(Apron(airport, @buffer * 1m), visits, piece => bytes.extend(piece))
+  (bytes.utf8_lossy(), passes)
+}
+
+fn Day.share_a_minute(self, a: Stay, b: Stay) -> Bool {
+  List
+    .filled_by(60, minute => minute)
+    .any(minute => [a, b].all(stay => stay.on <= minute < stay.off + @buffer))
+}
+
+fn World.ring(self, kind: Int, stand: Int) -> Form {
+  model.place(@types[kind].corners(), @stands[stand].stop, @stands[stand].turn)
+}
+
+// Says why a pairing isn't allowed, or returns none if it is.
+fn objection(a: Form, b: Form, required: Int) -> Text? {
+  squared = model.distance(a, b)
+  if model.outlines_meet(a, b) { return "the outlines touch or cross" }
+  if squared.above == 0 { return "one outline lies inside the other" }
+  if not squared.is_below(required) { return none }
+  "{(F64(squared.millimeters()) / 10.0).to_fixed(1)} cm apart, and {required} cm is required"
+}
+
+// Returns a line for each problem that this stay would have on this stand.
+fn Day.problems(self, at: Int, stand: Int) -> List<Text> {
+  stay = @stays[at]
+  (ring, clearance) = (@world.ring(stay.kind, stand), @world.types[stay.kind].clearance)
+  var lines = List<Text>()
+  for o, obstacle in @world.obstacles {
+    outline = model.place(obstacle.corners(), (0, 0), :north, obstacle.is_open())
+    if objection(ring, outline, max(clearance, obstacle.clearance)) is not none {
+      lines.push("  too close to O{o}\n")
+    }
+  }
+
+  for i, other in @stays {
+    there = other.stand else continue
+    if i == at or not @share_a_minute(stay, other) { continue }
+    required = max(clearance, @world.types[other.kind].clearance)
+    reason: Text = if there == stand {
+      "same stand"
+    } else {
+      objection(ring, @world.ring(other.kind, there), required) else continue
+    }
+
+    who = "{other.flight}, T{other.kind} on {stand_name(there)}"
+    lines.push("  clashes with line {i + 2}: {who}: {reason}\n")
+  }
+
+  lines
+}
+
+fn Day.expected(self) -> Text {
+  var blocks = List<Text>()
+  for at, stay in @stays {
+    problems = stay.stand.map(stand => @problems(at, stand).join(""))
+    if problems == "" { continue }
+    place = stay.stand.map(stand => "on {stand_name(stand)}") else "with no stand"
+    free = List
+      .filled_by(@world.stands.size, stand => stand)
+      .filter(stand => @problems(at, stand).is_empty())
+      .map(stand => stand_name(stand))
+    offer: Text = if free.is_empty() { "no stand is free" } else { "could use: {free.join(", ")}" }
+    who = "{stay.flight}, T{stay.kind} {place}, {clock(stay.on)} to {clock(stay.off)}"
+    blocks.push("Line {at + 2}: {who}\n{problems else ""}  {offer}\n\n")
+  }
+
+  blocks.join("") + "Visits with a problem: {blocks.size} of {@stays.size}\n"
+}
+
+test "the answer to a plan is the model's, whatever the order of its rows" (
+  types: [Type; 3],
+  stands: [Stand; 6],
+  obstacles: [Obstacle?; 2],
+  seed: u64,
+) {
+  var rng = random.new(seed)
+  var day =
+    Day.random(World { types, stands, obstacles: obstacles.filter_map(it => it) }, edit rng, 8)
+  expect day.checked().0 == day.expected()
+  rng.shuffle(edit day.stays)
+  expect day.checked().0 == day.expected()
+}
+
+test "so is an answer that's too long to be written in one batch" {
+  var rng = random.new(1)
+  dart = Type { is_airplane: false, span: 1, length: 1, clearance: 3 }
+  stands = [0, 5, 20].map(x => Stand { stop: (Coordinate(x), 0), turn: :north })
+  day = Day.random(World { types: [dart], stands, obstacles: [] }, edit rng, 70)
+  expect day.expected().ends_with("70 of 70\n")
+  expect day.checked() == (day.expected(), false)
+}
+
+test "a plan passes just if it keeps to the printed report" (
+  types: [Type; 3],
+  stands: [Stand; 4],
+  obstacle: Obstacle,
+  seed: u64,
+) {
+  var rng = random.new(seed)
+  day = Day.random(World { types, stands, obstacles: [obstacle] }, edit rng, 3)
+  rules = day.world.expected(1)
+  expect_report(report(Survey(Airport.read(day.world.json()), 1)), rules, 1)
+
+  var keeps_rules = day.stays.all(stay => rules.fitting.has(stay.parking()))
+  for i, a in day.stays {
+    for j, b in day.stays {
+      is_blocked = a.stand == b.stand or rules.blocked.has("{a.parking()} {b.parking()}")
+      if i != j and day.share_a_minute(a, b) and is_blocked { keeps_rules = false }
+    }
+  }
+
+  expect day.checked().1 == keeps_rules
+}
+
+// The stand and the type, as `Expected` writes them.
+fn Stay.parking(self) -> Text {
+  "{@stand.map(stand => stand_name(stand)) else "nowhere"} T{@kind}"
 }
