@@ -58,3 +58,39 @@ awk -F, 'NR > 1 && ($5 == "allowed") != ($7 >= $6) { print "wrong verdict: " $0;
 least=$(awk -F, '$5 == "allowed" && (!n++ || $7 - $6 < least) { least = $7 - $6 }
   END { printf "%.1f", least }' table.csv)
 grep -q "which leaves $least cm" report
+
+# A week of 10,000 visits, with a tenth unallocated. Each stand has 25 in turn, of any type.
+awk '
+  function clock(minute) {
+    return sprintf("2027-03-%02d %02d:%02d", 1 + minute / 1440, minute % 1440 / 60, minute % 60)
+  }
+
+  function below(n) { seed = seed * 16807 % 2147483647; return seed % n }
+
+  BEGIN {
+    seed = 1
+    print "flight,type,stand,on,off"
+    for (i = 0; i < 10000; i++) {
+      on = i % 25 * 400 + below(200)
+      print "F" i ",T" below(40) "," (i % 10 ? "S" int(i / 25) : "") "," clock(on) "," clock(on + 45 + below(140))
+    }
+  }
+' > week.csv
+
+# The limit is in seconds of processor time, so a busy machine doesn't use it up.
+check_plan() {
+  code=0
+  (ulimit -t 60 && "$PROGRAM" check large.json "$1" --buffer 15) || code=$?
+  [ "$code" = 4 ]
+}
+
+check_plan week.csv > answer
+tail -n 1 answer
+[ "$(tail -n 1 answer)" = "Visits with a problem: $(grep -c '^Line ' answer) of 10000" ]
+[ "$(grep -c '^Line .* with no stand' answer)" = 1000 ]
+
+# The first visit has no stand. On the last one that it's offered, it has no problem and causes none.
+stand=$(awk 'NR == 2 && /could use/ { print $NF }' answer)
+sed "2s/,,/,$stand,/" week.csv > moved.csv
+check_plan moved.csv > moved_answer
+[ "$(grep '^Line ' moved_answer)" = "$(grep '^Line ' answer | sed 1d)" ]
