@@ -111,8 +111,12 @@ pub fn measure(first: Occupant, second: Occupant, margin: Margin) -> Pairing? {
 
 // A quick test by their boxes alone. If it's false, the two may still be allowed.
 pub fn are_out_of_reach(first: Occupant, second: Occupant) -> Bool {
+  claim if result { may_coexist(first, second) }
+
   reach = i128(max(first.clearance, second.clearance) + 1)
-  first.shape.bounds.squared_gap(second.shape.bounds) >= reach * reach
+  are_distant = first.shape.bounds.squared_gap(second.shape.bounds) >= reach * reach
+  proof if are_distant { far_boxes_are_allowed(first, second, 1) }
+  are_distant
 }
 
 pub fn is_conflict(measured: Pairing?) -> Bool {
