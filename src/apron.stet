@@ -1,4 +1,6 @@
 // Works out which visits of a plan clash, and which stands they could use instead.
+part proofs/apron
+
 import parallel
 import ./airport { Airport, Body, Stand }
 import ./pairing { Occupant, Pairing, are_out_of_reach, is_conflict, may_coexist, measure }
@@ -79,6 +81,7 @@ pub spec fn Apron.has_problem(self, visits: [Visit], at: Int) -> Bool {
   not @can_take(stand, visit.aircraft) or any other in 0..visits.size { @clash(visits, at, other) }
 }
 
+// This says the same as having no problem after a move (`offer_is_a_move`).
 pub spec fn Apron.could_use(self, visits: [Visit], at: Int, stand: Int) -> Bool {
   opaque
   visit = visits.get(at) else return false
@@ -151,7 +154,9 @@ fn Apron.conflict(self, first: Visit, second: Visit) -> Reason? {
 // Returns the positions of the visits that have a problem, in the plan's order.
 pub fn Apron.troubled(self, visits: [Visit]) -> List<Size> {
   claim every at: Size { result.has(at) == @has_problem(visits, at) }
+  claim result.is_empty() == @passes(visits)
 
+  proof passing_is_no_problem(self, visits)
   parallel.filter(List.filled_by(visits.size, at => Size(at)), at => not @is_fine(visits, at))
 }
 

@@ -10,6 +10,8 @@ const batch_size = 64
 
 // Returns true if the plan passes.
 pub fn write<E>(apron: Apron, visits: [Visit], add: fn([u8]) fails E) -> Bool {
+  claim if succeeds { result == apron.passes(visits) }
+
   troubled = apron.troubled(visits)
   offers = apron.offers(visits, troubled)
   for batch in List.filled_by(troubled.size, i => i).chunks(batch_size) {

@@ -25,3 +25,38 @@ pub proof fn far_boxes_are_allowed(first: Occupant, second: Occupant, margin: Ma
   approach.far_shapes_clear(first.shape, second.shape, reach * reach)
   larger_is_enough(first, second, reach * reach, 1)
 }
+
+pub proof fn either_way_round(first: Occupant, second: Occupant) {
+  require may_coexist(first, second)
+
+  claim may_coexist(second, first)
+
+  prove every a in first.shape.sides {
+    every b in second.shape.sides {
+      not edges_meet(b.edge, a.edge)
+        and edges_clear(b.edge, a.edge, first.clearance * first.clearance, 1)
+        and edges_clear(b.edge, a.edge, second.clearance * second.clearance, 1)
+    }
+  } by {
+    edges_swap(a.edge, b.edge, first.clearance * first.clearance)
+    edges_swap(a.edge, b.edge, second.clearance * second.clearance)
+  }
+}
+
+proof fn edges_swap(first: Edge, second: Edge, least: Int) {
+  require edges_clear(first, second, least, 1), not edges_meet(first, second)
+
+  claim edges_clear(second, first, least, 1) and not edges_meet(second, first)
+
+  prove every a: Share {
+    every b: Share {
+      if a.is_valid() and b.is_valid() { second.at(b).is_clear_of(first.at(a), least, 1) }
+    }
+  } by {
+    places_swap(first.at(a), second.at(b), least)
+  }
+}
+
+proof fn places_swap(first: Place, second: Place, least: Int) {
+  claim first.is_clear_of(second, least, 1) == second.is_clear_of(first, least, 1)
+}
