@@ -110,9 +110,7 @@ pub fn Apron.too_close(self, stand: Size, aircraft: Size) -> List<Text> {
 fn Apron.overlap(self, first: Visit, second: Visit) -> Bool {
   claim result == @are_held_together(first, second)
 
-  (start, end) = (max(first.on, second.on), min(first.off, second.off) + @buffer)
-  prove if start < end { @is_held(first, start) and @is_held(second, start) }
-  start < end
+  max(first.on, second.on) < min(first.off, second.off) + @buffer
 }
 
 // `other` is a position in the plan.
@@ -210,14 +208,7 @@ fn Apron.mark_movable(self, visits: [Visit], by_type: [List<Size>], stand: Size)
   }
 
   var marks = List.filled(visits.size, false)
-  for aircraft, group in by_type {
-    invariant marks.size == visits.size and every at in 0..visits.size {
-      marks[at] == (is_listed(by_type[..aircraft], at) and @could_use(visits, at, stand))
-    }
-
-    mark(edit marks, @movable(visits, group, aircraft, stand))
-  }
-
+  for aircraft, group in by_type { mark(edit marks, @movable(visits, group, aircraft, stand)) }
   marks
 }
 

@@ -51,7 +51,6 @@ pub proof fn offer_harms_nobody(
 
   claim if apron.has_problem(moved, other) { apron.has_problem(visits, other) }
 
-  offer_is_a_move(apron, visits, moved, at, stand)
   clash_is_mutual(apron, moved, other, at)
 }
 

@@ -52,11 +52,5 @@ proof fn edges_swap(first: Edge, second: Edge, least: Int) {
     every b: Share {
       if a.is_valid() and b.is_valid() { second.at(b).is_clear_of(first.at(a), least, 1) }
     }
-  } by {
-    places_swap(first.at(a), second.at(b), least)
   }
-}
-
-proof fn places_swap(first: Place, second: Place, least: Int) {
-  claim first.is_clear_of(second, least, 1) == second.is_clear_of(first, least, 1)
 }
