@@ -1,7 +1,8 @@
 # standclear
 
 Works out which aircraft can park beside each other from their outlines, and reduces the conflicts
-to short blocking rules for stand planners. Every decision is made in exact fractions.
+to short blocking rules for stand planners. It also checks a stand plan, and offers free stands.
+Every decision is made in exact fractions.
 
 Build it with `stet release -o out/standclear`, and then:
 
@@ -9,6 +10,7 @@ Build it with `stet release -o out/standclear`, and then:
     out/standclear table examples/pier.json --margin 200      # every nearby pairing, as CSV
     out/standclear draw examples/pier.json A2 B752 A3L B763   # two aircraft on their stands
     out/standclear draw examples/pier.json A4 A388 "Pier A"   # an aircraft and an obstacle
+    out/standclear check examples/pier.json examples/morning.csv  # the visits that have a problem
     out/standclear heading 36.87                              # prints {"cos": "4/5", "sin": "3/5"}
 
 The example's outlines and clearances are illustrations, and not for real planning. Its report
@@ -99,6 +101,51 @@ stands only on the types that each can take, and among those, a pairing that isn
 Give `-` as the file to read standard input. The exit code is 1 for a mistake in the file, 2 for a
 wrong argument or a file that can't be read, and 3 if output was lost. Conflicts aren't errors.
 
+## Checking a stand plan
+A plan is comma-separated UTF-8, as a spreadsheet saves it. This is examples/morning.csv:
+```
+flight,type,stand,on,off
+XA1,B789,A2,2027-03-01 06:30,2027-03-01 08:00
+XA2,B752,A3L,2027-03-01 08:05,2027-03-01 09:00
+XA3,B763,A1,2027-03-01 10:00,2027-03-01 11:30
+XA4,A320,,2027-03-01 07:00,2027-03-01 08:30
+XA5,E190,A1,2027-03-01 06:00,2027-03-01 07:15
+```
+The header names those five columns once each, in any order. Other columns, blank lines and rows of
+empty cells are ignored. Each row is a visit, and an empty stand means that it isn't allocated yet.
+Times have no zone, and may have `T` for the space.
+
+`out/standclear check examples/pier.json examples/morning.csv --buffer 10` prints:
+```
+Line 2: XA1, B789 on A2, 2027-03-01 06:30 to 2027-03-01 08:00
+  clashes with line 3: XA2, B752 on A3L: 596.6 cm apart, and 750 cm is required
+  could use: A4
+
+Line 3: XA2, B752 on A3L, 2027-03-01 08:05 to 2027-03-01 09:00
+  clashes with line 2: XA1, B789 on A2: 596.6 cm apart, and 750 cm is required
+  could use: A1, A3, A3R, A4
+
+Line 4: XA3, B763 on A1, 2027-03-01 10:00 to 2027-03-01 11:30
+  too close to Blast fence
+  could use: A2, A3L, A3, A3R, A4
+
+Line 5: XA4, A320 with no stand, 2027-03-01 07:00 to 2027-03-01 08:30
+  could use: A4
+
+Visits with a problem: 4 of 5
+```
+- A visit has a problem if it has no stand, its stand can't take it, or it clashes.
+- It holds its stand from `on` up to, but not including, `off` plus `--buffer`, which is 0 (the
+  default) to 1440 minutes.
+- Two visits clash if at some moment they hold one stand, or a pairing that isn't allowed. A visit
+  on a stand that can't take it is still there, and clashes like any other.
+- `could use` lists every stand where the visit would have no problem if it alone were moved there,
+  or else the line is `no stand is free`. Two visits may be offered the same stand, as A4 is here, so
+  check again after a move.
+
+Either file may be `-`, but not both. The exit code is 4 if any visit has a problem. A mistake in
+the plan exits with 1, and its error names the line, as in "plan line 7".
+
 ## What's proved, and what's tested
 Proved, for every airport once its file has been read, whether its obstacles are solid or open:
 - **A pairing is allowed if and only if** the outlines don't touch or cross, no part of either is
@@ -122,6 +169,17 @@ Proved, for every airport once its file has been read, whether its obstacles are
 - **Each aircraft is compared with its own outline and clearance,** turned by the stand's heading
   and moved to its stop. That keeps every distance between its corners.
 
+Proved, for every plan and buffer once the plan has been read (src/apron.stet, src/proofs/apron.stet):
+- **A plan passes if and only if** every visit has a stand that can take it, and at no moment do two
+  hold one stand, or a pairing that isn't allowed. "Can take" and "allowed" mean just what they do
+  for the report, above.
+- **The visits that are found to have a problem are exactly those that do,** and the clashes that are
+  found for each are exactly its own, in the plan's order. A clash always goes both ways.
+- **A stand is offered if and only if** moving that visit alone to it would leave it with no problem.
+  Taking one offer never gives a problem to a visit that had none.
+- **The order of the rows never changes** which visits clash or have a problem, or which stands are
+  offered.
+
 Where the proofs stop:
 - They begin after the file is read, and end before anything is put into words or printed.
 - "Inside" means that the outline isn't an open line, and a ray going east passes through an odd
@@ -144,6 +202,10 @@ Only tested:
   back and compared with a separate, plain model of the geometry.
 - Printing `draw`'s warnings: their wording, and that each drawn aircraft gets its own, in order.
   One aircraft's lines are compared with the same model, on the same airports.
+- Printing `check`'s answer: the wording and order of the blocks, their obstacles and offers, and
+  the reason for each clash. On generated airports and plans, the whole answer is compared with the
+  same model, and whether the plan passes is compared with the report's printed rules.
+- Reading a plan, with its times and line numbers, and refusing one that has a mistake.
 - Reading `open`, dropping a repeated corner, and that `open` changes nothing for one or two corners.
 - Refusing an outline that meets itself, which is compared with that model on every ring of three to
   five corners on a 3 × 3 grid, and on some longer ones.
@@ -154,3 +216,6 @@ An airport of 400 stands and 40 types, with 230,000 nearby pairings, takes about
 cores and 270 MB (test/large.sh). Time grows about in step with the outlines' detail
 (test/growth.sh). Memory is about 400 bytes for each corner of each type on each stand, so with
 aircraft of 500 corners in place of 43, such an airport takes about 6 seconds and 3.2 GB.
+
+Checking a week of 10,000 visits at the first of those takes about a second and 300 MB, even if most
+have a problem. Each visit's times are compared with every other's, so 100,000 take about 16 seconds.

@@ -27,6 +27,13 @@ expect_exit 0 "$PROGRAM" draw "$example" A1 A388 A3 A388
 [ "$(head -n 2 out)" = "Warning: A1 can't take A388: too close to Blast fence
 A388 at A1 and A388 at A3" ]
 
+# README.md shows this plan, and its whole answer.
+plan=$(dirname "$0")/../examples/morning.csv
+readme=$(dirname "$0")/../README.md
+expect_exit 4 "$PROGRAM" check "$example" "$plan" --buffer 10
+sed -n '/^flight,/,/^XA5,/p' "$readme" | diff - "$plan"
+sed -n '/^Line 2:/,/^Visits with a problem/p' "$readme" | diff - out
+
 expect_exit 2 "$PROGRAM" report missing
 expect_text err 'no such file or folder'
 
@@ -40,6 +47,7 @@ if [ -w /dev/full ]; then
     expect_exit 3 sh -c '"$0" "$1" "$2" > /dev/full' "$PROGRAM" $command "$example"
     expect_text err 'the output is incomplete'
   done
+  expect_exit 3 sh -c '"$0" check "$1" "$2" > /dev/full' "$PROGRAM" "$example" "$plan"
 fi
 
 expect_exit 0 "$PROGRAM" --help
