@@ -1,11 +1,16 @@
 # Notes
 
 ## Open questions about the spec
-None.
+- **Should a stand's clearance ever lower the distance that's required?** The ticket that added it
+  says that it "is then the distance required", so a stand with 300 would let a type that needs 500
+  park 300 cm from its neighbor. That breaks rule 1 below and SPEC.md's "larger of the two required
+  clearances". The ticket names neither, and its reason and all its cases only raise the distance.
+  So for now rule 1 holds: such a file is accepted, and 500 is still required. If a stand should be
+  able to lower it, rule 1 and SPEC.md have to change.
 
 ## Rules that must always hold
 1. Two things are never allowed closer than the larger of their two clearances, not even by a
-   rounding error.
+   rounding error. Those are the aircraft's or the obstacle's own, and no stand's lowers them.
 2. Outlines that touch or cross, or of which one lies inside the other, are never allowed, even if
    both clearances are 0. An open line has no inside, but it can lie inside an aircraft.
 3. Nothing is refused that keeps its clearance, even if it has nothing to spare.
@@ -23,6 +28,11 @@ None.
 12. A stand is offered exactly when moving that visit alone to it would leave that visit with no
     problem.
 13. The order of a plan's rows never changes which visits clash or which stands are offered.
+14. An aircraft is never allowed closer to an obstacle or another aircraft than its stand's
+    clearance. A pairing requires exactly the largest clearance of its two things and their stands.
+15. `report`, `table`, `draw` and `check` all require the same distance of the same pairing,
+    whichever of its stands comes first.
+16. An airport in which no stand has a clearance gets the same answers as before stands had them.
 
 ## Other rules that a user would notice
 - A heading is a cosine and a sine that are both fractions, and not a fraction of a full turn.
@@ -39,6 +49,7 @@ None.
   line for each stand. It's `inside` if the aircraft covers all of it. Pictures show only its pieces.
 - `open` is `true` or `false`, which is the same as leaving it out. Any other value is a mistake,
   even `null`, and so is `open` on an aircraft or a stand.
+- A stand's `clearance` of 0 is the same as leaving it out. `null` is a mistake.
 - Distances are shown rounded down to a millimeter, and coordinates to the nearest one.
 - The tightest spot is chosen by the spare distance as it's shown. In a tie, an obstacle comes
   before a neighbor, and then the stand that's earlier in the file.
