@@ -12,7 +12,8 @@ pub type Clearance = Int where 0 <= it <= 2_147_483_647
 // An aircraft type or a fixed obstacle.
 pub data Body { name: Text, clearance: Clearance, outline: Outline }
 
-pub data Stand { name: Text, placement: Placement }
+// The clearance is 0 if the stand has none of its own.
+pub data Stand { name: Text, placement: Placement, clearance: Clearance }
 
 // The aircraft types are in order of wingspan, narrowest first.
 pub data Airport { aircraft: List<Body>, stands: List<Stand>, obstacles: List<Body> }
@@ -27,7 +28,13 @@ pub type Name = Text
 
 data AircraftEntry is Json { name: Name, clearance: Clearance, outline: List<Corner> }
 data HeadingEntry is Json { cos: Text, sin: Text }
-data StandEntry is Json { name: Name, stop: Corner, heading: HeadingEntry }
+
+data StandEntry is Json {
+  name: Name,
+  stop: Corner,
+  heading: HeadingEntry,
+  clearance: Clearance = 0,
+}
 
 data ObstacleEntry is Json {
   name: Name,
@@ -108,5 +115,6 @@ fn read_stand(entry: StandEntry) -> Stand {
   (some(cos), some(sin)) = (Fraction.parse(entry.heading.cos), Fraction.parse(entry.heading.sin))
     else fail mistake("stand", entry.name, `cos and sin must be fractions, such as "-3/5" or "1"`)
   heading = Heading.of(cos, sin) else fail mistake("stand", entry.name, not_a_rotation)
-  Stand { name: entry.name, placement: Placement { stop: entry.stop, heading } }
+  placement = Placement { stop: entry.stop, heading }
+  Stand { name: entry.name, placement, clearance: entry.clearance }
 }

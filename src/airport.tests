@@ -93,6 +93,16 @@ test "open is true or false, and only an obstacle may have it" {
   expect refusal(`"2"`, `"2"` + field) == "line 8: the name at column 19 isn't allowed here"
 }
 
+test "a stand's clearance has the same range as an aircraft's, and can't be null" {
+  field = `"2", "clearance": `
+  place = "line 8: stands[1].clearance: "
+  expect refusal(`"2"`, field + each("0", "2147483647")) == "accepted"
+  expect refusal(`"2"`, field + each("-1", "2147483648")) == place + "must be 0 to 2147483647"
+  expect refusal(`"2"`, field + each("7.5", `"600"`, "true", "[]"))
+    == place + "must be a whole number"
+  expect refusal(`"2"`, field + "null") == place + "is null"
+}
+
 test "a heading has to be an exact rotation" {
   expect refusal("4/5", "0.8") == `stand "2": cos and sin must be fractions, such as "-3/5" or "1"`
   expect refusal("4/5", "4/6")

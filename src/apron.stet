@@ -21,11 +21,10 @@ pub type Apron {
   claim @parked.size == @airport.stands.size
     and every i, stand in @airport.stands { are_parked(@parked[i], @airport.aircraft, stand) }
 
-// Each type is on this stand, with its own outline and clearance.
+// Each type is on this stand.
 spec fn are_parked(parked: [Occupant], aircraft: [Body], stand: Stand) -> Bool {
   opaque
-  parked.size == aircraft.size
-    and every i, body in aircraft { parked[i].stands_for(body, stand.placement) }
+  parked.size == aircraft.size and every i, body in aircraft { parked[i].is_parked(body, stand) }
 }
 
 pub spec fn Apron.knows(self, stand: Int, aircraft: Int) -> Bool {

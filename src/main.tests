@@ -682,3 +682,234 @@ test "check exits with 2 for a wrong buffer, a missing plan or two dashes" with 
     }
   })
 }
+
+const jet = `{"name": "jet", "clearance": 500, "outline": [[0, 0], [3000, -5000], [-3000, -5000]]}`
+
+// The stands face north, and are named from 1. Each is given as its x and its own clearance.
+fn in_a_row(aircraft: [Str], stands: [(Int, Int?)], obstacles: Str = "") -> Text {
+  entries = List.filled_by(stands.size, i => {
+    (x, clearance) = stands[i]
+    heading = `"heading": {"cos": "1", "sin": "0"}`
+    own = clearance.map(length => ", \"clearance\": {length}") else ""
+    "\{\"name\": \"{i + 1}\", \"stop\": [{x}, 0], {heading}{own}}"
+  })
+
+  "\{\"aircraft\": [{aircraft.join(", ")}], \"stands\": [{entries.join(", ")}], "
+    + "\"obstacles\": [{obstacles}]}"
+}
+
+const table_header = "stand,aircraft,other_stand,other,verdict,required_cm,distance_cm,"
+  + "exact_squared_distance,x,y,other_x,other_y\n"
+
+test "a stand's clearance counts on both its sides, and nowhere else" with scenarios {
+  with_tool(() => {
+    airport = in_a_row([dart, jet], [(0, none), (6500, 600), (13100, none), (19600, none)])
+    expect printed("table -", airport) == table_header + """
+      1,jet,2,jet,too_close,600,500.0,250000,3000.0,-5000.0,3500.0,-5000.0
+      2,jet,3,jet,allowed,600,600.0,360000,9500.0,-5000.0,10100.0,-5000.0
+      3,jet,4,jet,allowed,500,500.0,250000,16100.0,-5000.0,16600.0,-5000.0
+
+      """
+  })
+}
+
+test "the larger of two stands' clearances counts" with scenarios {
+  with_tool(() => {
+    airport = in_a_row([jet], [(0, 600), (6700, 800), (13400, 700), (20100, 600)])
+    expect printed("table -", airport) == table_header + """
+      1,jet,2,jet,too_close,800,700.0,490000,3000.0,-5000.0,3700.0,-5000.0
+      2,jet,3,jet,too_close,800,700.0,490000,9700.0,-5000.0,10400.0,-5000.0
+      3,jet,4,jet,allowed,700,700.0,490000,16400.0,-5000.0,17100.0,-5000.0
+
+      """
+  })
+}
+
+test "a stand's clearance makes distant pairings nearby" with scenarios {
+  with_tool(() => {
+    airport =
+      in_a_row([dart], [(0, none), (6500, 5000), (13999, none), (21499, 5000), (28999, none)])
+    expect printed("table -", airport) == table_header + """
+      1,dart,2,dart,too_close,5000,4500.0,20250000,1000.0,-2000.0,5500.0,-2000.0
+      2,dart,3,dart,allowed,5000,5499.0,30239001,7500.0,-2000.0,12999.0,-2000.0
+
+      """
+  })
+}
+
+fn unguided_stands() -> Text {
+  mast = `{"name": "Mast", "clearance": 200, "outline": [[23550, -5000]]}`
+  in_a_row([dart, jet], [(0, none), (6550, 600), (13200, none), (20000, 600)], mast)
+}
+
+test "a stand's clearance counts in each part of the report" with scenarios {
+  with_tool(() => {
+    expect printed("report -", unguided_stands()) == """
+      Aircraft types, narrowest first
+        dart, jet
+
+      What each stand can take
+        1: any type
+        2: any type
+        3: any type
+        4: dart
+          too close to Mast: jet
+
+      Blocking rules
+        jet on 1 blocks jet on 2
+
+      Tightest spot
+        jet at 2 and jet at 3
+        Allowed: 650.0 cm apart, and 600 cm is required, which leaves 50.0 cm
+        A is (9550.0, -5000.0), on jet at 2
+        B is (10200.0, -5000.0), on jet at 3
+
+        Overview, 129.2 m across, north up
+        ┌────────────────────────────────────────────────────────────────────────┐
+        │                 ⣤                                    ⣤                 │
+        │               ⢀⠎ ⠣⡀                                ⢀⠜ ⠱⡀               │
+        │              ⢠⠊   ⠱⡀                              ⢀⠎   ⠑⡄              │
+        │             ⡠⠃     ⠘⡄                            ⢠⠃     ⠘⢄             │
+        │            ⡰⠁       ⠈⢆                          ⡰⠁       ⠈⢆            │
+        │           ⡜          ⠈⢢                        ⡔⠁          ⢣           │
+        │         ⢀⠎             ⠣⡀                    ⢀⠜             ⠱⡀         │
+        │        ⢠⠊               ⠱⡀                  ⢀⠎               ⠑⡄        │
+        │       ⡠⠃                 ⠘⡄                ⢠⠃                 ⠘⢄       │
+        │      ⡰⠁                   ⠈⢆              ⡰⠁                   ⠈⢆      │
+        │     ⡜                      ⠈⢢            ⡔⠁                      ⢣     │
+        │   ⢀⠎                         ⠣⡀        ⢀⠜                         ⠱⡀   │
+        │  ⢠⠊                           ⠱⡀      ⢀⠎                           ⠑⡄  │
+        │ ⡠⠃                             ⠘⡄    ⢠⠃                             ⠘⢄ │
+        │⠐⠓⠒⠒⠒⠒⠒⠒⠒⠒⠒⠒⠒⠒⠒⠒⠒⠒⠒⠒⠒⠒⠒⠒⠒⠒⠒⠒⠒⠒⠒⠒⠒⠚A ⠂B⠓⠒⠒⠒⠒⠒⠒⠒⠒⠒⠒⠒⠒⠒⠒⠒⠒⠒⠒⠒⠒⠒⠒⠒⠒⠒⠒⠒⠒⠒⠒⠒⠚⠂│
+        └────────────────────────────────────────────────────────────────────────┘
+
+        Close-up, 19.2 m across, north up
+        ┌────────────────────────────────────────────────────────────────────────┐
+        │                ⠈⢆                                    ⡰⠁                │
+        │                 ⠈⢢                                  ⡔⠁                 │
+        │                   ⠣⡀                              ⢀⠜                   │
+        │                    ⠱⡀                            ⢀⠎                    │
+        │                     ⠘⡄                          ⢠⠃                     │
+        │                      ⠈⢆                        ⡰⠁                      │
+        │⠉⠉⠉⠉⠉⠉⠉⠉⠉⠉⠉⠉⠉⠉⠉⠉⠉⠉⠉⠉⠉⠉⠉A⠁⠈ ⠁⠈ ⠁⠈ ⠁⠈ ⠁⠈ ⠁⠈ ⠁⠈ ⠁⠈ B⠉⠉⠉⠉⠉⠉⠉⠉⠉⠉⠉⠉⠉⠉⠉⠉⠉⠉⠉⠉⠉⠉⠉│
+        │                                                                        │
+        │                                                                        │
+        │                                                                        │
+        │                                                                        │
+        │                                                                        │
+        └────────────────────────────────────────────────────────────────────────┘
+
+      """
+  })
+}
+
+test "a stand's clearance counts in draw's warnings and verdict" with scenarios {
+  with_tool(() => {
+    expect printed("draw - 3 jet 4 jet", unguided_stands()) == """
+      Warning: 4 can't take jet: too close to Mast
+      jet at 3 and jet at 4
+      Allowed: 800.0 cm apart, and 600 cm is required, which leaves 200.0 cm
+      A is (16200.0, -5000.0), on jet at 3
+      B is (17000.0, -5000.0), on jet at 4
+
+      Overview, 130.7 m across, north up
+      ┌────────────────────────────────────────────────────────────────────────┐
+      │                ⢀⢄                                    ⡠⡀                │
+      │               ⢀⠎⠈⢆                                  ⡰⠁⠱⡀               │
+      │              ⢠⠃   ⢣                                ⡜   ⠘⡄              │
+      │             ⡰⠁     ⠱⡀                            ⢀⠎     ⠈⢆             │
+      │            ⡔⠁       ⠑⡄                          ⢠⠊       ⠈⢢            │
+      │          ⢀⠜          ⠘⢄                        ⡠⠃          ⠣⡀          │
+      │         ⢀⠎            ⠈⢆                      ⡰⠁            ⠱⡀         │
+      │        ⢠⠃               ⢣                    ⡜               ⠘⡄        │
+      │       ⡰⠁                 ⠱⡀                ⢀⠎                 ⠈⢆       │
+      │      ⡔⠁                   ⠑⡄              ⢠⠊                   ⠈⢢      │
+      │    ⢀⠜                      ⠘⢄            ⡠⠃                      ⠣⡀    │
+      │   ⢀⠎                        ⠈⢆          ⡰⠁                        ⠱⡀   │
+      │  ⢠⠃                           ⢣        ⡜                           ⠘⡄  │
+      │ ⡰⠁                             ⠱⡀    ⢀⠎                             ⠈⢆ │
+      │⠐⠓⠒⠒⠒⠒⠒⠒⠒⠒⠒⠒⠒⠒⠒⠒⠒⠒⠒⠒⠒⠒⠒⠒⠒⠒⠒⠒⠒⠒⠒⠒⠒A⠐ ⠂⠐B⠒⠒⠒⠒⠒⠒⠒⠒⠒⠒⠒⠒⠒⠒⠒⠒⠒⠒⠒⠒⠒⠒⠒⠒⠒⠒⠒⠒⠒⠒⠒⠚⠂│
+      └────────────────────────────────────────────────────────────────────────┘
+
+      Close-up, 19.2 m across, north up
+      ┌────────────────────────────────────────────────────────────────────────┐
+      │             ⠈⢢                                          ⡔⠁             │
+      │               ⠣⡀                                      ⢀⠜               │
+      │                ⠱⡀                                    ⢀⠎                │
+      │                 ⠘⡄                                  ⢠⠃                 │
+      │                  ⠈⢆                                ⡰⠁                  │
+      │                   ⠈⢢                              ⡔⠁                   │
+      │⠉⠉⠉⠉⠉⠉⠉⠉⠉⠉⠉⠉⠉⠉⠉⠉⠉⠉⠉⠉⠉A⠈ ⠁⠈ ⠁⠈ ⠁⠈ ⠁⠈ ⠁⠈ ⠁⠈ ⠁⠈ ⠁⠈ ⠁⠈ B⠉⠉⠉⠉⠉⠉⠉⠉⠉⠉⠉⠉⠉⠉⠉⠉⠉⠉⠉⠉│
+      │                                                                        │
+      │                                                                        │
+      │                                                                        │
+      │                                                                        │
+      │                                                                        │
+      └────────────────────────────────────────────────────────────────────────┘
+
+      """
+  })
+}
+
+test "a stand's clearance counts in a plan's obstacles, clashes and offers" with scenarios {
+  with_tool(() => {
+    plan = """
+      flight,type,stand,on,off
+      XA1,jet,1,2027-03-01 06:00,2027-03-01 07:00
+      XA2,jet,2,2027-03-01 06:30,2027-03-01 08:00
+      XA3,jet,4,2027-03-01 07:30,2027-03-01 09:00
+      XA4,dart,,2027-03-01 06:00,2027-03-01 07:00
+
+      """
+    stdout = """
+      Line 2: XA1, jet on 1, 2027-03-01 06:00 to 2027-03-01 07:00
+        clashes with line 3: XA2, jet on 2: 550.0 cm apart, and 600 cm is required
+        could use: 3
+
+      Line 3: XA2, jet on 2, 2027-03-01 06:30 to 2027-03-01 08:00
+        clashes with line 2: XA1, jet on 1: 550.0 cm apart, and 600 cm is required
+        could use: 3
+
+      Line 4: XA3, jet on 4, 2027-03-01 07:30 to 2027-03-01 09:00
+        too close to Mast
+        could use: 3
+
+      Line 5: XA4, dart with no stand, 2027-03-01 06:00 to 2027-03-01 07:00
+        could use: 3, 4
+
+      Visits with a problem: 4 of 4
+
+      """
+    scenarios.write_file("plan.csv", plan)
+    expect run_command("check - plan.csv", input: unguided_stands())
+      == CommandResult { exit_code: 4, stdout }
+  })
+}
+
+test "a mistake in a stand's clearance exits with 1, and prints no table" with scenarios {
+  (value, reason) = each(("-1", "must be 0 to 2147483647"), ("null", "is null"))
+  with_tool(() => {
+    airport = in_a_row([dart], [(0, 600)]).replace("600", value)
+    stderr = "standclear: line 1: stands[0].clearance: {reason}\n"
+    expect run_command("table -", input: airport) == CommandResult { exit_code: 1, stderr }
+  })
+}
+
+test "a stand's clearance never lowers an aircraft's or an obstacle's" with scenarios {
+  clearance = each(0, 100, 400)
+  with_tool(() => {
+    mast = `{"name": "Mast", "clearance": 900, "outline": [[-3800, -5000]]}`
+    airport = in_a_row([jet], [(0, clearance), (6400, clearance)], mast)
+    expect printed("draw - 1 jet 2 jet", airport).contains("Conflict: 400.0 cm apart, and 500 cm")
+    expect printed("draw - 1 jet Mast", airport).contains("Conflict: 800.0 cm apart, and 900 cm")
+  })
+}
+
+test "the largest clearance reaches across the map, whichever stand is first" with scenarios {
+  with_tool(() => {
+    airport = in_a_row([dart], [(0, none), (2147483647, 2147483647)])
+    command = each("report -", "draw - 1 dart 2 dart", "draw - 2 dart 1 dart")
+    expect printed(command, airport)
+      .contains("Conflict: 2147481647.0 cm apart, and 2147483647 cm is required")
+  })
+}

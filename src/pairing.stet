@@ -16,11 +16,19 @@ pub spec fn Occupant.stands_for(self, body: Body, placement: Placement) -> Bool 
   @name == body.name and @clearance == body.clearance and @shape.follows(body.outline, placement)
 }
 
+// The aircraft is on the stand, and has to keep both its own clearance and the stand's.
+pub spec fn Occupant.is_parked(self, aircraft: Body, stand: Stand) -> Bool {
+  @name == aircraft.name
+    and @clearance == max(aircraft.clearance, stand.clearance)
+    and @shape.follows(aircraft.outline, stand.placement)
+}
+
 pub fn Occupant.parked(aircraft: Body, stand: Stand) -> Occupant {
-  claim result.stands_for(aircraft, stand.placement) and result.stand == stand.name
+  claim result.is_parked(aircraft, stand) and result.stand == stand.name
 
   shape = Shape(aircraft.outline, stand.placement)
-  Occupant { name: aircraft.name, stand: stand.name, clearance: aircraft.clearance, shape }
+  clearance = max(aircraft.clearance, stand.clearance)
+  Occupant { name: aircraft.name, stand: stand.name, clearance, shape }
 }
 
 pub fn Occupant.fixed(obstacle: Body) -> Occupant {

@@ -147,12 +147,12 @@ pub spec fn Berth.is_right(self, obstacles: [Occupant], margin: Margin) -> Bool 
     and every i, occupant in @tried { @fits(i) == clears_all(occupant, obstacles) }
 }
 
-// Every type of aircraft was tried on this stand, with its own outline and clearance.
+// Every type of aircraft was tried on this stand.
 pub spec fn Berth.is_for(self, stand: Stand, aircraft: [Body]) -> Bool {
   opaque
   @name == stand.name
     and @tried.size == aircraft.size
-    and every i, body in aircraft { @tried[i].stands_for(body, stand.placement) }
+    and every i, body in aircraft { @tried[i].is_parked(body, stand) }
 }
 
 pub type Survey {
