@@ -10,7 +10,7 @@ import ./model { Figure, Form, Turn }
 import ./pairing { Occupant }
 import ./plan { read_plan }
 import ./report { report }
-import ./spot { warnings }
+import ./spot { Spot, warnings }
 import ./survey { Survey }
 
 type Coordinate = i32 where -20 <= it <= 20
@@ -22,7 +22,7 @@ type Margin = Int where 1 <= it <= 9
 type Style = solid | open | perimeter
 
 data Type { is_airplane: Bool, span: Stretch, length: Stretch, clearance: Length }
-data Stand { stop: (Coordinate, Coordinate), turn: Turn }
+data Stand { stop: (Coordinate, Coordinate), turn: Turn, clearance: Length? = none }
 
 data Obstacle {
   figure: Figure,
@@ -70,7 +70,8 @@ fn World.json(self) -> Text {
   stands = List.filled_by(@stands.size, i => {
     (stop, turn) = (@stands[i].stop, @stands[i].turn)
     heading = "\{\"cos\": \"{turn.cos}/65\", \"sin\": \"{turn.sin}/65\"}"
-    "\{\"name\": \"{stand_name(i)}\", \"stop\": [{stop.0}, {stop.1}], \"heading\": {heading}}"
+    own = @stands[i].clearance.map(length => ", \"clearance\": {length}") else ""
+    "\{\"name\": \"{stand_name(i)}\", \"stop\": [{stop.0}, {stop.1}], \"heading\": {heading}{own}}"
   })
 
   "\{\"aircraft\": [{types.join(",")}], \"stands\": [{stands.join(",")}], \"obstacles\": [{fixed.join(",")}]}"
@@ -92,7 +93,36 @@ data Expected {
 // millimeters from what's required, then an obstacle before a neighbor, and then the earlier stand.
 type Rank = (Bool, Bool, Int, Bool, Text)
 
-data Parked { stand: Text, name: Text, clearance: Int, ring: Form }
+data Parked { stand: Text, name: Text, clearance: Int, stand_clearance: Length?, ring: Form }
+
+fn World.parked(self, kind: Int, stand: Int) -> Parked {
+  Parked {
+    stand: stand_name(stand),
+    name: "T{kind}",
+    clearance: @types[kind].clearance,
+    stand_clearance: @stands[stand].clearance,
+    ring: model.place(@types[kind].corners(), @stands[stand].stop, @stands[stand].turn),
+  }
+}
+
+fn World.fixed(self, position: Int) -> Parked {
+  obstacle = @obstacles[position]
+  Parked {
+    stand: "",
+    name: "O{position}",
+    clearance: obstacle.clearance,
+    stand_clearance: none,
+    ring: model.place(obstacle.corners(), (0, 0), :north, obstacle.is_open()),
+  }
+}
+
+// The larger of the stands' clearances is required, unless that would let the two be closer than
+// their own allow (NOTES.md, rule 1).
+fn required_between(a: Parked, b: Parked) -> Int {
+  own = max(a.clearance, b.clearance)
+  of_stands = [a, b].filter_map(parked => parked.stand_clearance).max() else return own
+  if of_stands < own { own } else { of_stands }
+}
 
 fn title(a: Parked, b: Parked) -> Text {
   "{a.name} at {a.stand} and {b.name}" + if b.stand == "" { "" } else { " at {b.stand}" }
@@ -101,7 +131,7 @@ fn title(a: Parked, b: Parked) -> Text {
 // Returns the distance to spare, or none for a conflict.
 fn Expected.compare(edit self, a: Parked, b: Parked, margin: Int) -> F64? {
   squared = model.distance(a.ring, b.ring)
-  required = max(a.clearance, b.clearance)
+  required = required_between(a, b)
   is_allowed = squared.above > 0 and not squared.is_below(required)
   if squared.is_below(required + margin) {
     exact = Fraction.parse("{squared.above}/{squared.below}") else panic("that's a fraction")
@@ -131,14 +161,12 @@ fn Expected.note_spare(edit self, spare: F64) { @least_spare = min(spare, @least
 
 fn World.expected(self, margin: Int) -> Expected {
   var expected = Expected {}, fitting = List<Parked>()
-  for s, stand in @stands {
-    for t, kind in @types {
-      ring = model.place(kind.corners(), stand.stop, stand.turn)
-      parked = Parked { stand: "{stand_name(s)}", name: "T{t}", clearance: kind.clearance, ring }
+  for s in 0..@stands.size {
+    for t in 0..@types.size {
+      parked = @parked(t, s)
       var spares = List<F64?>(), cleared = List<Text>()
-      for o, obstacle in @obstacles {
-        outline = model.place(obstacle.corners(), (0, 0), :north, obstacle.is_open())
-        fixed = Parked { stand: "", name: "O{o}", clearance: obstacle.clearance, ring: outline }
+      for o in 0..@obstacles.size {
+        fixed = @fixed(o)
         spare = expected.compare(parked, fixed, margin)
         if spare is none { expected.too_close.add("{stand_name(s)} T{t} O{o}") }
         if spare is not none { cleared.push(title(parked, fixed)) }
@@ -325,7 +353,8 @@ test "so they do for many stands that are listed in no order" (seed: u64, margin
 
   for _ in 0..40 {
     stop = (any_coordinate(edit rng), any_coordinate(edit rng))
-    world.stands.push(Stand { stop, turn: Turn.all[rng.below(Turn.all.size)] })
+    clearance: Length? = if rng.below(3) == 0 { Length(rng.below(7)) } else { none }
+    world.stands.push(Stand { stop, turn: Turn.all[rng.below(Turn.all.size)], clearance })
   }
 
   for figure in [Figure.point, :line, :point, :triangle] {
@@ -437,39 +466,57 @@ fn Day.share_a_minute(self, a: Stay, b: Stay) -> Bool {
     .any(minute => [a, b].all(stay => stay.on <= minute < stay.off + @buffer))
 }
 
-fn World.ring(self, kind: Int, stand: Int) -> Form {
-  model.place(@types[kind].corners(), @stands[stand].stop, @stands[stand].turn)
-}
-
 // Says why a pairing isn't allowed, or returns none if it is.
-fn objection(a: Form, b: Form, required: Int) -> Text? {
-  squared = model.distance(a, b)
-  if model.outlines_meet(a, b) { return "the outlines touch or cross" }
+fn objection(a: Parked, b: Parked) -> Text? {
+  (squared, required) = (model.distance(a.ring, b.ring), required_between(a, b))
+  if model.outlines_meet(a.ring, b.ring) { return "the outlines touch or cross" }
   if squared.above == 0 { return "one outline lies inside the other" }
   if not squared.is_below(required) { return none }
   "{(F64(squared.millimeters()) / 10.0).to_fixed(1)} cm apart, and {required} cm is required"
 }
 
+test "draw gives the model's verdict and required distance, whichever stand comes first" (
+  types: [Type; 2],
+  stands: [Stand; 2],
+  obstacle: Obstacle,
+) {
+  world = World { types, stands, obstacles: [obstacle] }
+  airport = Airport.read(world.json())
+  bodies = airport.aircraft.sorted_by(body => body.name)
+  modeled = [world.parked(0, 0), world.parked(1, 1), world.fixed(0)]
+  drawn = [
+    Occupant.parked(bodies[0], airport.stands[0]),
+    Occupant.parked(bodies[1], airport.stands[1]),
+    Occupant.fixed(airport.obstacles[0]),
+  ]
+
+  for (a, b) in [(0, 1), (1, 0), (0, 2)] {
+    verdict = Spot.between(drawn[a], drawn[b]).lines()[1]
+    if objection(modeled[a], modeled[b]) is some(reason) {
+      expect verdict == "Conflict: {reason}"
+    } else {
+      expect verdict.starts_with("Allowed: ")
+      expect verdict.contains("and {required_between(modeled[a], modeled[b])} cm is required")
+    }
+  }
+}
+
 // Returns a line for each problem that this stay would have on this stand.
 fn Day.problems(self, at: Int, stand: Int) -> List<Text> {
   stay = @stays[at]
-  (ring, clearance) = (@world.ring(stay.kind, stand), @world.types[stay.kind].clearance)
+  parked = @world.parked(stay.kind, stand)
   var lines = List<Text>()
-  for o, obstacle in @world.obstacles {
-    outline = model.place(obstacle.corners(), (0, 0), :north, obstacle.is_open())
-    if objection(ring, outline, max(clearance, obstacle.clearance)) is not none {
-      lines.push("  too close to O{o}\n")
-    }
+  for o in 0..@world.obstacles.size {
+    if objection(parked, @world.fixed(o)) is not none { lines.push("  too close to O{o}\n") }
   }
 
   for i, other in @stays {
     there = other.stand else continue
     if i == at or not @share_a_minute(stay, other) { continue }
-    required = max(clearance, @world.types[other.kind].clearance)
     reason: Text = if there == stand {
       "same stand"
     } else {
-      objection(ring, @world.ring(other.kind, there), required) else continue
+      objection(parked, @world.parked(other.kind, there)) else continue
     }
 
     who = "{other.flight}, T{other.kind} on {stand_name(there)}"
