@@ -94,3 +94,14 @@ stand=$(awk 'NR == 2 && /could use/ { print $NF }' answer)
 sed "2s/,,/,$stand,/" week.csv > moved.csv
 check_plan moved.csv > moved_answer
 [ "$(grep '^Line ' moved_answer)" = "$(grep '^Line ' answer | sed 1d)" ]
+
+# Every other stand has its own clearance, which is more than any type's or obstacle's.
+sed 's/"name": "S[0-9]*[13579]"/&, "clearance": 900/' large.json > unguided.json
+"$PROGRAM" table unguided.json > unguided.csv
+awk -F, 'NR > 1 && ($1 ~ /[13579]$/ || $3 ~ /[13579]$/) != ($6 == 900) {
+  print "wrong distance required: " $0; exit 1 }' unguided.csv
+grep -q ',too_close,900,8[0-9][0-9]\.' unguided.csv
+
+# The rows for the rest of the stands stay as they were.
+guided_rows() { awk -F, '$1 !~ /[13579]$/ && $3 !~ /[13579]$/' "$1"; }
+[ "$(guided_rows unguided.csv)" = "$(guided_rows table.csv)" ]
