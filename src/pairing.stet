@@ -1,5 +1,5 @@
 // Decides whether two things may be where they are, at the same time.
-part proofs/pairing, proofs/pieces
+part proofs/pairing, proofs/pieces, proofs/stands
 
 import ./airport { Body, Clearance, Stand }
 import ./approach { Approach, closest }
@@ -25,6 +25,7 @@ pub spec fn Occupant.is_parked(self, aircraft: Body, stand: Stand) -> Bool {
 
 pub fn Occupant.parked(aircraft: Body, stand: Stand) -> Occupant {
   claim result.is_parked(aircraft, stand) and result.stand == stand.name
+  claim if stand.clearance == 0 { result.stands_for(aircraft, stand.placement) }
 
   shape = Shape(aircraft.outline, stand.placement)
   clearance = max(aircraft.clearance, stand.clearance)
