@@ -25,14 +25,5 @@ pub proof fn no_clearance_is_lost(parked: Occupant, aircraft: Body, stand: Stand
   claim outlines_clear(parked.shape, other.shape, aircraft.clearance * aircraft.clearance, 1)
 
   kept = parked.clearance * parked.clearance
-  product_grows(stand.clearance, stand.clearance, parked.clearance, parked.clearance)
-  product_grows(aircraft.clearance, aircraft.clearance, parked.clearance, parked.clearance)
   outlines_clear_by_less(parked.shape, other.shape, kept, 1, stand.clearance * stand.clearance)
-  outlines_clear_by_less(
-    parked.shape,
-    other.shape,
-    kept,
-    1,
-    aircraft.clearance * aircraft.clearance,
-  )
 }
