@@ -63,9 +63,10 @@ Tightest spot
   └────────────────────────────────────────────────────────────────────────┘
 ```
 
-A pairing is allowed if the outlines are apart by at least the larger of their two clearances.
-Outlines that touch or cross, or lie one inside the other, conflict. A stand can take a type that's
-allowed beside every obstacle, and two such aircraft may park together unless a rule blocks them.
+A pairing is allowed if the outlines are apart by at least the larger of their two clearances, and
+by the clearance of each of its stands that has one. Outlines that touch or cross, or lie one inside
+the other, conflict. A stand can take a type that's allowed beside every obstacle, and two such
+aircraft may park together unless a rule blocks them.
 
 `draw` judges the two that it's given. Before that, it warns of each obstacle that keeps a drawn
 aircraft off its stand, so `draw examples/pier.json A1 A388 A3 A388` begins:
@@ -83,7 +84,10 @@ stands only on the types that each can take, and among those, a pairing that isn
 ```json
 {
   "aircraft": [{"name": "dart", "clearance": 450, "outline": [[0, 0], [1800, -3700], [-1800, -3700]]}],
-  "stands": [{"name": "1", "stop": [0, 0], "heading": {"cos": "4/5", "sin": "3/5"}}],
+  "stands": [
+    {"name": "1", "stop": [0, 0], "heading": {"cos": "4/5", "sin": "3/5"}},
+    {"name": "R1", "stop": [6500, 0], "heading": {"cos": "1", "sin": "0"}, "clearance": 600}
+  ],
   "obstacles": [{"name": "fence", "clearance": 300, "outline": [[-5000, 600], [5000, 600]]}]
 }
 ```
@@ -91,6 +95,11 @@ stands only on the types that each can take, and among those, a pairing that isn
 - An aircraft's outline is drawn facing north, and its `[0, 0]` is put on the stand's stop point.
 - A heading turns it clockwise, as on a compass. The squares of `cos` and `sin` must add up to
   exactly 1. `heading` finds such a pair within 0.0005° of any angle.
+- A stand may have its own `clearance`, as when it has no docking guidance. Like any clearance, it's
+  0 to 2147483647. Every command then requires at least that distance between an aircraft on that
+  stand and each obstacle or aircraft beside it. If both stands have one, the larger counts.
+- A stand's clearance only ever raises the distance. If an aircraft or an obstacle in the pairing
+  has a larger one, that's still required.
 - An outline may be concave, but can't cross or touch itself. An obstacle may also be a line of two
   corners or a single point, and `obstacles` may be left out. Three or more corners make a
   closed, solid outline.
@@ -149,8 +158,9 @@ the plan exits with 1, and its error names the line, as in "plan line 7".
 ## What's proved, and what's tested
 Proved, for every airport once its file has been read, whether its obstacles are solid or open:
 - **A pairing is allowed if and only if** the outlines don't touch or cross, no part of either is
-  inside the other, and no point on one is nearer to the other than the larger clearance. That's
-  about all of each outline, and not just its corners (`may_coexist` in src/pairing.stet).
+  inside the other, and no point on one is nearer to the other than the largest clearance of the two
+  and their stands. That's about all of each outline, and not just its corners (`may_coexist` in
+  src/pairing.stet).
 - **What's found for a nearby pairing is true.** If the outlines are apart, the two points lie on
   them, the squared distance is exactly theirs, and no two points are closer. If they're said to
   meet, the point is on both. If one is said to be inside, all of it is, and so is the point.
@@ -166,8 +176,12 @@ Proved, for every airport once its file has been read, whether its obstacles are
   pairing that's left off the list.
 - **The rules that are worked out for two stands block exactly their conflicts,** which are the
   pairings that aren't allowed.
-- **Each aircraft is compared with its own outline and clearance,** turned by the stand's heading
-  and moved to its stop. That keeps every distance between its corners.
+- **Each aircraft is compared with its own outline,** turned by the stand's heading and moved to its
+  stop. That keeps every distance between its corners.
+- **Nothing is allowed nearer to an aircraft than its stand's clearance, or than its own.** It's
+  compared with the larger of the two, which is its own on a stand that has none.
+- **Whichever of two stands comes first,** a pairing that's measured gets the same required distance
+  and the same verdict (src/proofs/stands.stet).
 
 Proved, for every plan and buffer once the plan has been read (src/apron.stet, src/proofs/apron.stet):
 - **A plan passes if and only if** every visit has a stand that can take it, and at no moment do two
@@ -202,10 +216,13 @@ Only tested:
   back and compared with a separate, plain model of the geometry.
 - Printing `draw`'s warnings: their wording, and that each drawn aircraft gets its own, in order.
   One aircraft's lines are compared with the same model, on the same airports.
+- That all four commands print the same required distance. Each is compared with the same model, on
+  airports where some stands have a clearance, and `draw` with either stand first.
 - Printing `check`'s answer: the wording and order of the blocks, their obstacles and offers, and
   the reason for each clash. On generated airports and plans, the whole answer is compared with the
   same model, and whether the plan passes is compared with the report's printed rules.
 - Reading a plan, with its times and line numbers, and refusing one that has a mistake.
+- Reading a stand's `clearance`, and taking a missing one as 0.
 - Reading `open`, dropping a repeated corner, and that `open` changes nothing for one or two corners.
 - Refusing an outline that meets itself, which is compared with that model on every ring of three to
   five corners on a 3 × 3 grid, and on some longer ones.
