@@ -164,24 +164,21 @@ Proved, for every airport once its file has been read, whether its obstacles are
 - **What's found for a nearby pairing is true.** If the outlines are apart, the two points lie on
   them, the squared distance is exactly theirs, and no two points are closer. If they're said to
   meet, the point is on both. If one is said to be inside, all of it is, and so is the point.
-- **A stand takes exactly the types that are allowed beside every obstacle,** and the obstacles that
-  are marked against each other type are exactly those that it conflicts with.
-- **The obstacles that are found for `draw`'s warnings are exactly those that the aircraft conflicts
-  with,** in the file's order. So there are none just if it passes the test for what a stand takes.
+- **A stand takes exactly the types that are allowed beside every obstacle.** For any other type, the
+  obstacles that are found to be too close are exactly those that it conflicts with.
+- **`draw`'s warnings use the same test.** It finds exactly the obstacles that the aircraft conflicts
+  with, in order, so it finds none if and only if the stand can take it.
 - **An open line is compared as its own pieces,** with none from its last corner back to its first.
   An aircraft is allowed beside it if and only if it would be allowed beside each straight piece,
   taken as an obstacle with the same clearance (src/proofs/pieces.stet).
-- **No nearby pairing is missed.** Two stands go uncompared only if all that they take is allowed
-  together, with the whole margin to spare. Where things are compared, the same goes for each
-  pairing that's left off the list.
-- **The rules that are worked out for two stands block exactly their conflicts,** which are the
-  pairings that aren't allowed.
+- **The search misses no nearby pairing.** Any that it skips is allowed, with the whole margin to
+  spare.
+- **The rules that are worked out for two stands block exactly the pairings that aren't allowed.**
 - **Each aircraft is compared with its own outline,** turned by the stand's heading and moved to its
   stop. That keeps every distance between its corners.
-- **Nothing is allowed nearer to an aircraft than its stand's clearance, or than its own.** It's
-  compared with the larger of the two, which is its own on a stand that has none.
-- **Whichever of two stands comes first,** a pairing that's measured gets the same required distance
-  and the same verdict (src/proofs/stands.stet).
+- **Nothing is allowed nearer to an aircraft than its own clearance, or than its stand's.**
+- **A pairing has the same required distance and verdict whichever stand comes first**
+  (src/proofs/stands.stet).
 
 Proved, for every plan and buffer once the plan has been read (src/apron.stet, src/proofs/apron.stet):
 - **A plan passes if and only if** every visit has a stand that can take it, and at no moment do two
@@ -196,6 +193,11 @@ Proved, for every plan and buffer once the plan has been read (src/apron.stet, s
 
 Where the proofs stop:
 - They begin after the file is read, and end before anything is put into words or printed.
+- Between two stands, the search and the rules cover only the types that each can take. A type that
+  an obstacle keeps off a stand is in none of its rules, even if it would hit a neighbor.
+- For `report`, `table` and `draw`, the steps above are proved, but joining them is only tested. That
+  includes going through every two stands that the search finds, and looking up what `draw` is given.
+- For `check`, the reasons are only tested: which obstacles it names, and the distances for a clash.
 - "Inside" means that the outline isn't an open line, and a ray going east passes through an odd
   number of its edges. It's proved that nothing beyond a box around the outline is inside it, and
   that a straight path can't get in or out without meeting it. That every enclosed point counts as
@@ -216,12 +218,12 @@ Only tested:
   back and compared with a separate, plain model of the geometry.
 - Printing `draw`'s warnings: their wording, and that each drawn aircraft gets its own, in order.
   One aircraft's lines are compared with the same model, on the same airports.
-- That all four commands print the same required distance. Each is compared with the same model, on
-  airports where some stands have a clearance, and `draw` with either stand first.
+- That `report`, `table`, `draw` and `check` print the same required distance. Each is compared with
+  the same model, on airports where some stands have a clearance, and `draw` with either stand first.
 - Printing `check`'s answer: the wording and order of the blocks, their obstacles and offers, and
   the reason for each clash. On generated airports and plans, the whole answer is compared with the
   same model, and whether the plan passes is compared with the report's printed rules.
-- Reading a plan, with its times and line numbers, and refusing one that has a mistake.
+- Reading `--buffer` and a plan, with its times and line numbers, and refusing a plan with a mistake.
 - Reading a stand's `clearance`, and taking a missing one as 0.
 - Reading `open`, dropping a repeated corner, and that `open` changes nothing for one or two corners.
 - Refusing an outline that meets itself, which is compared with that model on every ring of three to
