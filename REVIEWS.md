@@ -76,3 +76,59 @@ I saw each of these, but don't count them as bugs, since they're documented or c
 - Plans with CR LF, CR, a byte-order mark, UTF-16, stray quotes, cells of several lines, a row inside a
   note, repeated rows and headers, and impossible times. Also a full disk, and `table` piped to `check`.
 - 20,000 more obstacles, headings of nearly 5,000 digits, and 10,000 visits within one morning.
+
+## 2027-01-07, at 0ac4784
+This looked where the review above didn't. I found one more bug in speed, which is the smaller of
+the two. The one above is still open. I saw no wrong verdict, rule, clash, offer or picture.
+
+### Bug: `report` takes minutes with a generous `--margin`, which it tells the user to try
+**Input.** Take large.json as test/large.sh writes it, and spread its 400 stands out:
+
+```python
+import json
+a = json.load(open("large.json"))
+for i, stand in enumerate(a["stands"]):
+    stand["stop"] = [i % 20 * 11000, i // 20 * 12000]
+json.dump({**a, "obstacles": []}, open("roomy.json", "w"))
+```
+
+`report roomy.json` draws no tightest spot, and says "A larger --margin looks further." Nothing says
+how much larger, and `--help` offers up to 100000000000. Try a kilometer, `--margin 100000`.
+
+**Right answer.** The report, in seconds. It shows just one spot, so once a margin reaches that spot,
+a larger one changes nothing in it. README.md gives about a second for an airport of this size, and
+doesn't say that a margin costs time.
+
+**What it did,** on four cores. In each row, the two reports are the same byte for byte.
+
+| Airport | A margin that's enough | `--margin 100000` |
+|-|-|-|
+| roomy.json | 0.4 s, with 5000 | **124 s** (8 minutes of processor time) |
+| large.json | 0.3 s, with the default | **108 s** |
+
+### For the owner to decide
+I saw each of these with examples/pier.json, but don't count them as bugs.
+- **A plan that's cut short can pass.** With `stand` as the last column, a B789 on A2 clashes with a
+  B763 on `A3L`. Without the file's last two bytes that stand is `A3`, and the plan passes. It's
+  still valid CSV. Should a last row with no line ending be warned of?
+- **A flight's name links nothing.** One flight on both A1 and A4 at the same time passes. A B789
+  that's towed from A2 to A3L at 07:00 clashes with itself under `--buffer 10`. Both follow the rules.
+- **An outline may lie far from its own `[0, 0]`,** as one from a drawing program might. With the A388
+  drawn 200 m too far south, the report says that A1 can take it, with no warning.
+- **`--help` to a full disk exits with 101,** where README.md gives 3 for lost output. It does say
+  that it couldn't write.
+
+### Tried, with nothing found
+- 1,200 pictures, read back dot by dot against a separate model, for missing or extra lines, scale
+  and letters. They had any heading, open lines, far pairs and coordinates near the 32-bit limits.
+- "Inside", which README.md says is partly only tested: 300 solid mazes with a small aircraft in each
+  cell, and level with their corners, where the answer was known beforehand.
+- 300 airports against themselves mirrored, reordered and with outlines drawn from another corner or
+  backwards, with names such as `any type`, `a,b` and `Ил 76`. Also airports with no types or stands.
+- `heading` on over 1,500 angles, including the edges of its 0.0005°. All were exact, and within it.
+- Files reached by links, named pipes, `/dev/stdin` and odd names; closed, slow and non-blocking
+  streams; odd arguments; and one core against four.
+- Times from the year 0000 to 9999, plans with 16,384 columns, a million empty rows or a note of two
+  million lines, two plans joined, corners of the wrong shape, and an airport file of 300 MB.
+- At 400 stands: 200 types, round terminals of 5,000 corners, headings worked out from floats, and a
+  week with `--buffer 1440`. None took over 5 seconds.
