@@ -1,12 +1,7 @@
 # Notes
 
 ## Open questions about the spec
-- **Should a stand's clearance ever lower the distance that's required?** The ticket that added it
-  says that it "is then the distance required", so a stand with 300 would let a type that needs 500
-  park 300 cm from its neighbor. That breaks rule 1 below and SPEC.md's "larger of the two required
-  clearances". The ticket names neither, and its reason and all its cases only raise the distance.
-  So for now rule 1 holds: such a file is accepted, and 500 is still required. If a stand should be
-  able to lower it, rule 1 and SPEC.md have to change.
+None.
 
 ## Rules that must always hold
 1. Two things are never allowed closer than the larger of their two clearances, not even by a
@@ -33,6 +28,8 @@
 15. `report`, `table`, `draw` and `check` all require the same distance of the same pairing,
     whichever of its stands comes first.
 16. An airport in which no stand has a clearance gets the same answers as before stands had them.
+17. A stand's clearance never lowers the distance that's required. A file in which it's smaller than
+    an aircraft's or an obstacle's is still accepted.
 
 ## Other rules that a user would notice
 - A heading is a cosine and a sine that are both fractions, and not a fraction of a full turn.
