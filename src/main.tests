@@ -913,3 +913,59 @@ test "the largest clearance reaches across the map, whichever stand is first" wi
       .contains("Conflict: 2147481647.0 cm apart, and 2147483647 cm is required")
   })
 }
+
+fn checked_on_two_stands(plan: Str) -> CommandResult {
+  scenarios.write_file("two.json", in_a_row([dart], [(0, none), (6500, none)]))
+  run_command("check two.json -", input: plan)
+}
+
+test "ditto marks that would join two rows are refused, at the first of them" with scenarios {
+  in_last_column = `
+    flight,type,stand,on,off,note
+    X0,dart,2,2027-03-01 06:00,2027-03-01 07:00,charter
+    X1,dart,1,2027-03-01 06:00,2027-03-01 07:00,"
+    X2,dart,1,2027-03-01 06:30,2027-03-01 08:00,"
+
+    `
+  in_second_column = `
+    flight,note,type,stand,on,off
+    X0,"two
+    lines",dart,2,2027-03-01 06:00,2027-03-01 07:00
+    X1,",dart,1,2027-03-01 06:00,2027-03-01 07:00
+    X2,",dart,1,2027-03-01 06:30,2027-03-01 08:00
+
+    `
+  (plan, line) = each((in_last_column, 3), (in_second_column, 4))
+  with_tool(() => {
+    result = checked_on_two_stands(plan.replace("\n", each("\n", "\r\n")))
+    expect result.exit_code == 1 and result.stdout == ""
+    expect result.stderr.starts_with("standclear: plan line {line}: ")
+  })
+}
+
+test "other quoted cells may hold line breaks, commas and quotes" with scenarios {
+  plan = `
+    flight,type,stand,on,off,note
+    X1,dart,1,2027-03-01 06:00,2027-03-01 07:00,"late,
+    , ask the tower
+    "
+    X2,dart,1,2027-03-01 06:30,2027-03-01 08:00,", and fuel"
+    X3,dart,2,2027-03-01 07:00,2027-03-01 09:00,""""
+
+    `
+  stdout = """
+    Line 2: X1, dart on 1, 2027-03-01 06:00 to 2027-03-01 07:00
+      clashes with line 5: X2, dart on 1: same stand
+      could use: 2
+
+    Line 5: X2, dart on 1, 2027-03-01 06:30 to 2027-03-01 08:00
+      clashes with line 2: X1, dart on 1: same stand
+      no stand is free
+
+    Visits with a problem: 2 of 3
+
+    """
+  with_tool(() => {
+    expect checked_on_two_stands(plan) == CommandResult { exit_code: 4, stdout }
+  })
+}
