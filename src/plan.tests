@@ -112,3 +112,55 @@ test "whichever byte of a row is damaged, a refusal names its line" (position: u
   answer = refusal(concat([header, damaged[..], "\n", good_row]))
   expect answer == "accepted" or answer.starts_with("plan line 2: ")
 }
+
+// What a planner may type in a column that's ignored.
+table Note  | typed: Str {
+  empty     | ""
+  ditto     | `"`
+  word      | "towed"
+  quoted    | `", and fuel"`
+  two_lines | "\"late,\ntowed\""
+}
+
+test "wherever ditto marks are, a plan is refused or has every visit" (
+  notes: [[Note?; 3]; 4],
+  is_crlf: Bool,
+) {
+  var plan = ""
+  for i, row in notes {
+    typed = row.map(note => (note else :empty).typed)
+    (names, times) = if i == 0 {
+      ("flight,type,stand", "on,off")
+    } else {
+      ("XA1,large,2", "2027-03-01 06:30,2027-03-01 08:00")
+    }
+
+    plan.add("{typed[0]},{names},{typed[1]},{times},{typed[2]}\n")
+  }
+
+  visits = visits_in(if is_crlf { plan.replace("\n", "\r\n") } else { plan }) catch _ {
+    expect notes.any(row => row.has(:ditto))
+    return
+  }
+
+  expect visits.size == 3
+}
+
+test "a quoted cell is refused just if it has a line break, and begins with one or a comma" {
+  pieces = ["", "x", " ", ",", `""`, "\n", "\r\n"]
+  text = "{each(pieces)}{each(pieces)}{each(pieces)}"
+  is_wrong = text.contains("\n") and [",", "\n", "\r\n"].any(start => text.starts_with(start))
+  in_header = "\"{text}\",{header},{good_row}"
+  in_visit = "note,{header},{good_row}\"{text}\",{good_row}"
+  for (plan, line) in [(in_header, 1), (in_visit, 3)] {
+    expect refusal(plan).starts_with(if is_wrong { "plan line {line}: " } else { "accepted" })
+  }
+}
+
+test "ditto marks on lines of their own aren't taken for a blank line" {
+  expect refusal("{header}\"\n\"\n{good_row}").starts_with("plan line 2: ")
+}
+
+test "a CR alone isn't a line break" {
+  expect refusal("note,{header}\"{each(",\rx", "\rx\ny", "\r\r\nx")}\",{good_row}") == "accepted"
+}
