@@ -30,6 +30,7 @@ None.
 16. An airport in which no stand has a clearance gets the same answers as before stands had them.
 17. A stand's clearance never lowers the distance that's required. A file in which it's smaller than
     an aircraft's or an obstacle's is still accepted.
+18. Ditto marks, each a lone `"` in its cell, never hide a visit.
 
 ## Other rules that a user would notice
 - A heading is a cosine and a sine that are both fractions, and not a fraction of a full turn.

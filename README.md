@@ -124,6 +124,10 @@ The header names those five columns once each, in any order. Other columns, blan
 empty cells are ignored. Each row is a visit, and an empty stand means that it isn't allocated yet.
 Times have no zone, and may have `T` for the space.
 
+Don't use a lone `"` as a ditto mark, since two of them would join their rows into one. In any
+column, a quoted cell is a mistake if its text holds a line break (LF or CR LF), and also begins with
+a comma or a line break. That goes for the header too, and for a row that's otherwise blank.
+
 `out/standclear check examples/pier.json examples/morning.csv --buffer 10` prints:
 ```
 Line 2: XA1, B789 on A2, 2027-03-01 06:30 to 2027-03-01 08:00
@@ -224,6 +228,7 @@ Only tested:
   the reason for each clash. On generated airports and plans, the whole answer is compared with the
   same model, and whether the plan passes is compared with the report's printed rules.
 - Reading `--buffer` and a plan, with its times and line numbers, and refusing a plan with a mistake.
+  That ditto marks never hide a visit is tried on generated plans.
 - Reading a stand's `clearance`, and taking a missing one as 0.
 - Reading `open`, dropping a repeated corner, and that `open` changes nothing for one or two corners.
 - Refusing an outline that meets itself, which is compared with that model on every ring of three to

@@ -36,7 +36,10 @@ fn for_each_row(source: [u8], handle: fn(Row) fails Mistake) {
   reader.max_row_bytes = system.no_limit
   for line in source.split('\n') {
     match reader.add_line(line.strip_suffix("\r") else line) {
-      :row => if not is_ignored(reader.row) { handle(Row { line: reader.line, cells: reader.row }) }
+      :row => {
+        if reader.row.any(cell => may_hide_a_row(cell)) { fail mistake(reader.line, ditto_marks) }
+        if not is_ignored(reader.row) { handle(Row { line: reader.line, cells: reader.row }) }
+      }
       :need_input => {}
       :invalid(reason) => fail mistake(reader.line, "{reason.message()}")
     }
@@ -44,6 +47,12 @@ fn for_each_row(source: [u8], handle: fn(Row) fails Mistake) {
 
   if reader.end() is :invalid(reason) { fail mistake(reader.line, "{reason.message()}") }
 }
+
+const ditto_marks = `a quoted cell of several lines can't begin with a comma or a line break. If a lone " is a ditto mark, write out what it stands for`
+
+// A ditto mark opens a quoted cell, which begins with whatever ended the mark's own cell, and runs
+// on to the next mark. By now, each line break is an LF.
+fn may_hide_a_row(cell: Str) -> Bool { cell.get(0) is some(',' | '\n') and cell.has('\n') }
 
 fn is_ignored(cells: [Text]) -> Bool {
   cells.all(cell => cell.is_empty()) or (cells is [only] and only.is_blank())
