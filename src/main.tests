@@ -969,3 +969,26 @@ test "other quoted cells may hold line breaks, commas and quotes" with scenarios
     expect checked_on_two_stands(plan) == CommandResult { exit_code: 4, stdout }
   })
 }
+
+test "every command refuses an aircraft that's drawn far from its [0, 0]" with scenarios {
+  airport = `
+    {
+      "aircraft": [
+        {"name": "north-east", "clearance": 300, "outline": [[2000, 3000], [3000, 1000], [1000, 1000]]},
+        {"name": "south-west", "clearance": 300, "outline": [[-2000, -1000], [-1000, -3000], [-3000, -3000]]},
+        {"name": "stray", "clearance": 300, "outline": [[0, -1001], [1000, -3001], [-1000, -3001]]}
+      ],
+      "stands": [{"name": "1", "stop": [0, 0], "heading": {"cos": "1", "sin": "0"}}],
+      "obstacles": []
+    }
+    `
+  command = each("report -", "table -", "draw - 1 north-east Mast", "check - plan.csv")
+  with_tool(() => {
+    scenarios.write_file("plan.csv", plan_header)
+    result = run_command(command, input: airport)
+    expect result.exit_code == 1 and result.stdout == ""
+    expect result.stderr.starts_with(
+      `standclear: aircraft "stray": the outline is too far from [0, 0]`
+    )
+  })
+}
