@@ -49,7 +49,20 @@ data AirportFile is Json {
   obstacles: List<ObstacleEntry> = [],
 }
 
+// The outline isn't all more than 1000 cm to the north of its [0, 0], or to the south, east or
+// west.
+pub spec fn is_by_its_stop(outline: Outline) -> Bool {
+  not (every corner in outline.corners { corner.1 > 1000 })
+    and not (every corner in outline.corners { corner.1 < -1000 })
+    and not (every corner in outline.corners { corner.0 > 1000 })
+    and not (every corner in outline.corners { corner.0 < -1000 })
+}
+
 pub fn Airport.read(source: Str) -> Airport {
+  claim if succeeds {
+    every body in result.aircraft { is_by_its_stop(body.outline) }
+  }
+
   file = json.decode_strict<AirportFile>(source) catch e { fail json_mistake(source, e) }
   check_distinct("aircraft", file.aircraft.map(entry => entry.name))
   check_distinct("stand", file.stands.map(entry => entry.name))

@@ -121,3 +121,27 @@ test "a file that's cut short or has more after it is refused with a line" {
 
   expect refusal(sample, sample + sample).starts_with("line 11: ")
 }
+
+// A triangle that's 60 cm each way, and whose box has this south-west corner.
+fn triangle_at(x: Int, y: Int) -> Text {
+  "[[{x + 30}, {y + 60}], [{x + 60}, {y + 30}], [{x}, {y}]]"
+}
+
+test "an aircraft has to reach within 1000 cm of its [0, 0] each way, but an obstacle needn't" {
+  near = [-1060, -1040, -30, 980, 1000]
+  offsets = near[..] + [-2_147_483_648, -20_000, -1061, 1001, 2_147_483_587]
+  (x, y) = (each(offsets), each(offsets))
+  answer = refusal("[[0, 0], [10, -70], [-10, -70]]", triangle_at(x, y))
+  if near.has(x) and near.has(y) {
+    expect answer == "accepted"
+  } else {
+    expect answer.starts_with(`aircraft "slim": the outline is too far from [0, 0]`)
+  }
+
+  expect refusal("[[7, 7]]", triangle_at(x, y)) == "accepted"
+}
+
+test "an aircraft that's drawn around its [0, 0] needs no corner near it" {
+  expect refusal("[0, 0], [10, -70], [-10, -70]", "[2000, 3000], [2000, -3000], [-4000, -3000]")
+    == "accepted"
+}
