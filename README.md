@@ -93,6 +93,9 @@ stands only on the types that each can take, and among those, a pairing that isn
 ```
 - Lengths are whole centimeters that fit in 32 bits. x runs east and y runs north.
 - An aircraft's outline is drawn facing north, and its `[0, 0]` is put on the stand's stop point.
+  It's a mistake if all its corners are more than 1000 cm north of `[0, 0]`, and likewise for south,
+  east or west. **A smaller misplacement isn't noticed,** and the answers are then for the aircraft
+  where it's drawn. An obstacle may lie anywhere.
 - A heading turns it clockwise, as on a compass. The squares of `cos` and `sin` must add up to
   exactly 1. `heading` finds such a pair within 0.0005° of any angle.
 - A stand may have its own `clearance`, as when it has no docking guidance. Like any clearance, it's

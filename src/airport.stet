@@ -98,10 +98,25 @@ fn check_distinct(kind: Str, names: [Name]) {
   }
 }
 
+// All of an aircraft may be this many centimeters to one side of its [0, 0], and no more.
+const max_offset = 1000
+
+fn is_to_one_side(coordinates: [i32]) -> Bool {
+  coordinates.all(at => at > max_offset) or coordinates.all(at => at < -max_offset)
+}
+
 fn read_aircraft(entry: AircraftEntry) -> Body {
+  claim if succeeds { is_by_its_stop(result.outline) }
+
   outline = read_outline("aircraft", entry.name, entry.outline, is_open: false)
   if outline.corners.size < 3 {
     fail mistake("aircraft", entry.name, "the outline needs at least three corners")
+  }
+
+  (xs, ys) = (outline.corners.map(corner => corner.0), outline.corners.map(corner => corner.1))
+  if is_to_one_side(xs) or is_to_one_side(ys) {
+    problem = "the outline is too far from [0, 0]: all of it is over {max_offset} cm to one side"
+    fail mistake("aircraft", entry.name, problem)
   }
 
   Body { name: entry.name, clearance: entry.clearance, outline }
