@@ -992,3 +992,95 @@ test "every command refuses an aircraft that's drawn far from its [0, 0]" with s
     )
   })
 }
+
+const short_jet = jet.replace("-5000", "-2000")
+
+test "where both points are in one character, B is east of A if its point is" with scenarios {
+  with_tool(() => {
+    airport = in_a_row([dart, short_jet], [(0, none), (4010, none)])
+    expect printed("draw - 1 dart 2 jet", airport) == """
+      dart at 1 and jet at 2
+      Conflict: 10.0 cm apart, and 500 cm is required
+      A is (1000.0, -2000.0), on dart at 1
+      B is (1010.0, -2000.0), on jet at 2
+
+      Overview, 81.8 m across, north up
+      ┌────────────────────────────────────────────────────────────────────────┐
+      │         ⣠                                 ⢀⡠⢄                          │
+      │        ⡰⠁⢣                             ⢀⡠⠒⠁  ⠉⠢⢄                       │
+      │       ⡰⠁  ⢣                         ⢀⡠⠒⠁        ⠉⠢⢄                    │
+      │      ⡰⠁    ⢣                     ⢀⡠⠒⠁              ⠉⠢⢄                 │
+      │     ⡰⠁      ⢣                 ⢀⡠⠒⠁                    ⠉⠢⢄              │
+      │    ⡰⠁        ⢣             ⢀⡠⠒⠁                          ⠉⠢⢄           │
+      │   ⡰⠁          ⢣         ⢀⡠⠒⠁                                ⠉⠢⢄        │
+      │  ⡰⠁            ⢣     ⢀⡠⠒⠁                                      ⠉⠢⢄     │
+      │ ⡰⠁              ⢣ ⢀⡠⠒⠁                                            ⠉⠢⢄  │
+      │⠐⠓⠒⠒⠒⠒⠒⠒⠒⠒⠒⠒⠒⠒⠒⠒⠒⠒AB⠒⠒⠒⠒⠒⠒⠒⠒⠒⠒⠒⠒⠒⠒⠒⠒⠒⠒⠒⠒⠒⠒⠒⠒⠒⠒⠒⠒⠒⠒⠒⠒⠒⠒⠒⠒⠒⠒⠒⠒⠒⠒⠒⠒⠒⠒⠒⠒⠒⠒⠛⠂│
+      └────────────────────────────────────────────────────────────────────────┘
+
+      Close-up, 16.0 m across, north up
+      ┌────────────────────────────────────────────────────────────────────────┐
+      │                             ⠈⢆                    ⣀⠔⠊                  │
+      │                              ⠈⢆                ⣀⠔⠊                     │
+      │                               ⠈⢆            ⣀⠔⠊                        │
+      │                                ⠈⢆        ⣀⠔⠊                           │
+      │                                 ⠈⢆    ⣀⠔⠊                              │
+      │⣀⣀⣀⣀⣀⣀⣀⣀⣀⣀⣀⣀⣀⣀⣀⣀⣀⣀⣀⣀⣀⣀⣀⣀⣀⣀⣀⣀⣀⣀⣀⣀⣀⣀⣈AB⣔⣊⣀⣀⣀⣀⣀⣀⣀⣀⣀⣀⣀⣀⣀⣀⣀⣀⣀⣀⣀⣀⣀⣀⣀⣀⣀⣀⣀⣀⣀⣀⣀⣀⣀│
+      │                                                                        │
+      │                                                                        │
+      │                                                                        │
+      │                                                                        │
+      │                                                                        │
+      │                                                                        │
+      └────────────────────────────────────────────────────────────────────────┘
+
+      """
+  })
+}
+
+test "at the frame, both letters move inward to keep their order" with scenarios {
+  with_tool(() => {
+    mast = `{"name": "Mast", "clearance": 300, "outline": [[-3010, -2000]]}`
+    expect printed("draw - 1 jet Mast", in_a_row([short_jet], [(0, none)], mast)) == """
+      Warning: 1 can't take jet: too close to Mast
+      jet at 1 and Mast
+      Conflict: 10.0 cm apart, and 500 cm is required
+      A is (-3000.0, -2000.0), on jet at 1
+      B is (-3010.0, -2000.0), on Mast
+
+      Overview, 61.4 m across, north up
+      ┌────────────────────────────────────────────────────────────────────────┐
+      │                                   ⡠⢄                                   │
+      │                                ⡠⠔⠉  ⠉⠢⢄                                │
+      │                             ⡠⠔⠉        ⠉⠢⢄                             │
+      │                          ⡠⠔⠉              ⠉⠢⢄                          │
+      │                       ⡠⠔⠉                    ⠉⠢⢄                       │
+      │                    ⡠⠔⠉                          ⠉⠢⢄                    │
+      │                 ⡠⠔⠉                                ⠉⠢⢄                 │
+      │              ⡠⠔⠉                                      ⠉⠢⢄              │
+      │           ⡠⠔⠉                                            ⠉⠢⢄           │
+      │        ⡠⠔⠉                                                  ⠉⠢⢄        │
+      │     ⡠⠔⠉                                                        ⠉⠢⢄     │
+      │  ⡠⠔⠉                                                              ⠉⠢⢄  │
+      │BA⠒⠒⠒⠒⠒⠒⠒⠒⠒⠒⠒⠒⠒⠒⠒⠒⠒⠒⠒⠒⠒⠒⠒⠒⠒⠒⠒⠒⠒⠒⠒⠒⠒⠒⠒⠒⠒⠒⠒⠒⠒⠒⠒⠒⠒⠒⠒⠒⠒⠒⠒⠒⠒⠒⠒⠒⠒⠒⠒⠒⠒⠒⠒⠒⠒⠒⠒⠒⠛⠂│
+      └────────────────────────────────────────────────────────────────────────┘
+
+      Close-up, 16.0 m across, north up
+      ┌────────────────────────────────────────────────────────────────────────┐
+      │                                                   ⣀⠔⠊                  │
+      │                                                ⣀⠔⠊                     │
+      │                                             ⣀⠔⠊                        │
+      │                                          ⣀⠔⠊                           │
+      │                                       ⣀⠔⠊                              │
+      │                                   BA⣔⣊⣀⣀⣀⣀⣀⣀⣀⣀⣀⣀⣀⣀⣀⣀⣀⣀⣀⣀⣀⣀⣀⣀⣀⣀⣀⣀⣀⣀⣀⣀⣀⣀⣀│
+      │                                                                        │
+      │                                                                        │
+      │                                                                        │
+      │                                                                        │
+      │                                                                        │
+      │                                                                        │
+      └────────────────────────────────────────────────────────────────────────┘
+
+      """
+  })
+}
