@@ -31,6 +31,7 @@ None.
 17. A stand's clearance never lowers the distance that's required. A file in which it's smaller than
     an aircraft's or an obstacle's is still accepted.
 18. Ditto marks, each a lone `"` in its cell, never hide a visit.
+19. In a picture, the letter of the point that's further east is never west of the other letter.
 
 ## Other rules that a user would notice
 - A heading is a cosine and a sine that are both fractions, and not a fraction of a full turn.
@@ -57,6 +58,9 @@ None.
   no rule. The table may list it as allowed beside another obstacle, but the report doesn't count
   that as an allowed pairing when it looks for the tightest spot.
 - Where outlines touch, cross or nest, the distance is 0 and one point that both cover is given.
+- Where both points fall in one character of a picture, A keeps it. B takes the next to the east if
+  its exact point is further east than A's, however slightly, and otherwise the next to the west. If
+  that's outside the frame, both letters move one character inward.
 - The rules for two stands are few, but not always the fewest possible, and they may overlap.
 - Types of equal wingspan keep their order in the file. A type's name is quoted in the report if it
   has a space, a comma or a quote.

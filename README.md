@@ -236,6 +236,7 @@ Only tested:
 - Reading `open`, dropping a repeated corner, and that `open` changes nothing for one or two corners.
 - Refusing an outline that meets itself, which is compared with that model on every ring of three to
   five corners on a 3 × 3 grid, and on some longer ones.
+- That a picture's letters are in the order of their points, from west to east.
 - The rest of reading the file, the order of the types, the exit codes, `heading`, the rest of `draw`,
   rounding coordinates, and the pictures.
 

@@ -87,11 +87,18 @@ fn steps_between(a: F64, b: F64, dots: Size, spacing: Int) -> List<F64> {
   middles.filter(middle => min(a, b) < middle < max(a, b))
 }
 
-// If the point's cell has a letter already, this one goes beside it.
-pub fn Canvas.label(edit self, point: Position, letter: Char) {
+// If the point's cell has a letter already, this one goes beside it, to the east or the west. If
+// that's outside the frame, both move inward.
+pub fn Canvas.label(edit self, point: Position, letter: Char, goes_east: Bool = false) {
   (cell, _) = @find_dot(@in_dots(point)) else return
-  beside = if cell % columns == 0 { cell + 1 } else { cell - 1 }
-  @letters[if @letters.has(cell) { beside } else { cell }] = letter
+  if @letters.get(cell) is some(earlier) {
+    step = if goes_east { 1 } else { -1 }
+    earlier_cell = if 0 <= cell % columns + step < columns { cell } else { cell - step }
+    @letters[earlier_cell] = earlier
+    @letters[earlier_cell + step] = letter
+  } else {
+    @letters[cell] = letter
+  }
 }
 
 pub fn Canvas.lines(self) -> List<Text> {

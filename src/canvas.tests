@@ -25,3 +25,17 @@ test "two letters at one place are both shown" {
   canvas.label(at(4.0, 0.0), 'B')
   expect inside(canvas) == " BA" + " ".repeat(69)
 }
+
+test "the second letter goes to the side that's asked, and at the frame both move inward" {
+  (x, goes_east, column, letters) = each(
+    (4.0, true, 2, "AB"),
+    (0.0, true, 0, "AB"),
+    (0.0, false, 0, "BA"),
+    (141.0, true, 70, "AB"),
+    (141.0, false, 70, "BA"),
+  )
+  var canvas = strip()
+  canvas.label(at(x, 0.0), 'A')
+  canvas.label(at(x, 0.0), 'B', goes_east)
+  expect inside(canvas) == " ".repeat(column) + letters + " ".repeat(70 - column)
+}

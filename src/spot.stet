@@ -94,7 +94,7 @@ fn Spot.picture(self, caption: Str, take canvas: Canvas) -> List<Text> {
   if approach.contact is :apart {
     canvas.line(a, b, spacing: 3)
     canvas.label(a, 'A')
-    canvas.label(b, 'B')
+    canvas.label(b, 'B', goes_east: approach.on_first.x().is_below(approach.on_second.x()))
   } else {
     canvas.label(a, 'X')
   }
