@@ -155,7 +155,7 @@ fn Search.try_corners(edit self, from: Shape, to: Shape, is_reversed: Bool) {
   claim corners_clear(from, to, @squared.numerator.value(), @squared.denominator.value())
 
   var next: Size = 0
-  while from.tree.next_near(next, to.bounds, @ceiling) is some(at) {
+  while from.next_near(next, to, @ceiling) is some(at) {
     invariant next <= from.sides.size and every done in 0..next {
       every side in to.sides { @clears(from.sides[done].edge.start, side.edge) }
     }
@@ -175,7 +175,7 @@ fn Search.try_corner(edit self, corner: Side, to: Shape, is_reversed: Bool) {
   claim self == old self or @is_from(corner.edge.start, to, is_reversed)
 
   var next: Size = 0
-  while to.tree.next_near(next, corner.start_bounds, @ceiling) is some(at) {
+  while to.next_near_box(next, corner.start_bounds, @ceiling) is some(at) {
     invariant every done in 0..next { @clears(corner.edge.start, to.sides[done].edge) }
 
     proof far_sides_are_cleared(self, corner, to)

@@ -66,6 +66,14 @@ test "the far corners of the map are within an unlimited reach" {
     .starts_with("apart 36893488130239234050 ")
 }
 
+test "a line right across the map is measured, though its squares don't fit in 128 bits" {
+  (low, high) = (i32.min_value(), i32.max_value())
+  diagonal = drawn([(low, low), (high, high)])
+  expect described(drawn([(low, high)]), diagonal).starts_with("apart 18446744065119617025/2 ")
+  expect described(drawn([(low, high)]), diagonal, reach: 1) == "far"
+  expect described(drawn([(0, 8)]), diagonal) == "apart 32 0,8 4,4"
+}
+
 fn parked(corners: [Corner], stop: Corner, turn: Turn, is_open: Bool) -> Shape {
   (cos, sin) = (in_65ths(turn.cos), in_65ths(turn.sin))
   heading = Heading.of(cos, sin) else panic("the model's headings are exact")

@@ -67,3 +67,22 @@ pub fn Bounds.squared_gap(self, other: Bounds) -> i128 {
   along = i128(max(0, max(@south - other.north, other.south - @north)))
   across * across + along * along
 }
+
+// Says that all of the box is to one side of the edge's line, at a squared distance of at least
+// `limit`. The box around a long, slanting edge is vast, so it can't show that. This is a quick
+// test for edges in whole centimeters, as an obstacle's are, and false means only that it can't
+// tell.
+pub fn Bounds.is_far_from_line(self, edge: Edge, limit: i128) -> Bool {
+  if edge.start.scale.to_int() != 1 { return false }
+  (x, y) = edge.start.scaled.to_ints() else return false
+  (step_x, step_y) = edge.step.to_ints() else return false
+
+  // `area` is the distance from the line to the box's nearest corner, times the edge's length.
+  (south, north) = (i128(step_x) * (@south - y), i128(step_x) * (@north - y))
+  (west, east) = (i128(step_y) * (@west - x), i128(step_y) * (@east - x))
+  area = max(min(south, north) - max(west, east), min(west, east) - max(south, north))
+  area > 0
+    and area.checked_mul(area) is some(squared)
+    and limit.checked_mul(i128(step_x) * step_x + i128(step_y) * step_y) is some(needed)
+    and squared >= needed
+}

@@ -3,10 +3,10 @@
 import ./bounds { Bounds, gap_squared, smaller_boxes_are_farther }
 
 // A box around those in the list from one position up to `end`.
-data Run { bounds: Bounds, end: Size }
+pub data Run { bounds: Bounds, end: Size }
 
 // A run starts at each position, and the runs nest: 0 has them all, 8 has 8 to 15, 12 has 12 to 15.
-pub type BoxTree { pub readonly boxes: List<Bounds>, runs: List<Run> }
+pub type BoxTree { pub readonly boxes: List<Bounds>, pub readonly runs: List<Run> }
   claim @runs.size == @boxes.size and every i, run in @runs { run.covers(@boxes, i) }
 
 spec fn Run.covers(self, boxes: [Bounds], start: Int) -> Bool {

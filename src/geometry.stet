@@ -13,6 +13,13 @@ pub fn Vector.of(x: Int, y: Int) -> Vector {
   Vector { x: Integer.from_int(x), y: Integer.from_int(y) }
 }
 
+// Returns none if either is too large.
+pub fn Vector.to_ints(self) -> (Int, Int)? {
+  claim if result is some((x, y)) { x == @x.value() and y == @y.value() }
+
+  (try @x.to_int(), try @y.to_int())
+}
+
 pub fn Vector.plus(self, other: Vector) -> Vector {
   claim result.x.value() == @x.value() + other.x.value()
   claim result.y.value() == @y.value() + other.y.value()

@@ -1084,3 +1084,28 @@ test "at the frame, both letters move inward to keep their order" with scenarios
       """
   })
 }
+
+test "a slanting road is measured exactly, at the clearance and at the margin" with scenarios {
+  airport = `
+    {
+      "aircraft": [DART],
+      "stands": [
+        {"name": "1", "stop": [0, 0], "heading": {"cos": "1", "sin": "0"}},
+        {"name": "2", "stop": [40000, 30001], "heading": {"cos": "1", "sin": "0"}},
+        {"name": "3", "stop": [80000, 59376], "heading": {"cos": "1", "sin": "0"}},
+        {"name": "4", "stop": [-40000, -30625], "heading": {"cos": "1", "sin": "0"}}
+      ],
+      "obstacles": [
+        {"name": "Road", "clearance": 300, "outline": [[-120000, -89625], [120000, 90375]]}
+      ]
+    }
+    `.replace("DART", dart)
+  with_tool(() => {
+    expect printed("table -", airport) == table_header + """
+      1,dart,,Road,allowed,300,300.0,90000,0.0,0.0,-180.0,240.0
+      2,dart,,Road,too_close,300,299.2,2238016/25,40000.0,30001.0,39820.5,30240.4
+      3,dart,,Road,allowed,300,799.2,15968016/25,80000.0,59376.0,79520.5,60015.4
+
+      """
+  })
+}

@@ -144,6 +144,30 @@ fn Side.between(start: Point, end: Point) -> Side {
   Side { edge, bounds: both, start_bounds }
 }
 
+// Returns the first side from `from` on that may be at a squared distance below `limit` from the
+// box.
+pub fn Shape.next_near_box(self, from: Size, box: Bounds, limit: i128) -> Size? {
+  var next = from
+  while @tree.next_near(next, box, limit) is some(at) {
+    if not box.is_far_from_line(@sides[at].edge, limit) { return at }
+    next = at + 1
+  }
+
+  none
+}
+
+// The same for another outline. A whole run of sides is skipped if nothing is near its box.
+pub fn Shape.next_near(self, from: Size, other: Shape, limit: i128) -> Size? {
+  var next = from
+  while @tree.next_near(next, other.bounds, limit) is some(at) {
+    run = @tree.runs[at]
+    if other.next_near_box(0, run.bounds, limit) is not none { return at }
+    next = run.end
+  }
+
+  none
+}
+
 // Returns a point where the two outlines pass through each other.
 pub fn Shape.crossing(self, other: Shape) -> Point? {
   claim (result is not none) == outlines_cross(self, other)
@@ -153,7 +177,7 @@ pub fn Shape.crossing(self, other: Shape) -> Point? {
 
   proof crossings_overlap(self, other)
   var next: Size = 0
-  while @tree.next_overlap(next, other.bounds) is some(at) {
+  while @next_near(next, other, limit: 1) is some(at) {
     invariant next <= @sides.size and every i in 0..next { not @sides[i].crosses(other) }
 
     if @sides[at].crossing(other) is some(point) { return point }
@@ -180,7 +204,7 @@ fn Side.crossing(self, other: Shape) -> Point? {
   }
 
   var next: Size = 0
-  while other.tree.next_overlap(next, @bounds) is some(at) {
+  while other.next_near_box(next, @bounds, limit: 1) is some(at) {
     invariant every i in 0..next { not edges_cross(@edge, other.sides[i].edge) }
 
     if @edge.crossing(other.sides[at].edge) is some(point) { return point }
