@@ -39,6 +39,20 @@ pub spec fn gap_squared(a: Bounds, b: Bounds) -> Int {
   )
 }
 
+// No point in the box is at a squared distance below `limit` from the edge, and no edge in the box
+// crosses it.
+pub spec fn Bounds.keeps_off(self, edge: Edge, limit: Int) -> Bool {
+  opaque
+  (every point: Point {
+    if @holds(point) { stays_clear(point, edge, limit, 1) }
+  })
+    and every inner: Edge {
+      if limit > 0 and @holds(inner.start) and @holds_end(inner) {
+        not geometry.edges_cross(inner, edge)
+      }
+    }
+}
+
 pub fn Bounds.around(point: Point) -> Bounds {
   claim result.holds(point)
 
@@ -73,6 +87,8 @@ pub fn Bounds.squared_gap(self, other: Bounds) -> i128 {
 // test for edges in whole centimeters, as an obstacle's are, and false means only that it can't
 // tell.
 pub fn Bounds.is_far_from_line(self, edge: Edge, limit: i128) -> Bool {
+  claim if result { @keeps_off(edge, limit) }
+
   if edge.start.scale.to_int() != 1 { return false }
   (x, y) = edge.start.scaled.to_ints() else return false
   (step_x, step_y) = edge.step.to_ints() else return false
@@ -81,8 +97,10 @@ pub fn Bounds.is_far_from_line(self, edge: Edge, limit: i128) -> Bool {
   (south, north) = (i128(step_x) * (@south - y), i128(step_x) * (@north - y))
   (west, east) = (i128(step_y) * (@west - x), i128(step_y) * (@east - x))
   area = max(min(south, north) - max(west, east), min(west, east) - max(south, north))
-  area > 0
+  is_far = area > 0
     and area.checked_mul(area) is some(squared)
     and limit.checked_mul(i128(step_x) * step_x + i128(step_y) * step_y) is some(needed)
     and squared >= needed
+  proof if is_far { far_line_keeps_off(self, edge, area, limit) }
+  is_far
 }

@@ -147,8 +147,15 @@ fn Side.between(start: Point, end: Point) -> Side {
 // Returns the first side from `from` on that may be at a squared distance below `limit` from the
 // box.
 pub fn Shape.next_near_box(self, from: Size, box: Bounds, limit: i128) -> Size? {
+  claim if result is some(at) { from <= at < @sides.size }
+  claim every i in from..(result else @sides.size) { box.keeps_off(@sides[i].edge, limit) }
+
+  proof far_sides_are_kept_off(self, box, limit)
   var next = from
   while @tree.next_near(next, box, limit) is some(at) {
+    invariant from <= next
+      and every i in from..min(next, @sides.size) { box.keeps_off(@sides[i].edge, limit) }
+
     if not box.is_far_from_line(@sides[at].edge, limit) { return at }
     next = at + 1
   }
@@ -156,12 +163,29 @@ pub fn Shape.next_near_box(self, from: Size, box: Bounds, limit: i128) -> Size? 
   none
 }
 
+pub spec fn Side.keeps_off(self, other: Shape, limit: Int) -> Bool {
+  every side in other.sides { @bounds.keeps_off(side.edge, limit) }
+}
+
 // The same for another outline. A whole run of sides is skipped if nothing is near its box.
 pub fn Shape.next_near(self, from: Size, other: Shape, limit: i128) -> Size? {
+  claim if result is some(at) { from <= at < @sides.size }
+  claim every i in from..(result else @sides.size) { @sides[i].keeps_off(other, limit) }
+
+  proof far_sides_keep_off(self, other, limit)
   var next = from
   while @tree.next_near(next, other.bounds, limit) is some(at) {
+    invariant from <= next
+      and every i in from..min(next, @sides.size) { @sides[i].keeps_off(other, limit) }
+
     run = @tree.runs[at]
     if other.next_near_box(0, run.bounds, limit) is not none { return at }
+    prove every i in at..run.end {
+      every side in other.sides { @sides[i].bounds.keeps_off(side.edge, limit) }
+    } by {
+      bounds.smaller_box_keeps_off(run.bounds, @sides[i].bounds, side.edge, limit)
+    }
+
     next = run.end
   }
 
@@ -175,7 +199,6 @@ pub fn Shape.crossing(self, other: Shape) -> Point? {
     @passes_through(point.place()) and other.passes_through(point.place())
   }
 
-  proof crossings_overlap(self, other)
   var next: Size = 0
   while @next_near(next, other, limit: 1) is some(at) {
     invariant next <= @sides.size and every i in 0..next { not @sides[i].crosses(other) }
@@ -195,12 +218,6 @@ fn Side.crossing(self, other: Shape) -> Point? {
   claim (result is not none) == @crosses(other)
   claim if result is some(point) {
     @edge.covers(point.place()) and other.passes_through(point.place())
-  }
-
-  prove every side in other.sides {
-    if edges_cross(@edge, side.edge) { side.bounds.overlaps(@bounds) }
-  } by {
-    bounds.crossing_needs_overlap(@bounds, @edge, side.bounds, side.edge)
   }
 
   var next: Size = 0

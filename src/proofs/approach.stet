@@ -12,38 +12,36 @@ proof fn smaller_clears(large: Fraction, small: Fraction) {
   }
 }
 
-// A corner clears each side whose box is beyond the ceiling from the corner's own.
+// A corner clears each side that its own box keeps off by the ceiling.
 proof fn far_sides_are_cleared(search: Search, corner: Side, to: Shape) {
   claim every side in to.sides {
-    if gap_squared(side.bounds, corner.start_bounds) >= search.ceiling {
+    if corner.start_bounds.keeps_off(side.edge, search.ceiling) {
       search.clears(corner.edge.start, side.edge)
     }
   } by {
-    far_box_is_cleared(search, corner.start_bounds, corner.edge.start, side.bounds, side.edge)
+    far_box_is_cleared(search, corner.start_bounds, corner.edge.start, side.edge)
   }
 }
 
-// If a side's box is beyond the ceiling from all of the other shape, its corner clears every side.
+// So it does if the box around all of its side keeps that one off.
 proof fn far_corners_are_cleared(search: Search, from: Shape, to: Shape) {
   claim every corner in from.sides {
     every side in to.sides {
-      if gap_squared(corner.bounds, to.bounds) >= search.ceiling {
+      if corner.bounds.keeps_off(side.edge, search.ceiling) {
         search.clears(corner.edge.start, side.edge)
       }
     }
   } by {
-    far_box_is_cleared(search, corner.bounds, corner.edge.start, to.bounds, side.edge)
+    far_box_is_cleared(search, corner.bounds, corner.edge.start, side.edge)
   }
 }
 
-proof fn far_box_is_cleared(search: Search, around: Bounds, point: Point, box: Bounds, edge: Edge) {
-  require around.holds(point), box.holds(edge.start), box.holds_end(edge)
-  require gap_squared(around, box) >= search.ceiling
+proof fn far_box_is_cleared(search: Search, around: Bounds, point: Point, edge: Edge) {
+  require around.holds(point), around.keeps_off(edge, search.ceiling)
   claim search.clears(point, edge)
 
   (above, below) = (search.squared.numerator.value(), search.squared.denominator.value())
-  bounds.boxes_stay_clear(around, point, box, edge)
-  geometry.clear_by_less(point, edge, gap_squared(around, box), 1, above, below)
+  geometry.clear_by_less(point, edge, search.ceiling, 1, above, below)
 }
 
 pub proof fn far_shapes_clear(first: Shape, second: Shape, squared: Int) {

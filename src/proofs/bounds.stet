@@ -200,3 +200,87 @@ pub proof fn smaller_boxes_are_farther(a: Bounds, in_a: Bounds, b: Bounds, in_b:
   require a.encloses(in_a), b.encloses(in_b)
   claim gap_squared(a, b) <= gap_squared(in_a, in_b)
 }
+
+pub proof fn smaller_box_keeps_off(outer: Bounds, inner: Bounds, edge: Edge, limit: Int) {
+  require outer.encloses(inner), outer.keeps_off(edge, limit)
+  claim inner.keeps_off(edge, limit)
+
+  prove every point: Point {
+    if inner.holds(point) { outer.holds(point) }
+  }
+
+  prove every other: Edge {
+    if inner.holds_end(other) { outer.holds_end(other) }
+  }
+}
+
+pub proof fn far_box_keeps_off(box: Bounds, around: Bounds, edge: Edge, limit: Int) {
+  require around.holds(edge.start), around.holds_end(edge), gap_squared(box, around) >= limit
+  claim box.keeps_off(edge, limit)
+
+  prove every point: Point {
+    if box.holds(point) { stays_clear(point, edge, limit, 1) }
+  } by {
+    boxes_stay_clear(box, point, around, edge)
+    geometry.clear_by_less(point, edge, gap_squared(box, around), 1, limit, 1)
+  }
+
+  prove every inner: Edge {
+    if limit > 0 and box.holds(inner.start) and box.holds_end(inner) {
+      not geometry.edges_cross(inner, edge)
+    }
+  } by {
+    crossing_needs_overlap(box, inner, around, edge)
+  }
+}
+
+// Each corner of the box is at least this far to the left of the edge's line, or with a `sign`
+// of -1, to the right.
+spec fn Bounds.is_beside(self, edge: Edge, sign: Int, area: Int) -> Bool {
+  sign * edge.leftness(Place { x: @west, y: @south, scale: 1 }) >= area
+    and sign * edge.leftness(Place { x: @west, y: @north, scale: 1 }) >= area
+    and sign * edge.leftness(Place { x: @east, y: @south, scale: 1 }) >= area
+    and sign * edge.leftness(Place { x: @east, y: @north, scale: 1 }) >= area
+}
+
+proof fn far_line_keeps_off(box: Bounds, edge: Edge, area: Int, limit: Int) {
+  require edge.start.scale.value() == 1, area > 0
+  require box.is_beside(edge, 1, area) or box.is_beside(edge, -1, area)
+  require area * area >= limit * length_squared(edge.step.x.value(), edge.step.y.value())
+  claim box.keeps_off(edge, limit)
+
+  sign = if box.is_beside(edge, 1, area) { 1 } else { -1 }
+  prove every point: Point {
+    if box.holds(point) { stays_clear(point, edge, limit, 1) }
+  } by {
+    place_is_beside(box, point.place(), edge, sign, area)
+    geometry.far_from_line_is_clear(point, edge, area, limit)
+  }
+
+  prove every inner: Edge {
+    if box.holds(inner.start) and box.holds_end(inner) { not geometry.edges_cross(inner, edge) }
+  } by {
+    place_is_beside(box, inner.start.place(), edge, sign, area)
+    place_is_beside(box, inner.end_place(), edge, sign, area)
+  }
+}
+
+// No place in a box is nearer to a line than all of its corners are.
+proof fn place_is_beside(box: Bounds, place: Place, edge: Edge, sign: Int, area: Int) {
+  require edge.start.scale.value() == 1, box.is_beside(edge, sign, area)
+  require box.holds_place(place), place.scale > 0
+  claim sign * edge.leftness(place) >= area * place.scale
+
+  (step_x, step_y) = (sign * edge.step.x.value(), sign * edge.step.y.value())
+  nearest = Place {
+    x: if step_y > 0 { box.east } else { box.west },
+    y: if step_x > 0 { box.south } else { box.north },
+    scale: 1,
+  }
+
+  (by_x, by_y) =
+    (step_y * (nearest.x * place.scale - place.x), step_x * (place.y - nearest.y * place.scale))
+  prove by_x >= 0 and by_y >= 0
+  prove sign * edge.leftness(place) == sign * edge.leftness(nearest) * place.scale + by_x + by_y
+  mul_monotonic(area, sign * edge.leftness(nearest), place.scale)
+}

@@ -133,3 +133,36 @@ pub proof fn clear_by_less(
   require below > 0, less_below > 0, less_above * below <= above * less_below
   claim stays_clear(point, edge, less_above, less_below)
 }
+
+// A point is no nearer to an edge than it is to the edge's line.
+pub proof fn far_from_line_is_clear(point: Point, edge: Edge, area: Int, limit: Int) {
+  require edge.start.scale.value() == 1, area > 0
+  require edge.leftness(point.place()).abs() >= area * point.scale.value()
+  require area * area >= limit * length_squared(edge.step.x.value(), edge.step.y.value())
+  claim stays_clear(point, edge, limit, 1)
+
+  prove every share: Share {
+    if share.is_valid() {
+      limit * scale_squared_at(point, edge, share) <= offset_squared_at(point, edge, share)
+    }
+  } by {
+    share_is_far(point, edge, share, area, limit)
+  }
+}
+
+proof fn share_is_far(point: Point, edge: Edge, share: Share, area: Int, limit: Int) {
+  require edge.start.scale.value() == 1, area > 0, share.is_valid()
+  require edge.leftness(point.place()).abs() >= area * point.scale.value()
+  require area * area >= limit * length_squared(edge.step.x.value(), edge.step.y.value())
+  claim limit * scale_squared_at(point, edge, share) <= offset_squared_at(point, edge, share)
+
+  scale = point.scale.value()
+  offset = Arrow {
+    x: offset_x(point, edge.start) * share.whole - edge.step.x.value() * scale * share.part,
+    y: offset_y(point, edge.start) * share.whole - edge.step.y.value() * scale * share.part,
+  }
+
+  prove plane.cross(edge.arrow(), offset) == edge.leftness(point.place()) * share.whole
+  mul_monotonic(area * scale, edge.leftness(point.place()).abs(), share.whole)
+  plane.straying_is_long(offset, edge.arrow(), area, scale * share.whole, limit)
+}

@@ -167,6 +167,20 @@ proof fn lower_is_shorter(near: Arrow, far: Arrow, line: Arrow) {
   cancel(dot(near, near), dot(far, far), dot(line, line))
 }
 
+// An arrow is at least as long as the distance by which it strays from a line.
+pub proof fn straying_is_long(arrow: Arrow, line: Arrow, area: Int, scale: Int, limit: Int) {
+  require area > 0, scale > 0, cross(line, arrow).abs() >= area * scale
+  require area * area >= limit * dot(line, line)
+  claim limit * (scale * scale) <= dot(arrow, arrow)
+
+  smaller_square(area * scale, cross(line, arrow).abs())
+  prove dot(arrow, arrow) * dot(line, line)
+    == cross(line, arrow) * cross(line, arrow) + dot(line, arrow) * dot(line, arrow)
+  prove (area * scale) * (area * scale) <= dot(arrow, arrow) * dot(line, line)
+  mul_monotonic(limit * dot(line, line), area * area, scale * scale)
+  cancel(limit * (scale * scale), dot(arrow, arrow), dot(line, line))
+}
+
 proof fn smaller_square(small: Int, large: Int) {
   require is_between(small, 0, large)
   claim small * small <= large * large

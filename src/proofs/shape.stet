@@ -10,6 +10,27 @@ pub proof fn crossings_overlap(first: Shape, second: Shape) {
   }
 }
 
+proof fn far_sides_are_kept_off(shape: Shape, box: Bounds, limit: Int) {
+  claim every side in shape.sides {
+    if bounds.gap_squared(side.bounds, box) >= limit { box.keeps_off(side.edge, limit) }
+  } by {
+    bounds.far_box_keeps_off(box, side.bounds, side.edge, limit)
+  }
+}
+
+proof fn far_sides_keep_off(shape: Shape, other: Shape, limit: Int) {
+  claim every own in shape.sides {
+    every side in other.sides {
+      if bounds.gap_squared(own.bounds, other.bounds) >= limit {
+        own.bounds.keeps_off(side.edge, limit)
+      }
+    }
+  } by {
+    larger_box_holds(other.bounds, side.bounds, side.edge)
+    bounds.far_box_keeps_off(own.bounds, other.bounds, side.edge, limit)
+  }
+}
+
 pub proof fn outlines_clear_by_less(
   first: Shape,
   second: Shape,
