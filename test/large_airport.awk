@@ -4,6 +4,8 @@
 # - `roads` adds four roads of 3 km beside each row, as "straight" lines, one "open" line that winds
 #   to and fro, or "solid" strips. The first is `road_gap` centimeters from the noses.
 # - `turn` is a cosine, a sine and their denominator, by which the stops and obstacles are turned.
+# - `apart` puts the stands in rows of 20 instead, that many centimeters apart, with `together` of
+#   them at each place. Only the first then has its obstacle.
 
 function corner(x, y) { return sprintf("[%d, %d]", x, y) }
 
@@ -55,6 +57,7 @@ function print_roads(row, y,    i) {
 END {
   if (!types) types = 40
   if (!pieces) pieces = 1
+  if (!together) together = 1
   split(turn ? turn : "1 0 1", by, " ")
 
   print "{\"aircraft\": ["
@@ -67,11 +70,15 @@ END {
   for (i = 0; i < 400; i++) {
     x[i] = 50000000 + i % 50 * 5800 + i * 131 % 900
     y[i] = 570000000 + int(i / 50) * 20000
+    if (apart) {
+      x[i] = 50000000 + int(i / together) % 20 * apart
+      y[i] = 570000000 + int(i / together / 20) * (apart + 1000)
+    }
     printf "%s{\"name\": \"S%d\", \"stop\": %s, \"heading\": %s}\n", i ? "," : "", i,
       on_map(x[i], y[i]), headings[i % NR]
   }
   print "], \"obstacles\": ["
-  for (i = 0; i < 400; i++) {
+  for (i = 0; i < (apart ? 1 : 400); i++) {
     printf "%s{\"name\": \"O%d\", \"clearance\": 300, \"outline\": [%s, %s, %s]}\n", i ? "," : "", i,
       on_map(x[i] - 1500, y[i] - i % 9 * 200), on_map(x[i] - 2500, y[i] + 900), on_map(x[i] - 900, y[i] + 999)
   }
