@@ -1109,3 +1109,45 @@ test "a slanting road is measured exactly, at the clearance and at the margin" w
       """
   })
 }
+
+test "the widest margin finds the first of the far pairings that tie" with scenarios {
+  with_tool(() => {
+    airport = in_a_row([dart], [(0, none), (30000, none), (42000, none), (54000, none)])
+    expect printed("report - --margin 100000000000", airport) == """
+      Aircraft types, narrowest first
+        dart
+
+      What each stand can take
+        1: dart
+        2: dart
+        3: dart
+        4: dart
+
+      Blocking rules
+        No stand blocks another.
+
+      Tightest spot
+        dart at 2 and dart at 3
+        Allowed: 10000.0 cm apart, and 300 cm is required, which leaves 9700.0 cm
+        A is (31000.0, -2000.0), on dart at 2
+        B is (41000.0, -2000.0), on dart at 3
+
+        Overview, 143.0 m across, north up
+        ┌────────────────────────────────────────────────────────────────────────┐
+        │     ⡰⡀                                                          ⢀⢆     │
+        │    ⡰⠁⠱⡀                                                        ⢀⠎⠈⢆    │
+        │   ⡰⠁  ⠱⡀                                                      ⢀⠎  ⠈⢆   │
+        │  ⡰⠁    ⠱⡀                                                    ⢀⠎    ⠈⢆  │
+        │ ⡰⠁      ⠱⡀                                                  ⢀⠎      ⠈⢆ │
+        │⠰⠥⠤⠤⠤⠤⠤⠤⠤⠤A ⠄⠠ ⠄⠠ ⠄⠠ ⠄⠠ ⠄⠠ ⠄⠠ ⠄⠠ ⠄⠠ ⠄⠠ ⠄⠠ ⠄⠠ ⠄⠠ ⠄⠠ ⠄⠠ ⠄⠠ ⠄⠠ ⠄B⠤⠤⠤⠤⠤⠤⠤⠤⠬⠆│
+        └────────────────────────────────────────────────────────────────────────┘
+
+        Close-up, 105.2 m across, north up
+        ┌────────────────────────────────────────────────────────────────────────┐
+        │⣈A ⡀⢀ ⡀⢀ ⡀⢀ ⡀⢀ ⡀⢀ ⡀⢀ ⡀⢀ ⡀⢀ ⡀⢀ ⡀⢀ ⡀⢀ ⡀⢀ ⡀⢀ ⡀⢀ ⡀⢀ ⡀⢀ ⡀⢀ ⡀⢀ ⡀⢀ ⡀⢀ ⡀⢀ ⡀⢀ ⡀B⣁│
+        │                                                                        │
+        └────────────────────────────────────────────────────────────────────────┘
+
+      """
+  })
+}

@@ -1,17 +1,24 @@
 // The report for stand planners.
 import parallel
 import ./blocking { shorten }
-import ./pairing { Occupant, Pairing }
+import ./further { look_further }
+import ./pairing { Margin, Occupant, Pairing }
 import ./spot { Spot }
 import ./survey { Berth, Encounter, Survey }
 import ./wording { group, type_name }
 
-pub fn report(survey: Survey) -> Text {
+// Only the tightest spot depends on the margin, so the survey may have a narrower one.
+pub fn report(survey: Survey, margin: Margin) -> Text {
+  require survey.margin <= margin
+
   types = survey.airport.aircraft.map(aircraft => aircraft.name)
   neighbors =
     parallel.map(survey.neighbors(), ((first, second)) => summarize(survey, first, second))
   rules = neighbors.flat_map(summary => summary.rules)
-  spots = [beside_obstacle(survey), between_stands(survey, neighbors)].filter_map(spot => spot)
+  var spots = [beside_obstacle(survey), between_stands(survey, neighbors)].filter_map(spot => spot)
+  if survey.margin < margin and not spots.any(spot => spot.pairing.is_allowed()) {
+    if look_further(survey, margin) is some(spot) { spots.push(spot) }
+  }
 
   [
     section("Aircraft types, narrowest first", [types.map(name => type_name(name)).join(", ")]),
@@ -20,7 +27,7 @@ pub fn report(survey: Survey) -> Text {
       survey.berths.flat_map(berth => describe_berth(survey, types, berth)),
     ),
     section("Blocking rules", if rules.is_empty() { ["No stand blocks another."] } else { rules }),
-    section("Tightest spot", describe_tightest(spots, survey.margin)),
+    section("Tightest spot", describe_tightest(spots, margin)),
   ].join("\n")
 }
 

@@ -1,9 +1,10 @@
 import ./airport { Airport }
 import ./sample
 
-// Returns the first two lines about the tightest spot.
+// Returns the first two lines about the tightest spot, whether or not the survey reaches it.
 fn tightest(text: Str, margin: Int) -> List<Text> {
-  after = report(Survey(Airport.read(text), margin)).cut_text("Tightest spot\n").1 else ""
+  after = report(Survey(Airport.read(text), each(margin, 1)), margin).cut_text("Tightest spot\n").1
+    else ""
   after.lines().first_items(2).map(line => "{line.trim()}")
 }
 
@@ -59,4 +60,54 @@ test "if every conflict is an overlap, one is drawn, and it isn't called a miss"
 test "an empty airport has nothing to draw" {
   expect tightest(`{"aircraft": [], "stands": []}`, 500)
     == ["Every allowed pairing has at least 500 cm to spare. A larger --margin looks further."]
+}
+
+// Places on a coarse grid, and types of few sizes, so that the tightest spots often tie.
+type Step = Int where 0 <= it <= 3
+
+fn on_grid(types: [(Step, Bool)], stands: [(Step, Step)], masts: [(Step, Step)]) -> Text {
+  aircraft = List.filled_by(types.size, i => {
+    (west, east) = (types[i].0 % 2 * -500 - 500, types[i].0 / 2 * 500 + 500)
+    outline = "[[{west}, 500], [{east}, 500], [{east}, -500], [{west}, -500]]"
+    "\{\"name\": \"T{i}\", \"clearance\": {if types[i].1 { 500 } else { 0 }}, \"outline\": {outline}}"
+  })
+
+  stops = List.filled_by(stands.size, i => {
+    heading = `"heading": {"cos": "1", "sin": "0"}`
+    "\{\"name\": \"S{i}\", \"stop\": [{stands[i].0 * 5000}, {stands[i].1 * 4000}], {heading}}"
+  })
+
+  obstacles = List.filled_by(masts.size, i => {
+    outline = "[[{masts[i].0 * 5000 - 4000}, {masts[i].1 * 4000}]]"
+    "\{\"name\": \"O{i}\", \"clearance\": 0, \"outline\": {outline}}"
+  })
+
+  "\{\"aircraft\": [{aircraft.join(",")}], \"stands\": [{stops.join(",")}], "
+    + "\"obstacles\": [{obstacles.join(",")}]}"
+}
+
+test "looking further gives the same report as surveying the whole margin, even in a tie" (
+  types: [(Step, Bool); 3],
+  stands: [(Step, Step); 5],
+  masts: [(Step, Step)?; 3],
+  margin_step: Step,
+) {
+  airport = Airport.read(on_grid(types, stands, masts.filter_map(it => it)))
+  margin = [2500, 2501, 3001, 100_000_000_000][margin_step]
+  expect report(Survey(airport, 500), margin) == report(Survey(airport, margin), margin)
+}
+
+test "a later neighbor that's nearer by less than is shown doesn't win the tie" {
+  airport = `
+    {
+      "aircraft": [{"name": "kite", "clearance": 0, "outline": [[0, 1], [9, 0], [0, -1], [-9, 0]]}],
+      "stands": [
+        {"name": "1", "stop": [0, 0], "heading": {"cos": "1", "sin": "0"}},
+        {"name": "2", "stop": [9018, 30], "heading": {"cos": "1", "sin": "0"}},
+        {"name": "3", "stop": [-9018, 0], "heading": {"cos": "1", "sin": "0"}}
+      ]
+    }
+    `
+  expect tightest(airport, 100_000)[0] == "kite at 1 and kite at 2"
+  expect tightest(airport.replace("30]", "50]"), 100_000)[0] == "kite at 1 and kite at 3"
 }

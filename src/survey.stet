@@ -110,6 +110,12 @@ fn Extent.of(occupants: [Occupant]) -> Extent? {
   extent
 }
 
+// If this is false, no pairing of the two stands is nearby.
+pub fn Extent.is_near(self, other: Extent, margin: Margin) -> Bool {
+  reach = i128(max(@clearance, other.clearance) + margin)
+  @bounds.squared_gap(other.bounds) < reach * reach
+}
+
 // Says whether the stand takes the aircraft type at this position in the airport's list.
 pub fn Berth.fits(self, aircraft: Size) -> Bool {
   require aircraft < @against_obstacles.conflicts.rows.size
@@ -230,8 +236,7 @@ pub fn Survey.neighbors(self) -> List<(Size, Size)> {
       invariant @is_settled(pairs, i, j)
 
       other = @berths[j].extent else continue
-      reach = i128(max(extent.clearance, other.clearance) + @margin)
-      if extent.bounds.squared_gap(other.bounds) < reach * reach {
+      if extent.is_near(other, @margin) {
         pairs.push((i, j))
       } else {
         proof far_stands_are_independent(berth, extent, @berths[j], other, @margin)

@@ -317,7 +317,8 @@ fn expect_warnings(survey: Survey, expected: Expected) {
 fn expect_model(world: World, margin: Margin) {
   survey = Survey(Airport.read(world.json()), margin)
   expected = world.expected(margin)
-  text = report(survey)
+  text = report(survey, margin)
+  expect report(Survey(survey.airport, 1), margin) == text
   expect_report(text, expected, margin)
   expect_tightest(text, expected)
   expect_table(survey, expected)
@@ -403,7 +404,7 @@ test "each verdict is written out, and each obstacle that rules a type out is na
 // Returns the lines of the report that say what each stand takes, among these obstacles.
 fn World.takes_among(self, obstacles: [Text]) -> List<Text> {
   source = @json().replace(`"obstacles": [`, `"obstacles": [` + obstacles.join(", "))
-  lines_under("can take", report(Survey(Airport.read(source), 1)))
+  lines_under("can take", report(Survey(Airport.read(source), 1), 1))
     .filter(line => not line.starts_with("too close to"))
 }
 
@@ -576,7 +577,7 @@ test "a plan passes just if it keeps to the printed report" (
   var rng = random.new(seed)
   day = Day.random(World { types, stands, obstacles: [obstacle] }, edit rng, 3)
   rules = day.world.expected(1)
-  expect_report(report(Survey(Airport.read(day.world.json()), 1)), rules, 1)
+  expect_report(report(Survey(Airport.read(day.world.json()), 1), 1), rules, 1)
 
   var keeps_rules = day.stays.all(stay => rules.fitting.has(stay.parking()))
   for i, a in day.stays {
