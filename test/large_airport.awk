@@ -5,7 +5,7 @@
 #   to and fro, or "solid" strips. The first is `road_gap` centimeters from the noses.
 # - `turn` is a cosine, a sine and their denominator, by which the stops and obstacles are turned.
 # - `apart` puts the stands in rows of 20 instead, that many centimeters apart, with `together` of
-#   them at each place. Only the first then has its obstacle.
+#   them at each place. Any roads are then the only obstacles.
 
 function corner(x, y) { return sprintf("[%d, %d]", x, y) }
 
@@ -33,9 +33,12 @@ function print_outline(half_span, length_cm,    n, half, i, j, x, y) {
   printf "]"
 }
 
+# Goes before each obstacle but the first.
+function comma() { return obstacles++ ? "," : "" }
+
 function print_road(name, outline) {
-  printf ",{\"name\": \"Road %d\", \"clearance\": 300, \"open\": %s, \"outline\": [%s]}\n", name,
-    roads == "open" ? "true" : "false", outline
+  printf "%s{\"name\": \"Road %d\", \"clearance\": 300, \"open\": %s, \"outline\": [%s]}\n",
+    comma(), name, roads == "open" ? "true" : "false", outline
 }
 
 function eastward(y) { return on_map(49995000, y) ", " on_map(50295000, y) }
@@ -78,8 +81,8 @@ END {
       on_map(x[i], y[i]), headings[i % NR]
   }
   print "], \"obstacles\": ["
-  for (i = 0; i < (apart ? 1 : 400); i++) {
-    printf "%s{\"name\": \"O%d\", \"clearance\": 300, \"outline\": [%s, %s, %s]}\n", i ? "," : "", i,
+  for (i = 0; !apart && i < 400; i++) {
+    printf "%s{\"name\": \"O%d\", \"clearance\": 300, \"outline\": [%s, %s, %s]}\n", comma(), i,
       on_map(x[i] - 1500, y[i] - i % 9 * 200), on_map(x[i] - 2500, y[i] + 900), on_map(x[i] - 900, y[i] + 999)
   }
   for (row = 0; roads && row < 8; row++) print_roads(row, y[50 * row] + road_gap)

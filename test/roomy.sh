@@ -3,7 +3,7 @@
 set -eu
 
 for degrees in 0.37 1.9 358.21 3.333 356.05 12.5 349.99; do "$PROGRAM" heading $degrees; done |
-  awk -v apart=11000 -f "$(dirname "$0")/large_airport.awk" | grep -v '"O0"' > roomy.json
+  awk -v apart=11000 -f "$(dirname "$0")/large_airport.awk" > roomy.json
 
 # The limit is in seconds of processor time for each command, so a busy machine doesn't use it up.
 ulimit -t 30
