@@ -51,7 +51,8 @@ None.
 - A stand's `clearance` of 0 is the same as leaving it out. `null` is a mistake.
 - Distances are shown rounded down to a millimeter, and coordinates to the nearest one.
 - The tightest spot is chosen by the spare distance as it's shown. In a tie, an obstacle comes
-  before a neighbor, and then the stand that's earlier in the file.
+  before a neighbor, and then the stand that's earlier in the file. After that, it's the one that
+  the table lists first.
 - If no allowed pairing is nearby, the report says so and draws the conflict that misses by least.
   Outlines that touch or overlap aren't a miss, and are drawn only if every conflict is like that.
 - A type that an obstacle keeps off a stand isn't compared with that stand's neighbors, so it's in

@@ -79,6 +79,7 @@ and include their ends. In a rule, they and "any type" cover only the types that
 A pairing is *nearby* if it has less than `--margin` centimeters to spare, 500 by default. `table`
 lists those, with the distance, its exact square and the two closest points. It compares two
 stands only on the types that each can take, and among those, a pairing that isn't listed is allowed.
+A generous margin can make the table very long and slow, but `report` takes seconds with any margin.
 
 ## The airport file
 ```json
@@ -179,10 +180,12 @@ Proved, for every airport once its file has been read, whether its obstacles are
   An aircraft is allowed beside it if and only if it would be allowed beside each straight piece,
   taken as an obstacle with the same clearance (src/proofs/pieces.stet).
 - **The search misses no nearby pairing.** Any that it skips is allowed, with the whole margin to
-  spare.
+  spare. For `report`, that covers the first 500 cm of the margin, and so every conflict.
 - **The rules that are worked out for two stands block exactly the pairings that aren't allowed.**
 - **Each aircraft is compared with its own outline,** turned by the stand's heading and moved to its
   stop. That keeps every distance between its corners.
+- **No aircraft is accepted that's all more than 1000 cm north, south, east or west of its `[0, 0]`.**
+  That nearer ones are accepted is only tested.
 - **Nothing is allowed nearer to an aircraft than its own clearance, or than its stand's.**
 - **A pairing has the same required distance and verdict whichever stand comes first**
   (src/proofs/stands.stet).
@@ -199,7 +202,8 @@ Proved, for every plan and buffer once the plan has been read (src/apron.stet, s
   offered.
 
 Where the proofs stop:
-- They begin after the file is read, and end before anything is put into words or printed.
+- Apart from where an aircraft's outline may lie, they begin after the file is read. They end before
+  anything is put into words or printed.
 - Between two stands, the search and the rules cover only the types that each can take. A type that
   an obstacle keeps off a stand is in none of its rules, even if it would hit a neighbor.
 - For `report`, `table` and `draw`, the steps above are proved, but joining them is only tested. That
@@ -223,6 +227,8 @@ Only tested:
   rules, the table's rows and verdicts, that only nearby pairings are listed and each once, and
   picking the tightest spot. On generated airports of up to 40 stands in no order, both are read
   back and compared with a separate, plain model of the geometry.
+- Finding a tightest spot that has 500 cm or more to spare. On generated airports with many ties,
+  the report is compared with the one that measuring every nearby pairing gives.
 - Printing `draw`'s warnings: their wording, and that each drawn aircraft gets its own, in order.
   One aircraft's lines are compared with the same model, on the same airports.
 - That `report`, `table`, `draw` and `check` print the same required distance. Each is compared with
@@ -243,7 +249,9 @@ Only tested:
 An airport of 400 stands and 40 types, with 230,000 nearby pairings, takes about a second on four
 cores and 270 MB (test/large.sh). Time grows about in step with the outlines' detail
 (test/growth.sh). Memory is about 400 bytes for each corner of each type on each stand, so with
-aircraft of 500 corners in place of 43, such an airport takes about 6 seconds and 3.2 GB.
+aircraft of 500 corners in place of 43, such an airport takes about 6 seconds and 3.2 GB. It takes
+about as long at any angle to the grid (test/angles.sh). A generous margin adds little to `report`
+(test/margins.sh), unless every pairing within the usual one conflicts, which about doubles its time.
 
 Checking a week of 10,000 visits at the first of those takes about a second and 300 MB, even if most
 have a problem. Each visit's times are compared with every other's, so 100,000 take about 16 seconds.
