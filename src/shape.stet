@@ -153,9 +153,6 @@ pub fn Shape.next_near_box(self, from: Size, box: Bounds, limit: i128) -> Size? 
   proof far_sides_are_kept_off(self, box, limit)
   var next = from
   while @tree.next_near(next, box, limit) is some(at) {
-    invariant from <= next
-      and every i in from..min(next, @sides.size) { box.keeps_off(@sides[i].edge, limit) }
-
     if not box.is_far_from_line(@sides[at].edge, limit) { return at }
     next = at + 1
   }

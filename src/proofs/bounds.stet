@@ -204,14 +204,6 @@ pub proof fn smaller_boxes_are_farther(a: Bounds, in_a: Bounds, b: Bounds, in_b:
 pub proof fn smaller_box_keeps_off(outer: Bounds, inner: Bounds, edge: Edge, limit: Int) {
   require outer.encloses(inner), outer.keeps_off(edge, limit)
   claim inner.keeps_off(edge, limit)
-
-  prove every point: Point {
-    if inner.holds(point) { outer.holds(point) }
-  }
-
-  prove every other: Edge {
-    if inner.holds_end(other) { outer.holds_end(other) }
-  }
 }
 
 pub proof fn far_box_keeps_off(box: Bounds, around: Bounds, edge: Edge, limit: Int) {

@@ -176,8 +176,9 @@ pub proof fn straying_is_long(arrow: Arrow, line: Arrow, area: Int, scale: Int, 
   smaller_square(area * scale, cross(line, arrow).abs())
   prove dot(arrow, arrow) * dot(line, line)
     == cross(line, arrow) * cross(line, arrow) + dot(line, arrow) * dot(line, arrow)
-  prove (area * scale) * (area * scale) <= dot(arrow, arrow) * dot(line, line)
   mul_monotonic(limit * dot(line, line), area * area, scale * scale)
+
+  // So far, both sides have been multiplied by the line's squared length.
   cancel(limit * (scale * scale), dot(arrow, arrow), dot(line, line))
 }
 
