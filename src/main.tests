@@ -1,6 +1,7 @@
 // These tests run the real main on a simulated machine.
 import server/scenarios { CommandResult, run_command, start_command }
-import ./sample
+import ./airport_json { body, in_a_row, stand }
+import ./sample { big_jet, dart, jet }
 
 fn with_tool(scene: fn()) {
   scenarios.run(main, autostart: false, files: [("airport.json", sample.text)], scene)
@@ -135,24 +136,15 @@ fn printed(command: Str, input: Str) -> Text {
 }
 
 // The big jet is too close to the road on both stands, and to the mast on stand 2.
-const crowded = `
-  {
-    "aircraft": [
-      {"name": "dart", "clearance": 300, "outline": [[0, 0], [1000, -2000], [-1000, -2000]]},
-      {"name": "big jet", "clearance": 500, "outline": [[0, 0], [3000, -5000], [-3000, -5000]]}
-    ],
-    "stands": [
-      {"name": "1", "stop": [0, 0], "heading": {"cos": "1", "sin": "0"}},
-      {"name": "2", "stop": [9000, 0], "heading": {"cos": "1", "sin": "0"}}
-    ],
-    "obstacles": [
-      {"name": "Road", "clearance": 100, "outline": [[-5000, -5400], [15000, -5400]]},
-      {"name": "Mast", "clearance": 100, "outline": [[12000, -4900]]},
-      {"name": "Pier", "clearance": 200,
-        "outline": [[-5000, 500], [15000, 500], [15000, 2000], [-5000, 2000]]}
-    ]
-  }
-  `
+const crowded = in_a_row(
+  [dart, big_jet],
+  [(0, none), (9000, none)],
+  [
+    body("Road", 100, [(-5000, -5400), (15000, -5400)]),
+    body("Mast", 100, [(12000, -4900)]),
+    body("Pier", 200, [(-5000, 500), (15000, 500), (15000, 2000), (-5000, 2000)]),
+  ],
+)
 
 test "draw warns of the first aircraft first, and of the obstacles in the file's order"
     with scenarios {
@@ -347,38 +339,33 @@ test "heading takes the degrees of a compass" with scenarios {
   })
 }
 
-const dart =
-  `{"name": "dart", "clearance": 300, "outline": [[0, 0], [1000, -2000], [-1000, -2000]]}`
-
-const big_jet =
-  `{"name": "big jet", "clearance": 500, "outline": [[0, 0], [3000, -5000], [-3000, -5000]]}`
-
-const perimeter = "[[-9000, -9000], [9000, -9000], [9000, 9000], [-9000, 9000], [-9000, -9000]]"
+const perimeter: List<(i32, i32)> = [
+  (-9000, -9000),
+  (9000, -9000),
+  (9000, 9000),
+  (-9000, 9000),
+  (-9000, -9000),
+]
 
 // An airport of one stand and one obstacle.
-fn fenced(outline: Str, is_open: Bool = true, name: Str = "Fence", aircraft: Str = dart) -> Text {
-  `
-    {
-      "aircraft": [AIRCRAFT],
-      "stands": [{"name": "1", "stop": [0, 0], "heading": {"cos": "1", "sin": "0"}}],
-      "obstacles": [{"name": "NAME", "clearance": 100, "open": OPEN, "outline": OUTLINE}]
-    }
-    `
-    .replace("AIRCRAFT", aircraft)
-    .replace("NAME", name)
-    .replace("OPEN", "{is_open}")
-    .replace("OUTLINE", outline)
+fn fenced(
+  corners: [(i32, i32)],
+  is_open: Bool = true,
+  name: Str = "Fence",
+  aircraft: [Text] = [dart],
+) -> Text {
+  in_a_row(aircraft, [(0, none)], [body(name, 100, corners, is_open)])
 }
 
 test "an open line has one row, with the closest points of all of it" with scenarios {
-  (outline, row) = each(
-    ("[[-3000, -4000], [-3000, 300], [4000, 300]]", "allowed,300,300.0,90000,0.0,0.0,0.0,300.0"),
+  (outline, row): (List<(i32, i32)>, Str) = each(
+    ([(-3000, -4000), (-3000, 300), (4000, 300)], "allowed,300,300.0,90000,0.0,0.0,0.0,300.0"),
     (
-      "[[-4000, 299], [4000, 6000], [-4000, 6000], [4000, 299], [-4000, 299]]",
+      [(-4000, 299), (4000, 6000), (-4000, 6000), (4000, 299), (-4000, 299)],
       "too_close,300,299.0,89401,0.0,0.0,0.0,299.0",
     ),
-    ("[[-1100, -900], [-1100, 0], [0, 0]]", "outlines_meet,300,0.0,0,0.0,0.0,0.0,0.0"),
-    ("[[0, -900], [90, -990], [-90, -990]]", "inside,300,0.0,0,0.0,-900.0,0.0,-900.0"),
+    ([(-1100, -900), (-1100, 0), (0, 0)], "outlines_meet,300,0.0,0,0.0,0.0,0.0,0.0"),
+    ([(0, -900), (90, -990), (-90, -990)], "inside,300,0.0,0,0.0,-900.0,0.0,-900.0"),
   )
   with_tool(() => {
     expect printed("table -", fenced(outline)).lines()[1..] == ["1,dart,,Fence," + row]
@@ -386,7 +373,7 @@ test "an open line has one row, with the closest points of all of it" with scena
 }
 
 test "a stand within a perimeter fence takes every type" with scenarios {
-  airport = fenced(perimeter, name: "Perimeter", aircraft: "{dart}, {big_jet}")
+  airport = fenced(perimeter, name: "Perimeter", aircraft: [dart, big_jet])
   with_tool(() => {
     expect printed("report -", airport) == """
       Aircraft types, narrowest first
@@ -414,17 +401,17 @@ test "an obstacle that isn't open is solid" with scenarios {
 
 test "an aircraft can't be open" with scenarios {
   with_tool(() => {
-    result = run_command(
-      "table -",
-      input: fenced("[[0, 9]]", aircraft: dart.replace("]]", `]], "open": true`)),
-    )
+    result = run_command("table -", input: fenced([(0, 9)], aircraft: [
+      dart.replace("]]", `]], "open": true`),
+    ]))
     expect result.exit_code == 1 and result.stdout == ""
   })
 }
 
 test "with one or two corners, open changes nothing that's printed" with scenarios {
   command = each("report -", "table -", "draw - 1 dart Fence")
-  outline = each("[[70, 310]]", "[[-900, 700], [800, 100]]", "[[-900, -700], [800, -100]]")
+  outline: List<(i32, i32)> =
+    each([(70, 310)], [(-900, 700), (800, 100)], [(-900, -700), (800, -100)])
   with_tool(() => {
     expect printed(command, fenced(outline)) == printed(command, fenced(outline, is_open: false))
   })
@@ -433,7 +420,7 @@ test "with one or two corners, open changes nothing that's printed" with scenari
 test "a picture shows only the real pieces of an open line" with scenarios {
   with_tool(() => {
     // Joined back to its first corner, this fence would pass through the aircraft.
-    airport = fenced("[[-1500, -1800], [-1500, 400], [1500, 400], [1500, -1000]]")
+    airport = fenced([(-1500, -1800), (-1500, 400), (1500, 400), (1500, -1000)])
     expect overview("1 dart Fence", airport) == """
       Overview, 44.9 m across, north up
       ┌────────────────────────────────────────────────────────────────────────┐
@@ -463,25 +450,20 @@ test "a picture shows only the real pieces of an open line" with scenarios {
 }
 
 // Big jets are exactly clear on 1 and 2, and a centimeter short on 2 and 3. Stand 4 can't take one.
-const row_of_stands = `
-  {
-    "aircraft": [
-      {"name": "dart", "clearance": 300, "outline": [[0, 0], [1000, -2000], [-1000, -2000]]},
-      {"name": "big jet", "clearance": 500, "outline": [[0, 0], [3000, -5000], [-3000, -5000]]}
-    ],
-    "stands": [
-      {"name": "1", "stop": [0, 0], "heading": {"cos": "1", "sin": "0"}},
-      {"name": "2", "stop": [6500, 0], "heading": {"cos": "1", "sin": "0"}},
-      {"name": "3", "stop": [12999, 0], "heading": {"cos": "1", "sin": "0"}},
-      {"name": "3 rear", "stop": [12999, -2500], "heading": {"cos": "1", "sin": "0"}},
-      {"name": "4", "stop": [19399, 0], "heading": {"cos": "1", "sin": "0"}}
-    ],
-    "obstacles": [
-      {"name": "Service road", "clearance": 100, "outline": [[18000, -5400], [25000, -5400]]},
-      {"name": "Mast", "clearance": 100, "outline": [[22500, -5000]]}
-    ]
-  }
-  `
+const row_of_stands = airport_json.file(
+  [dart, big_jet],
+  [
+    stand("1", (0, 0)),
+    stand("2", (6500, 0)),
+    stand("3", (12999, 0)),
+    stand("3 rear", (12999, -2500)),
+    stand("4", (19399, 0)),
+  ],
+  [
+    body("Service road", 100, [(18000, -5400), (25000, -5400)]),
+    body("Mast", 100, [(22500, -5000)]),
+  ],
+)
 
 fn checked(plan: Str, options: Str = "") -> CommandResult {
   scenarios.write_file("row.json", row_of_stands)
@@ -683,21 +665,6 @@ test "check exits with 2 for a wrong buffer, a missing plan or two dashes" with 
   })
 }
 
-const jet = `{"name": "jet", "clearance": 500, "outline": [[0, 0], [3000, -5000], [-3000, -5000]]}`
-
-// The stands face north, and are named from 1. Each is given as its x and its own clearance.
-fn in_a_row(aircraft: [Str], stands: [(Int, Int?)], obstacles: Str = "") -> Text {
-  entries = List.filled_by(stands.size, i => {
-    (x, clearance) = stands[i]
-    heading = `"heading": {"cos": "1", "sin": "0"}`
-    own = clearance.map(length => ", \"clearance\": {length}") else ""
-    "\{\"name\": \"{i + 1}\", \"stop\": [{x}, 0], {heading}{own}}"
-  })
-
-  "\{\"aircraft\": [{aircraft.join(", ")}], \"stands\": [{entries.join(", ")}], "
-    + "\"obstacles\": [{obstacles}]}"
-}
-
 const table_header = "stand,aircraft,other_stand,other,verdict,required_cm,distance_cm,"
   + "exact_squared_distance,x,y,other_x,other_y\n"
 
@@ -738,8 +705,8 @@ test "a stand's clearance makes distant pairings nearby" with scenarios {
 }
 
 fn unguided_stands() -> Text {
-  mast = `{"name": "Mast", "clearance": 200, "outline": [[23550, -5000]]}`
-  in_a_row([dart, jet], [(0, none), (6550, 600), (13200, none), (20000, 600)], mast)
+  mast = body("Mast", 200, [(23550, -5000)])
+  in_a_row([dart, jet], [(0, none), (6550, 600), (13200, none), (20000, 600)], [mast])
 }
 
 test "a stand's clearance counts in each part of the report" with scenarios {
@@ -898,8 +865,8 @@ test "a mistake in a stand's clearance exits with 1, and prints no table" with s
 test "a stand's clearance never lowers an aircraft's or an obstacle's" with scenarios {
   clearance = each(0, 100, 400)
   with_tool(() => {
-    mast = `{"name": "Mast", "clearance": 900, "outline": [[-3800, -5000]]}`
-    airport = in_a_row([jet], [(0, clearance), (6400, clearance)], mast)
+    mast = body("Mast", 900, [(-3800, -5000)])
+    airport = in_a_row([jet], [(0, clearance), (6400, clearance)], [mast])
     expect printed("draw - 1 jet 2 jet", airport).contains("Conflict: 400.0 cm apart, and 500 cm")
     expect printed("draw - 1 jet Mast", airport).contains("Conflict: 800.0 cm apart, and 900 cm")
   })
@@ -1040,8 +1007,8 @@ test "where both points are in one character, B is east of A if its point is" wi
 
 test "at the frame, both letters move inward to keep their order" with scenarios {
   with_tool(() => {
-    mast = `{"name": "Mast", "clearance": 300, "outline": [[-3010, -2000]]}`
-    expect printed("draw - 1 jet Mast", in_a_row([short_jet], [(0, none)], mast)) == """
+    mast = body("Mast", 300, [(-3010, -2000)])
+    expect printed("draw - 1 jet Mast", in_a_row([short_jet], [(0, none)], [mast])) == """
       Warning: 1 can't take jet: too close to Mast
       jet at 1 and Mast
       Conflict: 10.0 cm apart, and 500 cm is required
@@ -1086,20 +1053,16 @@ test "at the frame, both letters move inward to keep their order" with scenarios
 }
 
 test "a slanting road is measured exactly, at the clearance and at the margin" with scenarios {
-  airport = `
-    {
-      "aircraft": [DART],
-      "stands": [
-        {"name": "1", "stop": [0, 0], "heading": {"cos": "1", "sin": "0"}},
-        {"name": "2", "stop": [40000, 30001], "heading": {"cos": "1", "sin": "0"}},
-        {"name": "3", "stop": [80000, 59376], "heading": {"cos": "1", "sin": "0"}},
-        {"name": "4", "stop": [-40000, -30625], "heading": {"cos": "1", "sin": "0"}}
-      ],
-      "obstacles": [
-        {"name": "Road", "clearance": 300, "outline": [[-120000, -89625], [120000, 90375]]}
-      ]
-    }
-    `.replace("DART", dart)
+  airport = airport_json.file(
+    [dart],
+    [
+      stand("1", (0, 0)),
+      stand("2", (40000, 30001)),
+      stand("3", (80000, 59376)),
+      stand("4", (-40000, -30625)),
+    ],
+    [body("Road", 300, [(-120000, -89625), (120000, 90375)])],
+  )
   with_tool(() => {
     expect printed("table -", airport) == table_header + """
       1,dart,,Road,allowed,300,300.0,90000,0.0,0.0,-180.0,240.0

@@ -1,4 +1,5 @@
 import ./airport { Airport }
+import ./airport_json { body, stand }
 import ./sample
 
 // Returns the first two lines about the tightest spot, whether or not the survey reaches it.
@@ -63,27 +64,22 @@ test "an empty airport has nothing to draw" {
 }
 
 // Places on a coarse grid, and types of few sizes, so that the tightest spots often tie.
-type Step = Int where 0 <= it <= 3
+type Step = i32 where 0 <= it <= 3
 
 fn on_grid(types: [(Step, Bool)], stands: [(Step, Step)], masts: [(Step, Step)]) -> Text {
   aircraft = List.filled_by(types.size, i => {
     (west, east) = (types[i].0 % 2 * -500 - 500, types[i].0 / 2 * 500 + 500)
-    outline = "[[{west}, 500], [{east}, 500], [{east}, -500], [{west}, -500]]"
-    "\{\"name\": \"T{i}\", \"clearance\": {if types[i].1 { 500 } else { 0 }}, \"outline\": {outline}}"
+    corners: List<(i32, i32)> = [(west, 500), (east, 500), (east, -500), (west, -500)]
+    body("T{i}", if types[i].1 { 500 } else { 0 }, corners)
   })
 
-  stops = List.filled_by(stands.size, i => {
-    heading = `"heading": {"cos": "1", "sin": "0"}`
-    "\{\"name\": \"S{i}\", \"stop\": [{stands[i].0 * 5000}, {stands[i].1 * 4000}], {heading}}"
-  })
-
-  obstacles = List.filled_by(masts.size, i => {
-    outline = "[[{masts[i].0 * 5000 - 4000}, {masts[i].1 * 4000}]]"
-    "\{\"name\": \"O{i}\", \"clearance\": 0, \"outline\": {outline}}"
-  })
-
-  "\{\"aircraft\": [{aircraft.join(",")}], \"stands\": [{stops.join(",")}], "
-    + "\"obstacles\": [{obstacles.join(",")}]}"
+  airport_json.file(
+    aircraft,
+    List.filled_by(stands.size, i => stand("S{i}", (stands[i].0 * 5000, stands[i].1 * 4000))),
+    List.filled_by(masts.size, i => body("O{i}", 0, [
+      (masts[i].0 * 5000 - 4000, masts[i].1 * 4000),
+    ])),
+  )
 }
 
 test "looking further gives the same report as surveying the whole margin, even in a tie" (

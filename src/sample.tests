@@ -1,3 +1,6 @@
+// An airport and some aircraft types that many tests use.
+import ./airport_json { body }
+
 // A small airport whose distances can be worked out by hand. Its aircraft are darts that are 20, 40
 // and 60 m across. Stands 1 and 2 are 50 m apart, and the wall is 25 m east of stand 2.
 pub const text = `
@@ -15,3 +18,9 @@ pub const text = `
     "obstacles": [{"name": "wall", "clearance": 100, "outline": [[7500, 0], [7500, -9000]]}]
   }
   `
+
+pub const dart = body("dart", 300, [(0, 0), (1000, -2000), (-1000, -2000)])
+pub const jet = body("jet", 500, [(0, 0), (3000, -5000), (-3000, -5000)])
+
+// Its name has to be quoted.
+pub const big_jet = jet.replace("jet", "big jet")

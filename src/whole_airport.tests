@@ -2,6 +2,7 @@
 // compares every pairing with the model. The answers to generated plans are compared with it too.
 import random
 import ./airport { Airport }
+import ./airport_json
 import ./apron { Apron }
 import ./check
 import ./fraction { Fraction }
@@ -49,32 +50,23 @@ fn Obstacle.is_open(self) -> Bool { @style is not :solid }
 // The names sort in the order of the file.
 fn stand_name(position: Int) -> Text { "S{position.zero_pad(2)}" }
 
-fn body_json(name: Str, clearance: Int, corners: [(i32, i32)], is_open: Bool = false) -> Text {
-  outline = corners.map(((x, y)) => "[{x}, {y}]").join(", ")
-  open = if is_open { `, "open": true` } else { "" }
-  "\{\"name\": \"{name}\", \"clearance\": {clearance}, \"outline\": [{outline}]{open}}"
+// `more_obstacles` are entries that the model doesn't know of.
+fn World.json(self, more_obstacles: [Text] = []) -> Text {
+  airport_json.file(
+    List.filled_by(@types.size, i => @types[i].json("T{i}")),
+    List.filled_by(@stands.size, i => @stands[i].json(stand_name(i))),
+    List.filled_by(@obstacles.size, i => @obstacles[i].json("O{i}")) + more_obstacles,
+  )
 }
 
-fn World.json(self) -> Text {
-  types =
-    List.filled_by(@types.size, i => body_json("T{i}", @types[i].clearance, @types[i].corners()))
-  fixed = List.filled_by(
-    @obstacles.size,
-    i => body_json(
-      "O{i}",
-      @obstacles[i].clearance,
-      @obstacles[i].corners(),
-      @obstacles[i].is_open(),
-    ),
-  )
-  stands = List.filled_by(@stands.size, i => {
-    (stop, turn) = (@stands[i].stop, @stands[i].turn)
-    heading = "\{\"cos\": \"{turn.cos}/65\", \"sin\": \"{turn.sin}/65\"}"
-    own = @stands[i].clearance.map(length => ", \"clearance\": {length}") else ""
-    "\{\"name\": \"{stand_name(i)}\", \"stop\": [{stop.0}, {stop.1}], \"heading\": {heading}{own}}"
-  })
+fn Type.json(self, name: Str) -> Text { airport_json.body(name, @clearance, @corners()) }
 
-  "\{\"aircraft\": [{types.join(",")}], \"stands\": [{stands.join(",")}], \"obstacles\": [{fixed.join(",")}]}"
+fn Stand.json(self, name: Str) -> Text {
+  airport_json.stand(name, @stop, @clearance, cos: "{@turn.cos}/65", sin: "{@turn.sin}/65")
+}
+
+fn Obstacle.json(self, name: Str) -> Text {
+  airport_json.body(name, @clearance, @corners(), is_open: if @is_open() { true } else { none })
 }
 
 // What the model says: the aircraft that fit, those that each obstacle rules out, the pairings that
@@ -403,8 +395,7 @@ test "each verdict is written out, and each obstacle that rules a type out is na
 
 // Returns the lines of the report that say what each stand takes, among these obstacles.
 fn World.takes_among(self, obstacles: [Text]) -> List<Text> {
-  source = @json().replace(`"obstacles": [`, `"obstacles": [` + obstacles.join(", "))
-  lines_under("can take", report(Survey(Airport.read(source), 1), 1))
+  lines_under("can take", report(Survey(Airport.read(@json(obstacles)), 1), 1))
     .filter(line => not line.starts_with("too close to"))
 }
 
@@ -419,9 +410,9 @@ test "an open line keeps off a stand just the types that its pieces would" (
   var line = List<(i32, i32)>()
   for corner in corners[..Int(count) + 2] { line.push(corner) }
   if is_perimeter { line.push(line[0]) }
-  pieces = List.filled_by(line.size - 1, i => body_json("O{i}", clearance, line[i..i + 2]))
+  pieces = List.filled_by(line.size - 1, i => airport_json.body("O{i}", clearance, line[i..i + 2]))
   world = World { types, stands, obstacles: [] }
-  expect world.takes_among([body_json("O", clearance, line, is_open: true)])
+  expect world.takes_among([airport_json.body("O", clearance, line, is_open: true)])
     == world.takes_among(pieces)
 }
 
