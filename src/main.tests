@@ -79,13 +79,13 @@ test "a missing file or a wrong option exits with 2" with scenarios {
     expect run_command("report x")
       == CommandResult { exit_code: 2, stderr: "standclear: \"x\": no such file or folder\n" }
     expect run_command("report airport.json --margin 0").exit_code == 2
-    expect run_command("--help").stdout.contains("usage")
+    expect printed("--help").contains("usage")
   })
 }
 
 test "the help says what each command does" with scenarios {
   with_tool(() => {
-    commands = run_command("--help").stdout.lines()[2..].filter(line => not line.contains("--help"))
+    commands = printed("--help").lines()[2..].filter(line => not line.contains("--help"))
     expect commands.size == 5
     for line in commands { expect line.trim().contains("  ") }
   })
@@ -99,37 +99,41 @@ test "a reader that goes away ends the tool with 141" with scenarios {
   })
 }
 
-// Returns what `draw` says above its pictures.
-fn caption(arguments: Str, input: Str = sample.text) -> Text {
-  result = run_command("draw - {arguments}", input: input)
-  expect result.exit_code == 0
-  result.stdout.cut_text("\n\n").0
+// What `draw` says above its pictures, and the first of those with its heading.
+data Drawing { caption: Text, overview: Text }
+
+fn drawn(arguments: Str, airport: Str = sample.text) -> Drawing {
+  output = printed("draw - {arguments}", airport)
+  paragraphs = output.split_text("\n\n")
+  Drawing { caption: paragraphs[0], overview: paragraphs[1] }
 }
 
 test "draw describes any pairing, near or far" with scenarios {
   with_tool(() => {
-    expect caption("1 large 2 small") == """
+    expect drawn("1 large 2 small").caption == """
       large at 1 and small at 2
       Allowed: 1000.0 cm apart, and 750 cm is required, which leaves 250.0 cm
       A is (3000.0, -3000.0), on large at 1
       B is (4000.0, -3000.0), on small at 2
       """
-    expect caption("2 large wall") == """
+    expect drawn("2 large wall").caption == """
       Warning: 2 can't take large: too close to wall
       large at 2 and wall
       Conflict: the outlines touch or cross
       X is (7500.0, -2500.0), which both cover
       """
-    expect caption("2 medium wall", sample.text.replace("100,", "501,"))
+    expect drawn("2 medium wall", sample.text.replace("100,", "501,")).caption
       .contains("Conflict: 500.0 cm apart, and 501 cm is required\n")
-    expect caption("1 small wall", sample.text.replace("[7500, 0], [7500, -9000]", "[0, -2000]"))
-      .contains("Conflict: one outline lies inside the other\nX is (0.0, -2000.0)")
-    expect caption("remote small wall").contains("Allowed: 97500.0 cm apart")
+    expect drawn(
+      "1 small wall",
+      sample.text.replace("[7500, 0], [7500, -9000]", "[0, -2000]"),
+    ).caption.contains("Conflict: one outline lies inside the other\nX is (0.0, -2000.0)")
+    expect drawn("remote small wall").caption.contains("Allowed: 97500.0 cm apart")
   })
 }
 
 // Returns the output of a command that succeeds.
-fn printed(command: Str, input: Str) -> Text {
+fn printed(command: Str, input: Str = "") -> Text {
   result = run_command(command, input: input)
   expect result.exit_code == 0 and result.stderr == ""
   result.stdout
@@ -274,16 +278,11 @@ test "draw has no warning for types that their stands can take" with scenarios {
   })
 }
 
-// Returns the first picture that `draw` prints, with its heading.
-fn overview(arguments: Str, input: Str) -> Text {
-  run_command("draw - {arguments}", input: input).stdout.split_text("\n\n")[1]
-}
-
 test "the overview reaches an obstacle's closest point, and no further" with scenarios {
   with_tool(() => {
-    picture = overview("1 small wall", sample.text)
+    picture = drawn("1 small wall").overview
     expect picture.count("A") == 1 and picture.count("B") == 1
-    longer = overview("1 small wall", sample.text.replace("-9000]", "-900000]"))
+    longer = drawn("1 small wall", sample.text.replace("-9000]", "-900000]")).overview
     expect longer.lines()[0] == picture.lines()[0]
   })
 }
@@ -301,8 +300,8 @@ test "every length in the file may be as large as 32 bits allow" with scenarios 
   with_tool(() => {
     // The distance is 3 × √2 × 2,147,483,647, whose square doesn't fit in 64 bits.
     verdict = "Allowed: 9111001495.6 cm apart, and 2147483647 cm is required"
-    expect caption("1 vast 2 vast", airport).contains(verdict)
-    expect run_command("report - --margin 100000000000", input: airport).stdout.contains(verdict)
+    expect drawn("1 vast 2 vast", airport).caption.contains(verdict)
+    expect printed("report - --margin 100000000000", airport).contains(verdict)
   })
 }
 
@@ -322,7 +321,7 @@ test "draw refuses a name that the airport doesn't have" with scenarios {
 
 test "the table lists each nearby pairing, with the obstacles first" with scenarios {
   with_tool(() => {
-    expect run_command("table airport.json").stdout.lines() == [
+    expect printed("table airport.json").lines() == [
       "stand,aircraft,other_stand,other,verdict,required_cm,distance_cm,exact_squared_distance,x,y,other_x,other_y",
       "2,medium,,wall,allowed,450,500.0,250000,7000.0,-3000.0,7500.0,-3000.0",
       "2,large,,wall,outlines_meet,750,0.0,0,7500.0,-2500.0,7500.0,-2500.0",
@@ -334,7 +333,7 @@ test "the table lists each nearby pairing, with the obstacles first" with scenar
 
 test "heading takes the degrees of a compass" with scenarios {
   with_tool(() => {
-    expect run_command("heading 36.87").stdout == `{"cos": "4/5", "sin": "3/5"}` + "\n"
+    expect printed("heading 36.87") == `{"cos": "4/5", "sin": "3/5"}` + "\n"
     expect run_command("heading {each("361", "-1", "nan", "north")}").exit_code == 2
   })
 }
@@ -421,7 +420,7 @@ test "a picture shows only the real pieces of an open line" with scenarios {
   with_tool(() => {
     // Joined back to its first corner, this fence would pass through the aircraft.
     airport = fenced([(-1500, -1800), (-1500, 400), (1500, 400), (1500, -1000)])
-    expect overview("1 dart Fence", airport) == """
+    expect drawn("1 dart Fence", airport).overview == """
       Overview, 44.9 m across, north up
       ┌────────────────────────────────────────────────────────────────────────┐
       │           ⢰⠒⠒⠒⠒⠒⠒⠒⠒⠒⠒⠒⠒⠒⠒⠒⠒⠒⠒⠒⠒⠒⠒⠒⠒B⠒⠒⠒⠒⠒⠒⠒⠒⠒⠒⠒⠒⠒⠒⠒⠒⠒⠒⠒⠒⠒⠒⠒⡆           │
@@ -465,8 +464,8 @@ const row_of_stands = airport_json.file(
   ],
 )
 
-fn checked(plan: Str, options: Str = "") -> CommandResult {
-  scenarios.write_file("row.json", row_of_stands)
+fn checked(plan: Str, options: Str = "", airport: Str = row_of_stands) -> CommandResult {
+  scenarios.write_file("row.json", airport)
   run_command("check row.json - {options}", input: plan)
 }
 
@@ -881,10 +880,7 @@ test "the largest clearance reaches across the map, whichever stand is first" wi
   })
 }
 
-fn checked_on_two_stands(plan: Str) -> CommandResult {
-  scenarios.write_file("two.json", in_a_row([dart], [(0, none), (6500, none)]))
-  run_command("check two.json -", input: plan)
-}
+const two_stands = in_a_row([dart], [(0, none), (6500, none)])
 
 test "ditto marks that would join two rows are refused, at the first of them" with scenarios {
   in_last_column = `
@@ -904,7 +900,7 @@ test "ditto marks that would join two rows are refused, at the first of them" wi
     `
   (plan, line) = each((in_last_column, 3), (in_second_column, 4))
   with_tool(() => {
-    result = checked_on_two_stands(plan.replace("\n", each("\n", "\r\n")))
+    result = checked(plan.replace("\n", each("\n", "\r\n")), airport: two_stands)
     expect result.exit_code == 1 and result.stdout == ""
     expect result.stderr.starts_with("standclear: plan line {line}: ")
   })
@@ -933,7 +929,7 @@ test "other quoted cells may hold line breaks, commas and quotes" with scenarios
 
     """
   with_tool(() => {
-    expect checked_on_two_stands(plan) == CommandResult { exit_code: 4, stdout }
+    expect checked(plan, airport: two_stands) == CommandResult { exit_code: 4, stdout }
   })
 }
 
