@@ -1,5 +1,5 @@
-// An airport and some aircraft types that many tests use.
-import ./airport_json { body }
+// The airports and aircraft types that several files of tests use.
+import ./airport_json { body, in_a_row }
 
 // A small airport whose distances can be worked out by hand. Its aircraft are darts that are 20, 40
 // and 60 m across. Stands 1 and 2 are 50 m apart, and the wall is 25 m east of stand 2.
@@ -24,3 +24,10 @@ pub const jet = body("jet", 500, [(0, 0), (3000, -5000), (-3000, -5000)])
 
 // Its name has to be quoted.
 pub const big_jet = jet.replace("jet", "big jet")
+
+// Stands 2 and 4 have a clearance of their own.
+pub const unguided_stands = in_a_row(
+  [dart, jet],
+  [(0, none), (6550, 600), (13200, none), (20000, 600)],
+  [body("Mast", 200, [(23550, -5000)])],
+)
