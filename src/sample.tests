@@ -31,3 +31,22 @@ pub const unguided_stands = in_a_row(
   [(0, none), (6550, 600), (13200, none), (20000, 600)],
   [body("Mast", 200, [(23550, -5000)])],
 )
+
+// An airport of one stand and one obstacle.
+pub fn fenced(
+  corners: [(i32, i32)],
+  is_open: Bool = true,
+  name: Str = "Fence",
+  aircraft: [Text] = [dart],
+) -> Text {
+  in_a_row(aircraft, [(0, none)], [body(name, 100, corners, is_open)])
+}
+
+// It goes all around that airport's stand, and ends with its first corner.
+pub const perimeter: List<(i32, i32)> = [
+  (-9000, -9000),
+  (9000, -9000),
+  (9000, 9000),
+  (-9000, 9000),
+  (-9000, -9000),
+]
