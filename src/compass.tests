@@ -1,4 +1,6 @@
 import json
+import server/scenarios { run_command }
+import ./main { printed, with_tool }
 import ./fraction { Fraction }
 import ./placement { Heading }
 
@@ -28,4 +30,11 @@ test "any heading is an exact rotation, and near the angle" (angle: Thousandths)
 
 test "so are those just off an axis, which need the largest numbers" {
   expect_near(each(0.00050001, 89.9994, 180.0006))
+}
+
+test "heading takes the degrees of a compass" with scenarios {
+  with_tool(() => {
+    expect printed("heading 36.87") == `{"cos": "4/5", "sin": "3/5"}` + "\n"
+    expect run_command("heading {each("361", "-1", "nan", "north")}").exit_code == 2
+  })
 }

@@ -1,4 +1,5 @@
-// These tests run the real main on a simulated machine.
+// Runs the real main on a simulated machine, and tests what its commands share. The tests of each
+// command are beside its module: report, full_table, draw, check, and compass for `heading`.
 import server/scenarios { CommandResult, run_command, start_command }
 import ./airport_json { body, in_a_row, stand }
 import ./sample { big_jet, dart, fenced, jet, perimeter }
@@ -14,33 +15,28 @@ pub fn printed(command: Str, input: Str = "") -> Text {
   result.stdout
 }
 
-const sample_report = """
-  Aircraft types, narrowest first
-    small, medium, large
-
-  What each stand can take
-    1: any type
-    2: small, medium
-      too close to wall: large
-    remote: any type
-
-  Blocking rules
-    large on 1 blocks medium on 2
-
-  Tightest spot
-    medium at 2 and wall
-    Allowed: 500.0 cm apart, and 450 cm is required, which leaves 50.0 cm
-    A is (7000.0, -3000.0), on medium at 2
-    B is (7500.0, -3000.0), on wall
-
-  """
-
-test "the report comes from a file or from standard input" with scenarios {
+test "the help says what each command does" with scenarios {
   with_tool(() => {
-    result = run_command("report airport.json")
-    expect result.exit_code == 0 and result.stderr == ""
-    expect result.stdout.cut_text("\n  Overview").0 == sample_report
-    expect run_command("report -", input: sample.text) == result
+    commands = printed("--help").lines()[2..].filter(line => not line.contains("--help"))
+    expect commands.size == 5
+    for line in commands { expect line.trim().contains("  ") }
+  })
+}
+
+test "a missing file or a wrong option exits with 2" with scenarios {
+  with_tool(() => {
+    expect run_command("report x")
+      == CommandResult { exit_code: 2, stderr: "standclear: \"x\": no such file or folder\n" }
+    expect run_command("report airport.json --margin 0").exit_code == 2
+    expect printed("--help").contains("usage")
+  })
+}
+
+test "a reader that goes away ends the tool with 141" with scenarios {
+  with_tool(() => {
+    process = start_command("report airport.json")
+    process.close_output()
+    expect process.wait_for_exit(1m) == 141
   })
 }
 
@@ -51,6 +47,47 @@ test "a mistake in the airport exits with 1, and prints no table" with scenarios
       exit_code: 1,
       stderr: "standclear: line 5: aircraft[2].clearance: must be 0 to 2147483647\n",
     }
+  })
+}
+
+test "a mistake in a stand's clearance exits with 1, and prints no table" with scenarios {
+  (value, reason) = each(("-1", "must be 0 to 2147483647"), ("null", "is null"))
+  with_tool(() => {
+    airport = in_a_row([dart], [(0, 600)]).replace("600", value)
+    stderr = "standclear: line 1: stands[0].clearance: {reason}\n"
+    expect run_command("table -", input: airport) == CommandResult { exit_code: 1, stderr }
+  })
+}
+
+test "an aircraft can't be open" with scenarios {
+  with_tool(() => {
+    result = run_command("table -", input: fenced([(0, 9)], aircraft: [
+      dart.replace("]]", `]], "open": true`),
+    ]))
+    expect result.exit_code == 1 and result.stdout == ""
+  })
+}
+
+test "every command refuses an aircraft that's drawn far from its [0, 0]" with scenarios {
+  airport = `
+    {
+      "aircraft": [
+        {"name": "north-east", "clearance": 300, "outline": [[2000, 3000], [3000, 1000], [1000, 1000]]},
+        {"name": "south-west", "clearance": 300, "outline": [[-2000, -1000], [-1000, -3000], [-3000, -3000]]},
+        {"name": "stray", "clearance": 300, "outline": [[0, -1001], [1000, -3001], [-1000, -3001]]}
+      ],
+      "stands": [{"name": "1", "stop": [0, 0], "heading": {"cos": "1", "sin": "0"}}],
+      "obstacles": []
+    }
+    `
+  command = each("report -", "table -", "draw - 1 north-east Mast", "check - plan.csv")
+  with_tool(() => {
+    scenarios.write_file("plan.csv", "flight,type,stand,on,off\n")
+    result = run_command(command, input: airport)
+    expect result.exit_code == 1 and result.stdout == ""
+    expect result.stderr.starts_with(
+      `standclear: aircraft "stray": the outline is too far from [0, 0]`
+    )
   })
 }
 
@@ -81,28 +118,12 @@ test "whichever byte of the file is damaged, a refusal names a line or an entry"
   })
 }
 
-test "a missing file or a wrong option exits with 2" with scenarios {
+test "with one or two corners, open changes nothing that's printed" with scenarios {
+  command = each("report -", "table -", "draw - 1 dart Fence")
+  outline: List<(i32, i32)> =
+    each([(70, 310)], [(-900, 700), (800, 100)], [(-900, -700), (800, -100)])
   with_tool(() => {
-    expect run_command("report x")
-      == CommandResult { exit_code: 2, stderr: "standclear: \"x\": no such file or folder\n" }
-    expect run_command("report airport.json --margin 0").exit_code == 2
-    expect printed("--help").contains("usage")
-  })
-}
-
-test "the help says what each command does" with scenarios {
-  with_tool(() => {
-    commands = printed("--help").lines()[2..].filter(line => not line.contains("--help"))
-    expect commands.size == 5
-    for line in commands { expect line.trim().contains("  ") }
-  })
-}
-
-test "a reader that goes away ends the tool with 141" with scenarios {
-  with_tool(() => {
-    process = start_command("report airport.json")
-    process.close_output()
-    expect process.wait_for_exit(1m) == 141
+    expect printed(command, fenced(outline)) == printed(command, fenced(outline, is_open: false))
   })
 }
 
@@ -124,191 +145,11 @@ test "every length in the file may be as large as 32 bits allow" with scenarios 
   })
 }
 
-test "heading takes the degrees of a compass" with scenarios {
-  with_tool(() => {
-    expect printed("heading 36.87") == `{"cos": "4/5", "sin": "3/5"}` + "\n"
-    expect run_command("heading {each("361", "-1", "nan", "north")}").exit_code == 2
-  })
-}
-
-test "a stand within a perimeter fence takes every type" with scenarios {
-  airport = fenced(perimeter, name: "Perimeter", aircraft: [dart, big_jet])
-  with_tool(() => {
-    expect printed("report -", airport) == """
-      Aircraft types, narrowest first
-        dart, "big jet"
-
-      What each stand can take
-        1: any type
-
-      Blocking rules
-        No stand blocks another.
-
-      Tightest spot
-        Every allowed pairing has at least 500 cm to spare. A larger --margin looks further.
-
-      """
-  })
-}
-
-test "an aircraft can't be open" with scenarios {
-  with_tool(() => {
-    result = run_command("table -", input: fenced([(0, 9)], aircraft: [
-      dart.replace("]]", `]], "open": true`),
-    ]))
-    expect result.exit_code == 1 and result.stdout == ""
-  })
-}
-
-test "with one or two corners, open changes nothing that's printed" with scenarios {
-  command = each("report -", "table -", "draw - 1 dart Fence")
-  outline: List<(i32, i32)> =
-    each([(70, 310)], [(-900, 700), (800, 100)], [(-900, -700), (800, -100)])
-  with_tool(() => {
-    expect printed(command, fenced(outline)) == printed(command, fenced(outline, is_open: false))
-  })
-}
-
-test "a stand's clearance counts in each part of the report" with scenarios {
-  with_tool(() => {
-    expect printed("report -", sample.unguided_stands) == """
-      Aircraft types, narrowest first
-        dart, jet
-
-      What each stand can take
-        1: any type
-        2: any type
-        3: any type
-        4: dart
-          too close to Mast: jet
-
-      Blocking rules
-        jet on 1 blocks jet on 2
-
-      Tightest spot
-        jet at 2 and jet at 3
-        Allowed: 650.0 cm apart, and 600 cm is required, which leaves 50.0 cm
-        A is (9550.0, -5000.0), on jet at 2
-        B is (10200.0, -5000.0), on jet at 3
-
-        Overview, 129.2 m across, north up
-        ┌────────────────────────────────────────────────────────────────────────┐
-        │                 ⣤                                    ⣤                 │
-        │               ⢀⠎ ⠣⡀                                ⢀⠜ ⠱⡀               │
-        │              ⢠⠊   ⠱⡀                              ⢀⠎   ⠑⡄              │
-        │             ⡠⠃     ⠘⡄                            ⢠⠃     ⠘⢄             │
-        │            ⡰⠁       ⠈⢆                          ⡰⠁       ⠈⢆            │
-        │           ⡜          ⠈⢢                        ⡔⠁          ⢣           │
-        │         ⢀⠎             ⠣⡀                    ⢀⠜             ⠱⡀         │
-        │        ⢠⠊               ⠱⡀                  ⢀⠎               ⠑⡄        │
-        │       ⡠⠃                 ⠘⡄                ⢠⠃                 ⠘⢄       │
-        │      ⡰⠁                   ⠈⢆              ⡰⠁                   ⠈⢆      │
-        │     ⡜                      ⠈⢢            ⡔⠁                      ⢣     │
-        │   ⢀⠎                         ⠣⡀        ⢀⠜                         ⠱⡀   │
-        │  ⢠⠊                           ⠱⡀      ⢀⠎                           ⠑⡄  │
-        │ ⡠⠃                             ⠘⡄    ⢠⠃                             ⠘⢄ │
-        │⠐⠓⠒⠒⠒⠒⠒⠒⠒⠒⠒⠒⠒⠒⠒⠒⠒⠒⠒⠒⠒⠒⠒⠒⠒⠒⠒⠒⠒⠒⠒⠒⠒⠚A ⠂B⠓⠒⠒⠒⠒⠒⠒⠒⠒⠒⠒⠒⠒⠒⠒⠒⠒⠒⠒⠒⠒⠒⠒⠒⠒⠒⠒⠒⠒⠒⠒⠒⠚⠂│
-        └────────────────────────────────────────────────────────────────────────┘
-
-        Close-up, 19.2 m across, north up
-        ┌────────────────────────────────────────────────────────────────────────┐
-        │                ⠈⢆                                    ⡰⠁                │
-        │                 ⠈⢢                                  ⡔⠁                 │
-        │                   ⠣⡀                              ⢀⠜                   │
-        │                    ⠱⡀                            ⢀⠎                    │
-        │                     ⠘⡄                          ⢠⠃                     │
-        │                      ⠈⢆                        ⡰⠁                      │
-        │⠉⠉⠉⠉⠉⠉⠉⠉⠉⠉⠉⠉⠉⠉⠉⠉⠉⠉⠉⠉⠉⠉⠉A⠁⠈ ⠁⠈ ⠁⠈ ⠁⠈ ⠁⠈ ⠁⠈ ⠁⠈ ⠁⠈ B⠉⠉⠉⠉⠉⠉⠉⠉⠉⠉⠉⠉⠉⠉⠉⠉⠉⠉⠉⠉⠉⠉⠉│
-        │                                                                        │
-        │                                                                        │
-        │                                                                        │
-        │                                                                        │
-        │                                                                        │
-        └────────────────────────────────────────────────────────────────────────┘
-
-      """
-  })
-}
-
-test "a mistake in a stand's clearance exits with 1, and prints no table" with scenarios {
-  (value, reason) = each(("-1", "must be 0 to 2147483647"), ("null", "is null"))
-  with_tool(() => {
-    airport = in_a_row([dart], [(0, 600)]).replace("600", value)
-    stderr = "standclear: line 1: stands[0].clearance: {reason}\n"
-    expect run_command("table -", input: airport) == CommandResult { exit_code: 1, stderr }
-  })
-}
-
 test "the largest clearance reaches across the map, whichever stand is first" with scenarios {
   with_tool(() => {
     airport = in_a_row([dart], [(0, none), (2147483647, 2147483647)])
     command = each("report -", "draw - 1 dart 2 dart", "draw - 2 dart 1 dart")
     expect printed(command, airport)
       .contains("Conflict: 2147481647.0 cm apart, and 2147483647 cm is required")
-  })
-}
-
-test "every command refuses an aircraft that's drawn far from its [0, 0]" with scenarios {
-  airport = `
-    {
-      "aircraft": [
-        {"name": "north-east", "clearance": 300, "outline": [[2000, 3000], [3000, 1000], [1000, 1000]]},
-        {"name": "south-west", "clearance": 300, "outline": [[-2000, -1000], [-1000, -3000], [-3000, -3000]]},
-        {"name": "stray", "clearance": 300, "outline": [[0, -1001], [1000, -3001], [-1000, -3001]]}
-      ],
-      "stands": [{"name": "1", "stop": [0, 0], "heading": {"cos": "1", "sin": "0"}}],
-      "obstacles": []
-    }
-    `
-  command = each("report -", "table -", "draw - 1 north-east Mast", "check - plan.csv")
-  with_tool(() => {
-    scenarios.write_file("plan.csv", "flight,type,stand,on,off\n")
-    result = run_command(command, input: airport)
-    expect result.exit_code == 1 and result.stdout == ""
-    expect result.stderr.starts_with(
-      `standclear: aircraft "stray": the outline is too far from [0, 0]`
-    )
-  })
-}
-
-test "the widest margin finds the first of the far pairings that tie" with scenarios {
-  with_tool(() => {
-    airport = in_a_row([dart], [(0, none), (30000, none), (42000, none), (54000, none)])
-    expect printed("report - --margin 100000000000", airport) == """
-      Aircraft types, narrowest first
-        dart
-
-      What each stand can take
-        1: dart
-        2: dart
-        3: dart
-        4: dart
-
-      Blocking rules
-        No stand blocks another.
-
-      Tightest spot
-        dart at 2 and dart at 3
-        Allowed: 10000.0 cm apart, and 300 cm is required, which leaves 9700.0 cm
-        A is (31000.0, -2000.0), on dart at 2
-        B is (41000.0, -2000.0), on dart at 3
-
-        Overview, 143.0 m across, north up
-        ┌────────────────────────────────────────────────────────────────────────┐
-        │     ⡰⡀                                                          ⢀⢆     │
-        │    ⡰⠁⠱⡀                                                        ⢀⠎⠈⢆    │
-        │   ⡰⠁  ⠱⡀                                                      ⢀⠎  ⠈⢆   │
-        │  ⡰⠁    ⠱⡀                                                    ⢀⠎    ⠈⢆  │
-        │ ⡰⠁      ⠱⡀                                                  ⢀⠎      ⠈⢆ │
-        │⠰⠥⠤⠤⠤⠤⠤⠤⠤⠤A ⠄⠠ ⠄⠠ ⠄⠠ ⠄⠠ ⠄⠠ ⠄⠠ ⠄⠠ ⠄⠠ ⠄⠠ ⠄⠠ ⠄⠠ ⠄⠠ ⠄⠠ ⠄⠠ ⠄⠠ ⠄⠠ ⠄B⠤⠤⠤⠤⠤⠤⠤⠤⠬⠆│
-        └────────────────────────────────────────────────────────────────────────┘
-
-        Close-up, 105.2 m across, north up
-        ┌────────────────────────────────────────────────────────────────────────┐
-        │⣈A ⡀⢀ ⡀⢀ ⡀⢀ ⡀⢀ ⡀⢀ ⡀⢀ ⡀⢀ ⡀⢀ ⡀⢀ ⡀⢀ ⡀⢀ ⡀⢀ ⡀⢀ ⡀⢀ ⡀⢀ ⡀⢀ ⡀⢀ ⡀⢀ ⡀⢀ ⡀⢀ ⡀⢀ ⡀⢀ ⡀B⣁│
-        │                                                                        │
-        └────────────────────────────────────────────────────────────────────────┘
-
-      """
   })
 }

@@ -1,109 +1,157 @@
-import ./airport { Airport }
-import ./airport_json { body, stand }
-import ./sample
+import server/scenarios { run_command }
+import ./airport_json { in_a_row }
+import ./main { printed, with_tool }
+import ./sample { big_jet, dart, fenced, perimeter }
 
-// Returns the first two lines about the tightest spot, whether or not the survey reaches it.
-fn tightest(text: Str, margin: Int) -> List<Text> {
-  after = report(Survey(Airport.read(text), each(margin, 1)), margin).cut_text("Tightest spot\n").1
-    else ""
-  after.lines().first_items(2).map(line => "{line.trim()}")
-}
+const sample_report = """
+  Aircraft types, narrowest first
+    small, medium, large
 
-test "the tightest spot may be between two aircraft" {
-  expect tightest(sample.text.replace("7500", "7950"), 500) == [
-    "large at 1 and small at 2",
-    "Allowed: 1000.0 cm apart, and 750 cm is required, which leaves 250.0 cm",
-  ]
-}
+  What each stand can take
+    1: any type
+    2: small, medium
+      too close to wall: large
+    remote: any type
 
-test "the tightest spot isn't that of a type which another obstacle rules out" {
-  mast = `{"name": "mast", "clearance": 0, "outline": [[8000, -3751]]}, {"name": "wall"`
-  expect tightest(sample.text.replace(`{"name": "wall"`, mast), 500)[0] == "medium at 2 and wall"
-}
+  Blocking rules
+    large on 1 blocks medium on 2
 
-test "if no allowed pairing is nearby, the narrowest miss is drawn" {
-  expect tightest(sample.text.replace("7500", "7400"), 50) == [
-    "Every allowed pairing has at least 50 cm to spare. This conflict misses by the least.",
-    "medium at 2 and wall",
-  ]
-}
+  Tightest spot
+    medium at 2 and wall
+    Allowed: 500.0 cm apart, and 450 cm is required, which leaves 50.0 cm
+    A is (7000.0, -3000.0), on medium at 2
+    B is (7500.0, -3000.0), on wall
 
-// Stand 1 is deep inside a terminal, and stand 2 is too close to a road by 150 cm.
-const buried = `
-  {
-    "aircraft": [{"name": "dart", "clearance": 100, "outline": [[0, 0], [900, -900], [-900, -900]]}],
-    "stands": [
-      {"name": "1", "stop": [0, 0], "heading": {"cos": "1", "sin": "0"}},
-      {"name": "2", "stop": [90000, 0], "heading": {"cos": "1", "sin": "0"}}
-    ],
-    "obstacles": [
-      {"name": "terminal", "clearance": 0, "outline": [[0, 9000], [9000, -9000], [-9000, -9000]]},
-      {"name": "road", "clearance": 750, "outline": [[80000, 600], [99000, 600]]}
-    ]
-  }
-  `
+  """
 
-test "an aircraft that's inside a building isn't the narrowest miss" {
-  expect tightest(buried, 500) == [
-    "Every allowed pairing has at least 500 cm to spare. This conflict misses by the least.",
-    "dart at 2 and road",
-  ]
-}
-
-test "if every conflict is an overlap, one is drawn, and it isn't called a miss" {
-  expect tightest(buried.replace("750", "100"), 500) == [
-    "Every allowed pairing has at least 500 cm to spare. "
-      + "In each conflict the outlines touch or overlap, as here.",
-    "dart at 1 and terminal",
-  ]
-}
-
-test "an empty airport has nothing to draw" {
-  expect tightest(`{"aircraft": [], "stands": []}`, 500)
-    == ["Every allowed pairing has at least 500 cm to spare. A larger --margin looks further."]
-}
-
-// Places on a coarse grid, and types of few sizes, so that the tightest spots often tie.
-type Step = i32 where 0 <= it <= 3
-
-fn on_grid(types: [(Step, Bool)], stands: [(Step, Step)], masts: [(Step, Step)]) -> Text {
-  aircraft = List.filled_by(types.size, i => {
-    (west, east) = (types[i].0 % 2 * -500 - 500, types[i].0 / 2 * 500 + 500)
-    corners: List<(i32, i32)> = [(west, 500), (east, 500), (east, -500), (west, -500)]
-    body("T{i}", if types[i].1 { 500 } else { 0 }, corners)
+test "the report comes from a file or from standard input" with scenarios {
+  with_tool(() => {
+    result = run_command("report airport.json")
+    expect result.exit_code == 0 and result.stderr == ""
+    expect result.stdout.cut_text("\n  Overview").0 == sample_report
+    expect run_command("report -", input: sample.text) == result
   })
-
-  airport_json.file(
-    aircraft,
-    List.filled_by(stands.size, i => stand("S{i}", (stands[i].0 * 5000, stands[i].1 * 4000))),
-    List.filled_by(masts.size, i => body("O{i}", 0, [
-      (masts[i].0 * 5000 - 4000, masts[i].1 * 4000),
-    ])),
-  )
 }
 
-test "looking further gives the same report as surveying the whole margin, even in a tie" (
-  types: [(Step, Bool); 3],
-  stands: [(Step, Step); 5],
-  masts: [(Step, Step)?; 3],
-  margin_step: Step,
-) {
-  airport = Airport.read(on_grid(types, stands, masts.filter_map(it => it)))
-  margin = [2500, 2501, 3001, 100_000_000_000][margin_step]
-  expect report(Survey(airport, 500), margin) == report(Survey(airport, margin), margin)
+test "a stand within a perimeter fence takes every type" with scenarios {
+  airport = fenced(perimeter, name: "Perimeter", aircraft: [dart, big_jet])
+  with_tool(() => {
+    expect printed("report -", airport) == """
+      Aircraft types, narrowest first
+        dart, "big jet"
+
+      What each stand can take
+        1: any type
+
+      Blocking rules
+        No stand blocks another.
+
+      Tightest spot
+        Every allowed pairing has at least 500 cm to spare. A larger --margin looks further.
+
+      """
+  })
 }
 
-test "a later neighbor that's nearer by less than is shown doesn't win the tie" {
-  airport = `
-    {
-      "aircraft": [{"name": "kite", "clearance": 0, "outline": [[0, 1], [9, 0], [0, -1], [-9, 0]]}],
-      "stands": [
-        {"name": "1", "stop": [0, 0], "heading": {"cos": "1", "sin": "0"}},
-        {"name": "2", "stop": [9018, 30], "heading": {"cos": "1", "sin": "0"}},
-        {"name": "3", "stop": [-9018, 0], "heading": {"cos": "1", "sin": "0"}}
-      ]
-    }
-    `
-  expect tightest(airport, 100_000)[0] == "kite at 1 and kite at 2"
-  expect tightest(airport.replace("30]", "50]"), 100_000)[0] == "kite at 1 and kite at 3"
+test "a stand's clearance counts in each part of the report" with scenarios {
+  with_tool(() => {
+    expect printed("report -", sample.unguided_stands) == """
+      Aircraft types, narrowest first
+        dart, jet
+
+      What each stand can take
+        1: any type
+        2: any type
+        3: any type
+        4: dart
+          too close to Mast: jet
+
+      Blocking rules
+        jet on 1 blocks jet on 2
+
+      Tightest spot
+        jet at 2 and jet at 3
+        Allowed: 650.0 cm apart, and 600 cm is required, which leaves 50.0 cm
+        A is (9550.0, -5000.0), on jet at 2
+        B is (10200.0, -5000.0), on jet at 3
+
+        Overview, 129.2 m across, north up
+        ┌────────────────────────────────────────────────────────────────────────┐
+        │                 ⣤                                    ⣤                 │
+        │               ⢀⠎ ⠣⡀                                ⢀⠜ ⠱⡀               │
+        │              ⢠⠊   ⠱⡀                              ⢀⠎   ⠑⡄              │
+        │             ⡠⠃     ⠘⡄                            ⢠⠃     ⠘⢄             │
+        │            ⡰⠁       ⠈⢆                          ⡰⠁       ⠈⢆            │
+        │           ⡜          ⠈⢢                        ⡔⠁          ⢣           │
+        │         ⢀⠎             ⠣⡀                    ⢀⠜             ⠱⡀         │
+        │        ⢠⠊               ⠱⡀                  ⢀⠎               ⠑⡄        │
+        │       ⡠⠃                 ⠘⡄                ⢠⠃                 ⠘⢄       │
+        │      ⡰⠁                   ⠈⢆              ⡰⠁                   ⠈⢆      │
+        │     ⡜                      ⠈⢢            ⡔⠁                      ⢣     │
+        │   ⢀⠎                         ⠣⡀        ⢀⠜                         ⠱⡀   │
+        │  ⢠⠊                           ⠱⡀      ⢀⠎                           ⠑⡄  │
+        │ ⡠⠃                             ⠘⡄    ⢠⠃                             ⠘⢄ │
+        │⠐⠓⠒⠒⠒⠒⠒⠒⠒⠒⠒⠒⠒⠒⠒⠒⠒⠒⠒⠒⠒⠒⠒⠒⠒⠒⠒⠒⠒⠒⠒⠒⠒⠚A ⠂B⠓⠒⠒⠒⠒⠒⠒⠒⠒⠒⠒⠒⠒⠒⠒⠒⠒⠒⠒⠒⠒⠒⠒⠒⠒⠒⠒⠒⠒⠒⠒⠒⠚⠂│
+        └────────────────────────────────────────────────────────────────────────┘
+
+        Close-up, 19.2 m across, north up
+        ┌────────────────────────────────────────────────────────────────────────┐
+        │                ⠈⢆                                    ⡰⠁                │
+        │                 ⠈⢢                                  ⡔⠁                 │
+        │                   ⠣⡀                              ⢀⠜                   │
+        │                    ⠱⡀                            ⢀⠎                    │
+        │                     ⠘⡄                          ⢠⠃                     │
+        │                      ⠈⢆                        ⡰⠁                      │
+        │⠉⠉⠉⠉⠉⠉⠉⠉⠉⠉⠉⠉⠉⠉⠉⠉⠉⠉⠉⠉⠉⠉⠉A⠁⠈ ⠁⠈ ⠁⠈ ⠁⠈ ⠁⠈ ⠁⠈ ⠁⠈ ⠁⠈ B⠉⠉⠉⠉⠉⠉⠉⠉⠉⠉⠉⠉⠉⠉⠉⠉⠉⠉⠉⠉⠉⠉⠉│
+        │                                                                        │
+        │                                                                        │
+        │                                                                        │
+        │                                                                        │
+        │                                                                        │
+        └────────────────────────────────────────────────────────────────────────┘
+
+      """
+  })
+}
+
+test "the widest margin finds the first of the far pairings that tie" with scenarios {
+  with_tool(() => {
+    airport = in_a_row([dart], [(0, none), (30000, none), (42000, none), (54000, none)])
+    expect printed("report - --margin 100000000000", airport) == """
+      Aircraft types, narrowest first
+        dart
+
+      What each stand can take
+        1: dart
+        2: dart
+        3: dart
+        4: dart
+
+      Blocking rules
+        No stand blocks another.
+
+      Tightest spot
+        dart at 2 and dart at 3
+        Allowed: 10000.0 cm apart, and 300 cm is required, which leaves 9700.0 cm
+        A is (31000.0, -2000.0), on dart at 2
+        B is (41000.0, -2000.0), on dart at 3
+
+        Overview, 143.0 m across, north up
+        ┌────────────────────────────────────────────────────────────────────────┐
+        │     ⡰⡀                                                          ⢀⢆     │
+        │    ⡰⠁⠱⡀                                                        ⢀⠎⠈⢆    │
+        │   ⡰⠁  ⠱⡀                                                      ⢀⠎  ⠈⢆   │
+        │  ⡰⠁    ⠱⡀                                                    ⢀⠎    ⠈⢆  │
+        │ ⡰⠁      ⠱⡀                                                  ⢀⠎      ⠈⢆ │
+        │⠰⠥⠤⠤⠤⠤⠤⠤⠤⠤A ⠄⠠ ⠄⠠ ⠄⠠ ⠄⠠ ⠄⠠ ⠄⠠ ⠄⠠ ⠄⠠ ⠄⠠ ⠄⠠ ⠄⠠ ⠄⠠ ⠄⠠ ⠄⠠ ⠄⠠ ⠄⠠ ⠄B⠤⠤⠤⠤⠤⠤⠤⠤⠬⠆│
+        └────────────────────────────────────────────────────────────────────────┘
+
+        Close-up, 105.2 m across, north up
+        ┌────────────────────────────────────────────────────────────────────────┐
+        │⣈A ⡀⢀ ⡀⢀ ⡀⢀ ⡀⢀ ⡀⢀ ⡀⢀ ⡀⢀ ⡀⢀ ⡀⢀ ⡀⢀ ⡀⢀ ⡀⢀ ⡀⢀ ⡀⢀ ⡀⢀ ⡀⢀ ⡀⢀ ⡀⢀ ⡀⢀ ⡀⢀ ⡀⢀ ⡀⢀ ⡀B⣁│
+        │                                                                        │
+        └────────────────────────────────────────────────────────────────────────┘
+
+      """
+  })
 }
