@@ -1,7 +1,7 @@
 import json
 import server/scenarios { run_command }
-import ./main { printed, with_tool }
 import ./fraction { Fraction }
+import ./main { printed, with_tool }
 import ./placement { Heading }
 
 test "simple headings get simple fractions" {
@@ -35,6 +35,7 @@ test "so are those just off an axis, which need the largest numbers" {
 test "heading takes the degrees of a compass" with scenarios {
   with_tool(() => {
     expect printed("heading 36.87") == `{"cos": "4/5", "sin": "3/5"}` + "\n"
+    expect printed("heading 216.87") == `{"cos": "-4/5", "sin": "-3/5"}` + "\n"
     expect run_command("heading {each("361", "-1", "nan", "north")}").exit_code == 2
   })
 }

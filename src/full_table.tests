@@ -18,6 +18,21 @@ test "the table lists each nearby pairing, with the obstacles first" with scenar
   })
 }
 
+test "a heading turns an aircraft clockwise about its stop" with scenarios {
+  airport = airport_json.file(
+    [dart.replace("300", "500")],
+    [stand("1", (0, 0), cos: "0", sin: "1"), stand("2", (300, 400), cos: "-4/5", sin: "-3/5")],
+    [body("Mast", 0, [(-2501, 700)])],
+  )
+  with_tool(() => {
+    expect printed("table -", airport) == table_header + """
+      1,dart,,Mast,allowed,500,501.0,251001,-2000.0,700.0,-2501.0,700.0
+      1,dart,2,dart,allowed,500,500.0,250000,0.0,0.0,300.0,400.0
+
+      """
+  })
+}
+
 test "a slanting road is measured exactly, at the clearance and at the margin" with scenarios {
   airport = airport_json.file(
     [dart],

@@ -1,8 +1,8 @@
 // Runs the real main on a simulated machine, and tests what its commands share. The tests of each
 // command are beside its module: report, full_table, draw, check, and compass for `heading`.
 import server/scenarios { CommandResult, run_command, start_command }
-import ./airport_json { body, in_a_row, stand }
-import ./sample { big_jet, dart, fenced, jet, perimeter }
+import ./airport_json { body, in_a_row }
+import ./sample { dart, fenced }
 
 pub fn with_tool(scene: fn()) {
   scenarios.run(main, autostart: false, files: [("airport.json", sample.text)], scene)
@@ -59,11 +59,19 @@ test "a mistake in a stand's clearance exits with 1, and prints no table" with s
   })
 }
 
-test "an aircraft can't be open" with scenarios {
+test "a solid obstacle can't cross itself" with scenarios {
+  hangar = body("Hangar", 0, [(9000, 0), (9900, 900), (9900, 0), (9000, 900)])
   with_tool(() => {
-    result = run_command("table -", input: fenced([(0, 9)], aircraft: [
-      dart.replace("]]", `]], "open": true`),
-    ]))
+    result = run_command("table -", input: in_a_row([dart], [(0, none)], [hangar]))
+    expect result.exit_code == 1 and result.stdout == ""
+    expect result.stderr.starts_with(`standclear: obstacle "Hangar": the outline meets itself`)
+  })
+}
+
+test "an aircraft can't be open" with scenarios {
+  open_dart = dart.replace("]]", `]], "open": true`)
+  with_tool(() => {
+    result = run_command("table -", input: fenced([(0, 9)], aircraft: [open_dart]))
     expect result.exit_code == 1 and result.stdout == ""
   })
 }
