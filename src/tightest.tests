@@ -1,5 +1,6 @@
 import ./airport { Airport }
 import ./airport_json { body, stand }
+import ./full_table
 import ./report { report }
 import ./sample
 import ./survey { Survey }
@@ -84,6 +85,44 @@ fn on_grid(types: [(Step, Bool)], stands: [(Step, Step)], masts: [(Step, Step)])
   )
 }
 
+// Works out the title of the tightest spot from the printed table, whose first row wins a tie.
+fn tightest_in_table(survey: Survey) -> Text? {
+  var bytes = List<u8>()
+  full_table.write(survey, piece => bytes.extend(piece))
+  text = bytes.utf8_lossy()
+  rows = text.lines()[1..].map(line => Row.parse(line))
+  kept_off = rows.filter(row => row.neighbor == "" and not row.is_allowed).map(row => row.parked)
+  counted = rows.filter(row => not (row.is_allowed and kept_off.has(row.parked)))
+  best = try counted.min_by(row => (not row.is_allowed, row.millimeters == 0, row.off_by))
+  "{best.parked} and {best.other}" + if best.neighbor == "" { "" } else { " at {best.neighbor}" }
+}
+
+data Row {
+  parked: Text,
+  neighbor: Text,
+  other: Text,
+  is_allowed: Bool,
+  millimeters: Int,
+  off_by: Int,
+}
+
+fn Row.parse(line: Str) -> Row {
+  [name, aircraft, neighbor, other, verdict, required, distance, ..] =
+    line.split(',').list() else panic("the table has those columns")
+  millimeters = number(distance.replace(".", ""))
+  off_by = (millimeters - 10 * number(required)).abs()
+  Row {
+    parked: "{aircraft} at {name}",
+    neighbor,
+    other,
+    is_allowed: verdict == "allowed",
+    millimeters,
+    off_by,
+  }
+}
+
+fn number(cell: Str) -> Int { cell.to_int() else panic("that's a number") }
+
 test "looking further gives the same report as surveying the whole margin, even in a tie" (
   types: [(Step, Bool); 3],
   stands: [(Step, Step); 5],
@@ -92,7 +131,11 @@ test "looking further gives the same report as surveying the whole margin, even 
 ) {
   airport = Airport.read(on_grid(types, stands, masts.filter_map(it => it)))
   margin = [2500, 2501, 3001, 100_000_000_000][margin_step]
-  expect report(Survey(airport, 500), margin) == report(Survey(airport, margin), margin)
+  text = report(Survey(airport, 500), margin)
+  expect text == report(Survey(airport, margin), margin)
+  if tightest_in_table(Survey(airport, margin)) is some(title) {
+    expect text.contains("  {title}\n")
+  }
 }
 
 test "a later neighbor that's nearer by less than is shown doesn't win the tie" {

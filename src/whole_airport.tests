@@ -39,6 +39,11 @@ fn Type.corners(self) -> List<(i32, i32)> {
   figure.corners.map(((x, y)) => (x * @span, y * @length))
 }
 
+fn Type.wingspan(self) -> Int {
+  xs = @corners().map(corner => corner.0).sorted()
+  xs[xs.size - 1] - xs[0]
+}
+
 fn Obstacle.corners(self) -> List<(i32, i32)> {
   var corners = @figure.corners.map(((x, y)) => (x + @at.0, y + @at.1))
   if @style is :perimeter { corners.push(corners[0]) }
@@ -82,15 +87,24 @@ data Expected {
 }
 
 // Allowed before a conflict, then outlines that are apart before those that aren't, then the fewest
-// millimeters from what's required, then an obstacle before a neighbor, and then the earlier stand.
+// millimeters from what's required, then an obstacle before a neighbor, and then the table's order.
 type Rank = (Bool, Bool, Int, Bool, Text)
 
-data Parked { stand: Text, name: Text, clearance: Int, stand_clearance: Length?, ring: Form }
+// `listed_as` sorts the types by wingspan, and otherwise in the order of the file.
+data Parked {
+  stand: Text,
+  name: Text,
+  listed_as: Text,
+  clearance: Int,
+  stand_clearance: Length?,
+  ring: Form,
+}
 
 fn World.parked(self, kind: Int, stand: Int) -> Parked {
   Parked {
     stand: stand_name(stand),
     name: "T{kind}",
+    listed_as: "{@types[kind].wingspan().zero_pad(2)} {kind.zero_pad(2)}",
     clearance: @types[kind].clearance,
     stand_clearance: @stands[stand].clearance,
     ring: model.place(@types[kind].corners(), @stands[stand].stop, @stands[stand].turn),
@@ -102,6 +116,7 @@ fn World.fixed(self, position: Int) -> Parked {
   Parked {
     stand: "",
     name: "O{position}",
+    listed_as: position.zero_pad(2),
     clearance: obstacle.clearance,
     stand_clearance: none,
     ring: model.place(obstacle.corners(), (0, 0), :north, obstacle.is_open()),
@@ -141,7 +156,9 @@ fn Expected.compare(edit self, a: Parked, b: Parked, margin: Int) -> F64? {
     names = "{a.stand},{a.name},{b.stand},{b.name}"
     @rows.add("{names},{verdict},{required},{distance},{exact.text()}")
     off_by = (squared.millimeters() - 10 * required).abs()
-    @ranks[title(a, b)] = (not is_allowed, squared.above == 0, off_by, b.stand != "", a.stand)
+    place_in_table = "{a.stand} {b.stand} {a.listed_as} {b.listed_as}"
+    @ranks[title(a, b)] =
+      (not is_allowed, squared.above == 0, off_by, b.stand != "", place_in_table)
     for parked in [a, b] { @rings["{parked.stand},{parked.name}"] = parked.ring }
   }
 
