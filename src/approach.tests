@@ -95,8 +95,8 @@ fn expect_model(
   reach: Reach,
   open: (Bool, Bool) = (false, false),
 ) {
-  rings = (model.place(first, (0, 0), turns.0, open.0), model.place(second, stop, turns.1, open.1))
-  expected = model.distance(rings.0, rings.1)
+  forms = (model.place(first, (0, 0), turns.0, open.0), model.place(second, stop, turns.1, open.1))
+  expected = model.distance(forms.0, forms.1)
   found =
     closest(parked(first, (0, 0), turns.0, open.0), parked(second, stop, turns.1, open.1), reach)
   expect (found is not none) == expected.is_below(reach)
@@ -105,7 +105,7 @@ fn expect_model(
   expect approach.squared.text() == exact.text()
   expect squared_distance(approach.on_first, approach.on_second).text() == exact.text()
   expect (approach.contact is :apart) == (expected.above > 0)
-  expect (approach.contact is :outlines_meet) == model.outlines_meet(rings.0, rings.1)
+  expect (approach.contact is :outlines_meet) == model.outlines_meet(forms.0, forms.1)
 }
 
 type Near = i32 where -14 <= it <= 14

@@ -3,7 +3,7 @@ import parallel
 import ./apron { Apron, Clash }
 import ./plan { Visit }
 import ./spot { separation }
-import ./wording { date_and_time, type_name }
+import ./wording { date_and_time, quoted_if_needed }
 
 // Each visit may clash with every other, so only this many blocks are held in memory at once.
 const batch_size = 64
@@ -49,7 +49,9 @@ fn describe_clash(apron: Apron, visits: [Visit], clash: Clash) -> Text {
 
 fn title(apron: Apron, visit: Visit) -> Text {
   place = if visit.stand is some(stand) { "on {stand_name(apron, stand)}" } else { "with no stand" }
-  "{type_name(visit.flight)}, {type_name(apron.airport.aircraft[visit.aircraft].name)} {place}"
+  "{quoted_if_needed(visit.flight)}, {quoted_if_needed(apron.airport.aircraft[visit.aircraft].name)} {place}"
 }
 
-fn stand_name(apron: Apron, stand: Size) -> Text { type_name(apron.airport.stands[stand].name) }
+fn stand_name(apron: Apron, stand: Size) -> Text {
+  quoted_if_needed(apron.airport.stands[stand].name)
+}

@@ -59,10 +59,10 @@ fn read_airport(file: cli.FileOrDash) -> Airport {
   Airport.read(bytes.utf8() else panic("no byte is invalid"))
 }
 
-data WrongName { message: Text }
+data WrongArgument { message: Text }
 
-fn no_such(kind: Str, name: Str) -> WrongName {
-  WrongName { message: "the airport has no {kind} {json.quote(name)}" }
+fn no_such(kind: Str, name: Str) -> WrongArgument {
+  WrongArgument { message: "the airport has no {kind} {json.quote(name)}" }
 }
 
 fn find_body(bodies: [Body], kind: Str, name: Str) -> Body {
@@ -94,7 +94,10 @@ fn run(command: Command) -> u8 {
       airport = read_airport(file)
       first = park(airport, stand, aircraft)
       second = if other_aircraft is some(name) {
-        if other == stand { fail WrongName { message: "a stand can't be beside itself" } }
+        if other == stand {
+          fail WrongArgument { message: "a stand can't be beside itself" }
+        }
+
         park(airport, other, name)
       } else {
         Occupant.fixed(find_body(airport.obstacles, "obstacle", other))
@@ -106,7 +109,7 @@ fn run(command: Command) -> u8 {
     }
     :check(airport_file, plan_file, holding) => {
       if airport_file.path() is none and plan_file.path() is none {
-        fail WrongName { message: "the airport and the plan can't both be standard input" }
+        fail WrongArgument { message: "the airport and the plan can't both be standard input" }
       }
 
       airport = read_airport(airport_file)
@@ -132,7 +135,7 @@ fn main() -> u8 {
     match failure {
       Mistake(mistake) => report_error(1, mistake.message)
       Unreadable(unreadable) => report_error(2, unreadable.message)
-      WrongName(wrong) => report_error(2, wrong.message)
+      WrongArgument(wrong) => report_error(2, wrong.message)
       io.Error(e) => report_error(3, "the output is incomplete: {e}")
     }
   }

@@ -5,7 +5,7 @@ import ./further { look_further }
 import ./pairing { Margin, Occupant, Pairing }
 import ./spot { Spot }
 import ./survey { Berth, Encounter, Survey }
-import ./wording { group, type_name }
+import ./wording { group, quoted_if_needed }
 
 // Only the tightest spot depends on the margin, so the survey may have a narrower one.
 pub fn report(survey: Survey, margin: Margin) -> Text {
@@ -21,7 +21,9 @@ pub fn report(survey: Survey, margin: Margin) -> Text {
   }
 
   [
-    section("Aircraft types, narrowest first", [types.map(name => type_name(name)).join(", ")]),
+    section("Aircraft types, narrowest first", [
+      types.map(name => quoted_if_needed(name)).join(", "),
+    ]),
     section(
       "What each stand can take",
       survey.berths.flat_map(berth => describe_berth(survey, types, berth)),

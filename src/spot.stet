@@ -4,7 +4,7 @@ import ./geometry { Point }
 import ./pairing { Occupant, Pairing, measure, widest_margin }
 import ./shape { Shape }
 import ./survey { in_the_way }
-import ./wording { centimeters, coordinate, type_name }
+import ./wording { centimeters, coordinate, quoted_if_needed }
 
 pub data Spot { first: Occupant, second: Occupant, pairing: Pairing }
 
@@ -31,13 +31,13 @@ pub fn Spot.lines(self) -> List<Text> {
 pub fn warnings(occupant: Occupant, obstacles: [Occupant]) -> List<Text> {
   stand = occupant.stand else return []
   in_the_way(occupant, obstacles).map(obstacle => {
-    "Warning: {stand} can't take {type_name(occupant.name)}: too close to {obstacle}"
+    "Warning: {stand} can't take {quoted_if_needed(occupant.name)}: too close to {obstacle}"
   })
 }
 
 fn title(occupant: Occupant) -> Text {
   if occupant.stand is some(stand) {
-    "{type_name(occupant.name)} at {stand}"
+    "{quoted_if_needed(occupant.name)} at {stand}"
   } else {
     occupant.name
   }

@@ -81,7 +81,7 @@ data Expected {
   too_close: Set<Text> = Set(),
   blocked: Set<Text> = Set(),
   rows: Set<Text> = Set(),
-  rings: Map<Text, Form> = Map(),  // By stand and name, as the table gives them.
+  forms: Map<Text, Form> = Map(),  // By stand and name, as the table gives them.
   least_spare: F64? = none,
   ranks: Map<Text, Rank> = Map(),  // Each pairing that could be the tightest spot, by its title.
 }
@@ -97,7 +97,7 @@ data Parked {
   listed_as: Text,
   clearance: Int,
   stand_clearance: Length?,
-  ring: Form,
+  form: Form,
 }
 
 fn World.parked(self, kind: Int, stand: Int) -> Parked {
@@ -107,7 +107,7 @@ fn World.parked(self, kind: Int, stand: Int) -> Parked {
     listed_as: "{@types[kind].wingspan().zero_pad(2)} {kind.zero_pad(2)}",
     clearance: @types[kind].clearance,
     stand_clearance: @stands[stand].clearance,
-    ring: model.place(@types[kind].corners(), @stands[stand].stop, @stands[stand].turn),
+    form: model.place(@types[kind].corners(), @stands[stand].stop, @stands[stand].turn),
   }
 }
 
@@ -119,7 +119,7 @@ fn World.fixed(self, position: Int) -> Parked {
     listed_as: position.zero_pad(2),
     clearance: obstacle.clearance,
     stand_clearance: none,
-    ring: model.place(obstacle.corners(), (0, 0), :north, obstacle.is_open()),
+    form: model.place(obstacle.corners(), (0, 0), :north, obstacle.is_open()),
   }
 }
 
@@ -137,7 +137,7 @@ fn title(a: Parked, b: Parked) -> Text {
 
 // Returns the distance to spare, or none for a conflict.
 fn Expected.compare(edit self, a: Parked, b: Parked, margin: Int) -> F64? {
-  squared = model.distance(a.ring, b.ring)
+  squared = model.distance(a.form, b.form)
   required = required_between(a, b)
   is_allowed = squared.above > 0 and not squared.is_below(required)
   if squared.is_below(required + margin) {
@@ -146,7 +146,7 @@ fn Expected.compare(edit self, a: Parked, b: Parked, margin: Int) -> F64? {
       "allowed"
     } else if squared.above > 0 {
       "too_close"
-    } else if model.outlines_meet(a.ring, b.ring) {
+    } else if model.outlines_meet(a.form, b.form) {
       "outlines_meet"
     } else {
       "inside"
@@ -159,7 +159,7 @@ fn Expected.compare(edit self, a: Parked, b: Parked, margin: Int) -> F64? {
     place_in_table = "{a.stand} {b.stand} {a.listed_as} {b.listed_as}"
     @ranks[title(a, b)] =
       (not is_allowed, squared.above == 0, off_by, b.stand != "", place_in_table)
-    for parked in [a, b] { @rings["{parked.stand},{parked.name}"] = parked.ring }
+    for parked in [a, b] { @forms["{parked.stand},{parked.name}"] = parked.form }
   }
 
   if not is_allowed { return none }
@@ -286,9 +286,9 @@ fn number(cell: Str) -> F64 { cell.to_float() else panic("that's a number") }
 // allow for rounding each coordinate to the nearest millimeter, and the distance down.
 fn expect_points(cells: [Str], expected: Expected) {
   for (names, x, y) in [(cells[..2], cells[8], cells[9]), (cells[2..4], cells[10], cells[11])] {
-    ring = expected.rings.get(names.join(",")) else panic("the model has this row too")
+    form = expected.forms.get(names.join(",")) else panic("the model has this row too")
     point = Form { spots: [model.nearest_spot(number(x), number(y))] }
-    expect model.distance(point, ring).millimeters() == 0
+    expect model.distance(point, form).millimeters() == 0
   }
 
   apart = (number(cells[8]) - number(cells[10])).hypot(number(cells[9]) - number(cells[11]))
@@ -477,8 +477,8 @@ fn Day.share_a_minute(self, a: Stay, b: Stay) -> Bool {
 
 // Says why a pairing isn't allowed, or returns none if it is.
 fn objection(a: Parked, b: Parked) -> Text? {
-  (squared, required) = (model.distance(a.ring, b.ring), required_between(a, b))
-  if model.outlines_meet(a.ring, b.ring) { return "the outlines touch or cross" }
+  (squared, required) = (model.distance(a.form, b.form), required_between(a, b))
+  if model.outlines_meet(a.form, b.form) { return "the outlines touch or cross" }
   if squared.above == 0 { return "one outline lies inside the other" }
   if not squared.is_below(required) { return none }
   "{(F64(squared.millimeters()) / 10.0).to_fixed(1)} cm apart, and {required} cm is required"

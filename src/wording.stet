@@ -24,13 +24,13 @@ pub fn group(names: [Text], marked: [Bool]) -> Text {
 }
 
 fn describe_run(names: [Text], is_last: Bool) -> Text {
-  if names.size < 3 { return names.map(name => type_name(name)).join(", ") }
-  first = type_name(names[0])
-  if is_last { "{first} and up" } else { "{first} to {type_name(names[names.size - 1])}" }
+  if names.size < 3 { return names.map(name => quoted_if_needed(name)).join(", ") }
+  first = quoted_if_needed(names[0])
+  if is_last { "{first} and up" } else { "{first} to {quoted_if_needed(names[names.size - 1])}" }
 }
 
 // Quotes a name that could be mistaken for a list or a range.
-pub fn type_name(name: Str) -> Text {
+pub fn quoted_if_needed(name: Str) -> Text {
   is_plain = not name.chars.any(c => c.is_space() or c is ',' | '"')
   if is_plain { name } else { json.quote(name) }
 }
