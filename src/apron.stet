@@ -3,7 +3,7 @@ part proofs/apron
 
 import parallel
 import ./airport { Airport, Body, Stand }
-import ./pairing { Occupant, Pairing, are_out_of_reach, is_conflict, may_coexist, measure }
+import ./pairing { Occupant, Pairing, are_out_of_reach, conflict_between, may_coexist }
 import ./placement { Placement }
 import ./plan { Visit }
 import ./survey { clears_all, in_the_way }
@@ -142,10 +142,7 @@ fn Apron.conflict(self, first: Visit, second: Visit) -> Reason? {
 
   (here, there) = (try first.stand, try second.stand)
   if here == there { return :same_stand }
-
-  // The margin never changes a verdict, and the least one is the quickest.
-  pairing = try measure(@parked[here][first.aircraft], @parked[there][second.aircraft], margin: 1)
-  if pairing.is_allowed() { none } else { :not_allowed(pairing) }
+  :not_allowed(try conflict_between(@parked[here][first.aircraft], @parked[there][second.aircraft]))
 }
 
 // Returns the positions of the visits that have a problem, in the plan's order.
@@ -241,7 +238,7 @@ fn Apron.movable(self, visits: [Visit], group: [Size], aircraft: Size, stand: Si
     if there != stand {
       if are_out_of_reach(moved, neighbor) { continue }
       if not left.any(at => @overlap(visits[at], visit)) { continue }
-      if not is_conflict(measure(moved, neighbor, margin: 1)) { continue }
+      if conflict_between(moved, neighbor) is none { continue }
     }
 
     // A visit that's moved is no longer in its own way.

@@ -118,6 +118,15 @@ pub fn measure(first: Occupant, second: Occupant, margin: Margin) -> Pairing? {
   Pairing { approach: try found, required }
 }
 
+// Returns the pairing only if it isn't allowed.
+pub fn conflict_between(first: Occupant, second: Occupant) -> Pairing? {
+  claim (result is none) == may_coexist(first, second)
+
+  // The margin never changes a verdict, and the least one is the quickest.
+  pairing = try measure(first, second, margin: 1)
+  if pairing.is_allowed() { none } else { pairing }
+}
+
 // A quick test by their boxes alone. If it's false, the two may still be allowed.
 pub fn are_out_of_reach(first: Occupant, second: Occupant) -> Bool {
   claim if result { may_coexist(first, second) }
@@ -126,10 +135,6 @@ pub fn are_out_of_reach(first: Occupant, second: Occupant) -> Bool {
   are_distant = first.shape.bounds.squared_gap(second.shape.bounds) >= reach * reach
   proof if are_distant { far_boxes_are_allowed(first, second, 1) }
   are_distant
-}
-
-pub fn is_conflict(measured: Pairing?) -> Bool {
-  measured is some(pairing) and not pairing.is_allowed()
 }
 
 pub fn Pairing.is_allowed(self) -> Bool {

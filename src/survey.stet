@@ -5,7 +5,7 @@ import parallel
 import ./airport { Airport, Body, Clearance, Stand }
 import ./blocking { Conflicts }
 import ./bounds { Bounds, gap_squared }
-import ./pairing { Margin, Occupant, Pairing, are_far, is_conflict, may_coexist, measure }
+import ./pairing { Margin, Occupant, Pairing, are_far, conflict_between, may_coexist, measure }
 import ./placement { Placement }
 
 // A nearby pairing, with the positions of its two occupants in the lists that were compared.
@@ -68,7 +68,7 @@ pub fn compare(first: [Occupant], second: [Occupant], margin: Margin) -> Compari
       invariant every done in 0..i { lists_nearby(encounters, done, first[done], second, margin) }
 
       measured = measure(occupant, other, margin)
-      row.push(is_conflict(measured))
+      row.push(measured is some(pairing) and not pairing.is_allowed())
       if measured is some(pairing) { encounters.push(Encounter { first: i, second: j, pairing }) }
     }
 
@@ -137,8 +137,7 @@ pub fn in_the_way(parked: Occupant, obstacles: [Occupant]) -> List<Text> {
 
   var names = List<Text>()
   for obstacle in obstacles {
-    // The margin never changes a verdict, and the least one is the quickest.
-    if is_conflict(measure(parked, obstacle, margin: 1)) { names.push(obstacle.name) }
+    if conflict_between(parked, obstacle) is not none { names.push(obstacle.name) }
   }
 
   names
