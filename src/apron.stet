@@ -4,7 +4,6 @@ part proofs/apron
 import parallel
 import ./airport { Airport, Body, Stand }
 import ./pairing { Occupant, Pairing, are_out_of_reach, conflict_between, may_coexist }
-import ./placement { Placement }
 import ./plan { Visit }
 import ./survey { clears_all, in_the_way }
 
@@ -17,7 +16,7 @@ pub type Apron {
   pub readonly buffer: Duration,              // A stand is held for this long after a visit.
 }
   claim @obstacles.size == @airport.obstacles.size
-    and every i, body in @airport.obstacles { @obstacles[i].stands_for(body, Placement.as_drawn()) }
+    and every i, body in @airport.obstacles { @obstacles[i].is_fixed(body) }
   claim @parked.size == @airport.stands.size
     and every i, stand in @airport.stands { are_parked(@parked[i], @airport.aircraft, stand) }
 

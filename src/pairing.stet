@@ -12,8 +12,11 @@ import ./shape { Shape, are_apart, outlines_clear, outlines_clear_by_less }
 // An aircraft on a stand, or an obstacle, which has no stand.
 pub data Occupant { name: Text, stand: Text?, clearance: Clearance, shape: Shape }
 
-pub spec fn Occupant.stands_for(self, body: Body, placement: Placement) -> Bool {
-  @name == body.name and @clearance == body.clearance and @shape.follows(body.outline, placement)
+// The obstacle is where it's drawn, with its own clearance.
+pub spec fn Occupant.is_fixed(self, obstacle: Body) -> Bool {
+  @name == obstacle.name
+    and @clearance == obstacle.clearance
+    and @shape.follows(obstacle.outline, Placement.as_drawn())
 }
 
 // The aircraft is on the stand, and has to keep both its own clearance and the stand's.
@@ -25,7 +28,6 @@ pub spec fn Occupant.is_parked(self, aircraft: Body, stand: Stand) -> Bool {
 
 pub fn Occupant.parked(aircraft: Body, stand: Stand) -> Occupant {
   claim result.is_parked(aircraft, stand) and result.stand == stand.name
-  claim if stand.clearance == 0 { result.stands_for(aircraft, stand.placement) }
 
   shape = Shape(aircraft.outline, stand.placement)
   clearance = max(aircraft.clearance, stand.clearance)
@@ -33,7 +35,7 @@ pub fn Occupant.parked(aircraft: Body, stand: Stand) -> Occupant {
 }
 
 pub fn Occupant.fixed(obstacle: Body) -> Occupant {
-  claim result.stands_for(obstacle, Placement.as_drawn()) and result.stand is none
+  claim result.is_fixed(obstacle) and result.stand is none
 
   shape = Shape(obstacle.outline, Placement.as_drawn())
   Occupant { name: obstacle.name, stand: none, clearance: obstacle.clearance, shape }

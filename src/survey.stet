@@ -6,7 +6,6 @@ import ./airport { Airport, Body, Clearance, Stand }
 import ./blocking { Conflicts }
 import ./bounds { Bounds, gap_squared }
 import ./pairing { Margin, Occupant, Pairing, are_far, conflict_between, may_coexist, measure }
-import ./placement { Placement }
 
 // A nearby pairing, with the positions of its two occupants in the lists that were compared.
 pub data Encounter { first: Size, second: Size, pairing: Pairing }
@@ -167,7 +166,7 @@ pub type Survey {
   pub readonly margin: Margin,
 }
   claim @obstacles.size == @airport.obstacles.size
-    and every i, body in @airport.obstacles { @obstacles[i].stands_for(body, Placement.as_drawn()) }
+    and every i, body in @airport.obstacles { @obstacles[i].is_fixed(body) }
   claim @berths.size == @airport.stands.size and every i, stand in @airport.stands {
     @berths[i].is_for(stand, @airport.aircraft) and @berths[i].is_right(@obstacles, @margin)
   }

@@ -10,12 +10,12 @@ pub proof fn line_is_its_pieces(
 ) {
   spec corners = line.outline.corners
 
-  require line.outline.is_open, fixed.stands_for(line, Placement.as_drawn())
+  require line.outline.is_open, fixed.is_fixed(line)
   require pieces.size == corners.size - 1 > 0, fixed_pieces.size == pieces.size
   require every i, piece in pieces {
     piece.outline.corners == [corners[i], corners[i + 1]]
       and piece.clearance == line.clearance
-      and fixed_pieces[i].stands_for(piece, Placement.as_drawn())
+      and fixed_pieces[i].is_fixed(piece)
   }
 
   claim may_coexist(parked, fixed) == every piece in fixed_pieces { may_coexist(parked, piece) }
