@@ -2,36 +2,28 @@
 part proofs/apron
 
 import parallel
-import ./airport { Airport, Body, Stand }
+import ./airport { Airport }
+import ./layout { Layout, are_parked, clears_all }
 import ./pairing { Occupant, Pairing, are_out_of_reach, conflict_between, may_coexist }
 import ./plan { Visit }
-import ./survey { clears_all, in_the_way }
 
 // An airport with every type parked on every stand. Unlike a survey, it keeps the types that a
 // stand can't take, since a plan may put them there all the same.
 pub type Apron {
-  pub readonly airport: Airport,
-  pub readonly obstacles: List<Occupant>,
+  pub readonly layout: Layout,
   pub readonly parked: List<List<Occupant>>,  // By stand, and then by type.
   pub readonly buffer: Duration,              // A stand is held for this long after a visit.
 }
-  claim @obstacles.size == @airport.obstacles.size
-    and every i, body in @airport.obstacles { @obstacles[i].is_fixed(body) }
-  claim @parked.size == @airport.stands.size
-    and every i, stand in @airport.stands { are_parked(@parked[i], @airport.aircraft, stand) }
-
-// Each type is on this stand.
-spec fn are_parked(parked: [Occupant], aircraft: [Body], stand: Stand) -> Bool {
-  opaque
-  parked.size == aircraft.size and every i, body in aircraft { parked[i].is_parked(body, stand) }
-}
+  claim @parked.size == @layout.airport.stands.size and every i, stand in @layout.airport.stands {
+    are_parked(@parked[i], @layout.airport.aircraft, stand)
+  }
 
 pub spec fn Apron.knows(self, stand: Int, aircraft: Int) -> Bool {
   0 <= stand < @parked.size and 0 <= aircraft < @parked[stand].size
 }
 
 pub spec fn Apron.can_take(self, stand: Int, aircraft: Int) -> Bool {
-  @knows(stand, aircraft) and clears_all(@parked[stand][aircraft], @obstacles)
+  @knows(stand, aircraft) and clears_all(@parked[stand][aircraft], @layout.obstacles)
 }
 
 // The stands are two, and the pairing of these types on them is allowed.
@@ -88,21 +80,18 @@ pub spec fn Apron.could_use(self, visits: [Visit], at: Int, stand: Int) -> Bool 
 }
 
 pub fn Apron.new(take airport: Airport, buffer: Duration) -> Apron {
-  claim result.airport == old airport and result.buffer == buffer
+  claim result.layout.airport == old airport and result.buffer == buffer
 
-  obstacles = airport.obstacles.map(obstacle => Occupant.fixed(obstacle))
-  parked = parallel.map(airport.stands, stand => {
-    airport.aircraft.map(body => Occupant.parked(body, stand))
-  })
-
-  Apron { airport, obstacles, parked, buffer }
+  layout = Layout(airport)
+  parked = parallel.map(layout.airport.stands, stand => layout.park_each_type(stand))
+  Apron { layout, parked, buffer }
 }
 
 // Names the obstacles that keep a type off a stand.
 pub fn Apron.too_close(self, stand: Size, aircraft: Size) -> List<Text> {
   claim result.is_empty() == @can_take(stand, aircraft)
 
-  in_the_way(@parked[stand][aircraft], @obstacles)
+  @layout.in_the_way(@parked[stand][aircraft])
 }
 
 fn Apron.overlap(self, first: Visit, second: Visit) -> Bool {
@@ -165,14 +154,14 @@ fn Apron.is_fine(self, visits: [Visit], at: Size) -> Bool {
 // moved there, in the airport's order.
 pub fn Apron.offers(self, visits: [Visit], wanting: [Size]) -> List<List<Size>> {
   require every at in wanting {
-    at < visits.size and visits[at].aircraft < @airport.aircraft.size
+    at < visits.size and visits[at].aircraft < @layout.airport.aircraft.size
   }
 
   claim result.size == wanting.size and every i, at in wanting {
     every stand: Size { result[i].has(stand) == @could_use(visits, at, stand) }
   }
 
-  by_type = List.filled_by(@airport.aircraft.size, aircraft => {
+  by_type = List.filled_by(@layout.airport.aircraft.size, aircraft => {
     wanting.filter(at => visits[at].aircraft == aircraft)
   })
 

@@ -49,9 +49,9 @@ fn describe_clash(apron: Apron, visits: [Visit], clash: Clash) -> Text {
 
 fn title(apron: Apron, visit: Visit) -> Text {
   place = if visit.stand is some(stand) { "on {stand_name(apron, stand)}" } else { "with no stand" }
-  "{quoted_if_needed(visit.flight)}, {quoted_if_needed(apron.airport.aircraft[visit.aircraft].name)} {place}"
+  "{quoted_if_needed(visit.flight)}, {quoted_if_needed(apron.layout.airport.aircraft[visit.aircraft].name)} {place}"
 }
 
 fn stand_name(apron: Apron, stand: Size) -> Text {
-  quoted_if_needed(apron.airport.stands[stand].name)
+  quoted_if_needed(apron.layout.airport.stands[stand].name)
 }

@@ -18,7 +18,8 @@ pub fn write<E>(survey: Survey, add: fn([u8]) fails E) {
   writer.write_row(columns)
   for berth in survey.berths {
     for found in berth.against_obstacles.encounters {
-      (aircraft, obstacle) = (survey.airport.aircraft[found.first], survey.obstacles[found.second])
+      (aircraft, obstacle) =
+        (survey.layout.airport.aircraft[found.first], survey.layout.obstacles[found.second])
       writer.write_row(row([berth.name, aircraft.name, "", obstacle.name], found.pairing))
     }
   }

@@ -41,7 +41,7 @@ pub fn look_further(survey: Survey, margin: Margin) -> Spot? {
 }
 
 fn others(survey: Survey, neighbor: Size?) -> [Occupant] {
-  if neighbor is some(stand) { survey.berths[stand].takes } else { survey.obstacles }
+  if neighbor is some(stand) { survey.berths[stand].takes } else { survey.layout.obstacles }
 }
 
 // Tries the later stands, nearest first, and then the obstacles.

@@ -9,6 +9,7 @@ import ./apron { Apron }
 import ./check
 import ./compass { Degrees, exact_heading }
 import ./full_table
+import ./layout { Layout }
 import ./pairing { Margin, Occupant }
 import ./plan { read_plan }
 import ./report { report }
@@ -103,8 +104,8 @@ fn run(command: Command) -> u8 {
         Occupant.fixed(find_body(airport.obstacles, "obstacle", other))
       }
 
-      obstacles = airport.obstacles.map(obstacle => Occupant.fixed(obstacle))
-      warned = warnings(first, obstacles) + warnings(second, obstacles)
+      layout = Layout(airport)
+      warned = warnings(first, layout) + warnings(second, layout)
       print((warned + Spot.between(first, second).lines()).join("\n") + "\n")
     }
     :check(airport_file, plan_file, holding) => {

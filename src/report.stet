@@ -11,7 +11,7 @@ import ./wording { group, quoted_if_needed }
 pub fn report(survey: Survey, margin: Margin) -> Text {
   require survey.margin <= margin
 
-  types = survey.airport.aircraft.map(aircraft => aircraft.name)
+  types = survey.layout.airport.aircraft.map(aircraft => aircraft.name)
   neighbors =
     parallel.map(survey.neighbors(), ((first, second)) => summarize(survey, first, second))
   rules = neighbors.flat_map(summary => summary.rules)
@@ -40,7 +40,7 @@ fn section(heading: Str, lines: List<Text>) -> Text {
 fn describe_berth(survey: Survey, types: [Text], berth: Berth) -> List<Text> {
   fits = List.filled_by(types.size, aircraft => berth.fits(aircraft))
   var lines: List<Text> = ["{berth.name}: {group(types, fits)}"]
-  for column, obstacle in survey.obstacles {
+  for column, obstacle in survey.layout.obstacles {
     refused = berth.against_obstacles.conflicts.rows.map(row => row[column])
     if refused.has(true) {
       lines.push("  too close to {obstacle.name}: {group(types, refused)}")
@@ -93,8 +93,11 @@ fn beside_obstacle(survey: Survey) -> Spot? {
 
   (stand, found) = try candidates.min_by(((_, candidate)) => looseness(candidate.pairing))
   Spot {
-    first: Occupant.parked(survey.airport.aircraft[found.first], survey.airport.stands[stand]),
-    second: survey.obstacles[found.second],
+    first: Occupant.parked(
+      survey.layout.airport.aircraft[found.first],
+      survey.layout.airport.stands[stand],
+    ),
+    second: survey.layout.obstacles[found.second],
     pairing: found.pairing,
   }
 }

@@ -1,9 +1,9 @@
 // Describes and draws one pairing.
 import ./canvas { Canvas, Position }
 import ./geometry { Point }
+import ./layout { Layout }
 import ./pairing { Occupant, Pairing, measure, widest_margin }
 import ./shape { Shape }
-import ./survey { in_the_way }
 import ./wording { centimeters, coordinate, quoted_if_needed }
 
 pub data Spot { first: Occupant, second: Occupant, pairing: Pairing }
@@ -28,9 +28,9 @@ pub fn Spot.lines(self) -> List<Text> {
 }
 
 // Returns a line for each obstacle that keeps this aircraft off its stand. An obstacle gets none.
-pub fn warnings(occupant: Occupant, obstacles: [Occupant]) -> List<Text> {
+pub fn warnings(occupant: Occupant, layout: Layout) -> List<Text> {
   stand = occupant.stand else return []
-  in_the_way(occupant, obstacles).map(obstacle => {
+  layout.in_the_way(occupant).map(obstacle => {
     "Warning: {stand} can't take {quoted_if_needed(occupant.name)}: too close to {obstacle}"
   })
 }

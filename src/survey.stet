@@ -5,7 +5,8 @@ import parallel
 import ./airport { Airport, Body, Clearance, Stand }
 import ./blocking { Conflicts }
 import ./bounds { Bounds, gap_squared }
-import ./pairing { Margin, Occupant, Pairing, are_far, conflict_between, may_coexist, measure }
+import ./layout { Layout, are_parked, clears_all }
+import ./pairing { Margin, Occupant, Pairing, are_far, may_coexist, measure }
 
 // A nearby pairing, with the positions of its two occupants in the lists that were compared.
 pub data Encounter { first: Size, second: Size, pairing: Pairing }
@@ -123,25 +124,6 @@ pub fn Berth.fits(self, aircraft: Size) -> Bool {
   not @against_obstacles.conflicts.rows[aircraft].has(true)
 }
 
-pub spec fn clears_all(occupant: Occupant, obstacles: [Occupant]) -> Bool {
-  every obstacle in obstacles { may_coexist(occupant, obstacle) }
-}
-
-// Names the obstacles that keep a parked aircraft off its stand, without surveying the airport.
-pub fn in_the_way(parked: Occupant, obstacles: [Occupant]) -> List<Text> {
-  claim result == obstacles.filter(other => not may_coexist(parked, other)).map(other => other.name)
-
-  // This is the same test that decides what a stand takes.
-  claim result.is_empty() == clears_all(parked, obstacles)
-
-  var names = List<Text>()
-  for obstacle in obstacles {
-    if conflict_between(parked, obstacle) is not none { names.push(obstacle.name) }
-  }
-
-  names
-}
-
 // The stand takes just the types that clear every obstacle, and its table says which obstacles rule
 // out the others.
 pub spec fn Berth.is_right(self, obstacles: [Occupant], margin: Margin) -> Bool {
@@ -154,47 +136,43 @@ pub spec fn Berth.is_right(self, obstacles: [Occupant], margin: Margin) -> Bool 
 // Every type of aircraft was tried on this stand.
 pub spec fn Berth.is_for(self, stand: Stand, aircraft: [Body]) -> Bool {
   opaque
-  @name == stand.name
-    and @tried.size == aircraft.size
-    and every i, body in aircraft { @tried[i].is_parked(body, stand) }
+  @name == stand.name and are_parked(@tried, aircraft, stand)
 }
 
 pub type Survey {
-  pub readonly airport: Airport,
-  pub readonly obstacles: List<Occupant>,
+  pub readonly layout: Layout,
   pub readonly berths: List<Berth>,
   pub readonly margin: Margin,
 }
-  claim @obstacles.size == @airport.obstacles.size
-    and every i, body in @airport.obstacles { @obstacles[i].is_fixed(body) }
-  claim @berths.size == @airport.stands.size and every i, stand in @airport.stands {
-    @berths[i].is_for(stand, @airport.aircraft) and @berths[i].is_right(@obstacles, @margin)
+  claim @berths.size == @layout.airport.stands.size and every i, stand in @layout.airport.stands {
+    @berths[i].is_for(stand, @layout.airport.aircraft)
+      and @berths[i].is_right(@layout.obstacles, @margin)
   }
   claim every berth in @berths { holds_all(berth.extent, berth.takes) }
 
 pub fn Survey.new(take airport: Airport, margin: Margin) -> Survey {
-  claim result.airport == old airport and result.margin == margin
+  claim result.layout.airport == old airport and result.margin == margin
 
-  obstacles = airport.obstacles.map(obstacle => Occupant.fixed(obstacle))
-  berths = parallel.map(airport.stands, stand => Berth(stand, airport.aircraft, obstacles, margin))
-  Survey { airport, obstacles, berths, margin }
+  layout = Layout(airport)
+  berths = parallel.map(layout.airport.stands, stand => Berth(layout, stand, margin))
+  Survey { layout, berths, margin }
 }
 
-fn Berth.new(stand: Stand, aircraft: [Body], obstacles: [Occupant], margin: Margin) -> Berth {
-  claim result.is_for(stand, aircraft) and result.is_right(obstacles, margin)
+fn Berth.new(layout: Layout, stand: Stand, margin: Margin) -> Berth {
+  claim result.is_for(stand, layout.airport.aircraft) and result.is_right(layout.obstacles, margin)
   claim holds_all(result.extent, result.takes)
 
-  parked = aircraft.map(body => Occupant.parked(body, stand))
+  parked = layout.park_each_type(stand)
   var berth = Berth {
     name: stand.name,
     tried: proof_only(parked),
-    against_obstacles: compare(parked, obstacles, margin),
+    against_obstacles: compare(parked, layout.obstacles, margin),
     takes: [],
     extent: none,
   }
 
   for i, occupant in take parked {
-    invariant berth.takes == berth.tried[..i].filter(done => clears_all(done, obstacles))
+    invariant berth.takes == berth.tried[..i].filter(done => clears_all(done, layout.obstacles))
 
     if berth.fits(i) { berth.takes.push(occupant) }
   }

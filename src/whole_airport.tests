@@ -310,12 +310,12 @@ fn expect_table(survey: Survey, expected: Expected) {
 
 // The report's "too close to" lines are compared with the same set.
 fn expect_warnings(survey: Survey, expected: Expected) {
-  for stand in survey.airport.stands {
-    for aircraft in survey.airport.aircraft {
-      too_close = survey.obstacles.filter(
+  for stand in survey.layout.airport.stands {
+    for aircraft in survey.layout.airport.aircraft {
+      too_close = survey.layout.obstacles.filter(
         obstacle => expected.too_close.has("{stand.name} {aircraft.name} {obstacle.name}")
       )
-      expect warnings(Occupant.parked(aircraft, stand), survey.obstacles)
+      expect warnings(Occupant.parked(aircraft, stand), survey.layout)
         == too_close.map(obstacle => {
           "Warning: {stand.name} can't take {aircraft.name}: too close to {obstacle.name}"
         })
@@ -327,7 +327,7 @@ fn expect_model(world: World, margin: Margin) {
   survey = Survey(Airport.read(world.json()), margin)
   expected = world.expected(margin)
   text = report(survey, margin)
-  expect report(Survey(survey.airport, 1), margin) == text
+  expect report(Survey(survey.layout.airport, 1), margin) == text
   expect_report(text, expected, margin)
   expect_tightest(text, expected)
   expect_table(survey, expected)
