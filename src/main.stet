@@ -2,18 +2,17 @@
 // reads or prints anything.
 import cli
 import io
-import json
 import system
 import ./airport { Airport, Body, Mistake }
 import ./apron { Apron }
 import ./check
 import ./compass { Degrees, exact_heading }
+import ./draw { NoSuchPairing, draw }
 import ./full_table
 import ./layout { Layout }
-import ./pairing { Margin, Occupant }
+import ./pairing { Margin }
 import ./plan { read_plan }
 import ./report { report }
-import ./spot { Spot, warnings }
 import ./survey { Survey }
 
 // Works out which aircraft can park beside each other, from their outlines.
@@ -62,20 +61,6 @@ fn read_airport(file: cli.FileOrDash) -> Airport {
 
 data WrongArgument { message: Text }
 
-fn no_such(kind: Str, name: Str) -> WrongArgument {
-  WrongArgument { message: "the airport has no {kind} {json.quote(name)}" }
-}
-
-fn find_body(bodies: [Body], kind: Str, name: Str) -> Body {
-  bodies.first_where(body => body.name == name) else fail no_such(kind, name)
-}
-
-fn park(airport: Airport, stand_name: Str, aircraft_name: Str) -> Occupant {
-  stand = airport.stands.first_where(stand => stand.name == stand_name)
-    else fail no_such("stand", stand_name)
-  Occupant.parked(find_body(airport.aircraft, "aircraft", aircraft_name), stand)
-}
-
 fn print(text: Str) { io.with_stdout(add => add(text)) }
 
 // Returns the exit code.
@@ -91,23 +76,8 @@ fn run(command: Command) -> u8 {
       io.with_stdout(add => full_table.write(survey, add))
     }
     :heading(degrees) => print(exact_heading(degrees) + "\n")
-    :draw(file, stand, aircraft, other, other_aircraft) => {
-      airport = read_airport(file)
-      first = park(airport, stand, aircraft)
-      second = if other_aircraft is some(name) {
-        if other == stand {
-          fail WrongArgument { message: "a stand can't be beside itself" }
-        }
-
-        park(airport, other, name)
-      } else {
-        Occupant.fixed(find_body(airport.obstacles, "obstacle", other))
-      }
-
-      layout = Layout(airport)
-      warned = warnings(first, layout) + warnings(second, layout)
-      print((warned + Spot.between(first, second).lines()).join("\n") + "\n")
-    }
+    :draw(file, stand, aircraft, other, other_aircraft) =>
+      print(draw(Layout(read_airport(file)), stand, aircraft, other, other_aircraft))
     :check(airport_file, plan_file, holding) => {
       if airport_file.path() is none and plan_file.path() is none {
         fail WrongArgument { message: "the airport and the plan can't both be standard input" }
@@ -137,6 +107,7 @@ fn main() -> u8 {
       Mistake(mistake) => report_error(1, mistake.message)
       Unreadable(unreadable) => report_error(2, unreadable.message)
       WrongArgument(wrong) => report_error(2, wrong.message)
+      NoSuchPairing(unknown) => report_error(2, unknown.message)
       io.Error(e) => report_error(3, "the output is incomplete: {e}")
     }
   }

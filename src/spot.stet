@@ -1,7 +1,6 @@
 // Describes and draws one pairing.
 import ./canvas { Canvas, Position }
 import ./geometry { Point }
-import ./layout { Layout }
 import ./pairing { Occupant, Pairing, measure, widest_margin }
 import ./shape { Shape }
 import ./wording { centimeters, coordinate, quoted_if_needed }
@@ -25,14 +24,6 @@ pub fn Spot.lines(self) -> List<Text> {
   }
 
   lines + @picture("Overview", @overview()) + @picture("Close-up", @close_up())
-}
-
-// Returns a line for each obstacle that keeps this aircraft off its stand. An obstacle gets none.
-pub fn warnings(occupant: Occupant, layout: Layout) -> List<Text> {
-  stand = occupant.stand else return []
-  layout.in_the_way(occupant).map(obstacle => {
-    "Warning: {stand} can't take {quoted_if_needed(occupant.name)}: too close to {obstacle}"
-  })
 }
 
 fn title(occupant: Occupant) -> Text {

@@ -5,13 +5,14 @@ import ./airport { Airport }
 import ./airport_json
 import ./apron { Apron }
 import ./check
+import ./draw { warnings }
 import ./fraction { Fraction }
 import ./full_table
 import ./model { Figure, Form, Turn }
 import ./pairing { Occupant }
 import ./plan { read_plan }
 import ./report { report }
-import ./spot { Spot, warnings }
+import ./spot { Spot }
 import ./survey { Survey }
 
 type Coordinate = i32 where -20 <= it <= 20
