@@ -43,7 +43,17 @@ Options is cli.Cli { command as "COMMAND" }
 Nearby is cli.Cli { margin as "--margin CM" }
 Holding is cli.Cli { buffer as "--buffer MINUTES" }
 
+table Exit         | code: u8 {
+  success          | 0
+  mistake_in_file  | 1
+  wrong_argument   | 2
+  unreadable_file  | 2
+  output_lost      | 3
+  plan_has_problem | 4
+}
+
 data Unreadable { message: Text }
+data WrongArgument { message: Text }
 
 fn read_bytes(file: cli.FileOrDash) -> List<u8> {
   io.reader_or_stdin(file.path()).read_all() catch e { fail Unreadable { message: "{e}" } }
@@ -59,12 +69,22 @@ fn read_airport(file: cli.FileOrDash) -> Airport {
   Airport.read(bytes.utf8() else panic("no byte is invalid"))
 }
 
-data WrongArgument { message: Text }
-
 fn print(text: Str) { io.with_stdout(add => add(text)) }
 
-// Returns the exit code.
-fn run(command: Command) -> u8 {
+fn check_plan(airport_file: cli.FileOrDash, plan_file: cli.FileOrDash, buffer: Duration) -> Exit {
+  if airport_file.path() is none and plan_file.path() is none {
+    fail WrongArgument { message: "the airport and the plan can't both be standard input" }
+  }
+
+  airport = read_airport(airport_file)
+  visits = read_plan(read_bytes(plan_file), airport)
+  apron = Apron(airport, buffer)
+  var passes = false
+  io.with_stdout(add => { passes = check.write(apron, visits, add) })
+  if passes { :success } else { :plan_has_problem }
+}
+
+fn run(command: Command) -> Exit {
   match command {
     :report(file, nearby) => {
       // A survey measures all that's within its margin, and the report shows only one spot.
@@ -78,37 +98,29 @@ fn run(command: Command) -> u8 {
     :heading(degrees) => print(exact_heading(degrees) + "\n")
     :draw(file, stand, aircraft, other, other_aircraft) =>
       print(draw(Layout(read_airport(file)), stand, aircraft, other, other_aircraft))
-    :check(airport_file, plan_file, holding) => {
-      if airport_file.path() is none and plan_file.path() is none {
-        fail WrongArgument { message: "the airport and the plan can't both be standard input" }
-      }
-
-      airport = read_airport(airport_file)
-      visits = read_plan(read_bytes(plan_file), airport)
-      apron = Apron(airport, holding.buffer * 1m)
-      var passes = false
-      io.with_stdout(add => { passes = check.write(apron, visits, add) })
-      if not passes { return 4 }
-    }
+    :check(airport_file, plan_file, holding) =>
+      return check_plan(airport_file, plan_file, holding.buffer * 1m)
   }
 
-  0
+  :success
 }
 
 // Prints the message on standard error, with any control characters escaped, and returns the code.
-fn report_error(exit_code: u8, message: Str) -> u8 {
-  io.report(exit_code, "standclear: {system.unquoted_line(message)}")
+fn report_error(exit: Exit, message: Str) -> u8 {
+  io.report(exit.code, "standclear: {system.unquoted_line(message)}")
 }
 
 fn main() -> u8 {
   options = cli.read<Options>("standclear") catch e { return cli.report(e) }
-  run(options.command) catch failure {
-    match failure {
-      Mistake(mistake) => report_error(1, mistake.message)
-      Unreadable(unreadable) => report_error(2, unreadable.message)
-      WrongArgument(wrong) => report_error(2, wrong.message)
-      NoSuchPairing(unknown) => report_error(2, unknown.message)
-      io.Error(e) => report_error(3, "the output is incomplete: {e}")
+  exit = run(options.command) catch failure {
+    return match failure {
+      Mistake(mistake) => report_error(:mistake_in_file, mistake.message)
+      WrongArgument(wrong) => report_error(:wrong_argument, wrong.message)
+      NoSuchPairing(unknown) => report_error(:wrong_argument, unknown.message)
+      Unreadable(unreadable) => report_error(:unreadable_file, unreadable.message)
+      io.Error(e) => report_error(:output_lost, "the output is incomplete: {e}")
     }
   }
+
+  exit.code
 }
