@@ -27,10 +27,8 @@ type Command =
   // list the visits in a stand plan that have a problem, and offer free stands
   | check(airport: cli.FileOrDash, plan: cli.FileOrDash, Holding)
 
-const usual_margin = 500
-
 data Nearby {
-  margin: Margin = usual_margin,  // a pairing with less than this to spare is nearby
+  margin: Margin = 500,  // a pairing with less than this to spare is nearby
 }
 
 type Minutes = Int where 0 <= it <= 1440
@@ -86,11 +84,7 @@ fn check_plan(airport_file: cli.FileOrDash, plan_file: cli.FileOrDash, buffer: D
 
 fn run(command: Command) -> Exit {
   match command {
-    :report(file, nearby) => {
-      // A survey measures all that's within its margin, and the report shows only one spot.
-      survey = Survey(read_airport(file), min(nearby.margin, usual_margin))
-      print(report(survey, nearby.margin))
-    }
+    :report(file, nearby) => print(report(read_airport(file), nearby.margin))
     :table(file, nearby) => {
       survey = Survey(read_airport(file), nearby.margin)
       io.with_stdout(add => full_table.write(survey, add))

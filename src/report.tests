@@ -3,6 +3,11 @@ import ./airport_json { body, in_a_row }
 import ./main { printed, with_tool }
 import ./sample { big_jet, dart, fenced, perimeter }
 
+// The report, from a survey that goes no further than this limit.
+pub fn report_with_limit(take airport: Airport, margin: Margin, survey_limit: Margin) -> Text {
+  describe_airport(SpotFinder(airport, margin, survey_limit))
+}
+
 fn without_pictures(output: Str) -> Text { output.cut_text("\n  Overview").0 }
 
 const sample_report = """

@@ -84,7 +84,8 @@ pub data Berth {
   tried: ProofOnly<List<Occupant>>,  // Every aircraft type, parked here.
   against_obstacles: Comparison,     // It has a row for every aircraft type.
   takes: List<Occupant>,
-  extent: Extent?,  // This is none if it takes nothing.
+  types: List<Size>,  // The position of each of those in the airport's list.
+  extent: Extent?,    // This is none if it takes nothing.
 }
 
 // A box around all that a stand takes, and the largest of their clearances.
@@ -168,13 +169,17 @@ fn Berth.new(layout: Layout, stand: Stand, margin: Margin) -> Berth {
     tried: proof_only(parked),
     against_obstacles: compare(parked, layout.obstacles, margin),
     takes: [],
+    types: [],
     extent: none,
   }
 
   for i, occupant in take parked {
     invariant berth.takes == berth.tried[..i].filter(done => clears_all(done, layout.obstacles))
 
-    if berth.fits(i) { berth.takes.push(occupant) }
+    if berth.fits(i) {
+      berth.takes.push(occupant)
+      berth.types.push(i)
+    }
   }
 
   berth.extent = Extent.of(berth.takes)

@@ -1,14 +1,12 @@
-import ./airport { Airport }
 import ./airport_json { body, stand }
 import ./full_table
-import ./report { report }
+import ./report { report, report_with_limit }
 import ./sample
-import ./survey { Survey }
 
 // Returns the first two lines about the tightest spot, whether or not the survey reaches it.
 fn tightest(text: Str, margin: Int) -> List<Text> {
-  after = report(Survey(Airport.read(text), each(margin, 1)), margin).cut_text("Tightest spot\n").1
-    else ""
+  output = report_with_limit(Airport.read(text), margin, survey_limit: each(margin, 1))
+  after = output.cut_text("Tightest spot\n").1 else ""
   after.lines().first_items(2).map(line => "{line.trim()}")
 }
 
@@ -131,8 +129,8 @@ test "looking further gives the same report as surveying the whole margin, even 
 ) {
   airport = Airport.read(on_grid(types, stands, masts.filter_map(it => it)))
   margin = [2500, 2501, 3001, 100_000_000_000][margin_step]
-  text = report(Survey(airport, 500), margin)
-  expect text == report(Survey(airport, margin), margin)
+  text = report(airport, margin)
+  expect text == report_with_limit(airport, margin, survey_limit: margin)
   if tightest_in_table(Survey(airport, margin)) is some(title) {
     expect text.contains("  {title}\n")
   }

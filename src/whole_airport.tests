@@ -11,7 +11,7 @@ import ./full_table
 import ./model { Figure, Form, Turn }
 import ./pairing { Occupant }
 import ./plan { read_plan }
-import ./report { report }
+import ./report { report, report_with_limit }
 import ./spot { Spot }
 import ./survey { Survey }
 
@@ -325,10 +325,11 @@ fn expect_warnings(survey: Survey, expected: Expected) {
 }
 
 fn expect_model(world: World, margin: Margin) {
-  survey = Survey(Airport.read(world.json()), margin)
+  airport = Airport.read(world.json())
+  survey = Survey(airport, margin)
   expected = world.expected(margin)
-  text = report(survey, margin)
-  expect report(Survey(survey.layout.airport, 1), margin) == text
+  text = report(airport, margin)
+  expect report_with_limit(airport, margin, survey_limit: 1) == text
   expect_report(text, expected, margin)
   expect_tightest(text, expected)
   expect_table(survey, expected)
@@ -413,7 +414,7 @@ test "each verdict is written out, and each obstacle that rules a type out is na
 
 // Returns the lines of the report that say what each stand takes, among these obstacles.
 fn World.takes_among(self, obstacles: [Text]) -> List<Text> {
-  lines_under("can take", report(Survey(Airport.read(@json(obstacles)), 1), 1))
+  lines_under("can take", report(Airport.read(@json(obstacles)), 1))
     .filter(line => not line.starts_with("too close to"))
 }
 
@@ -586,7 +587,7 @@ test "a plan passes just if it keeps to the printed report" (
   var rng = random.new(seed)
   day = Day.random(World { types, stands, obstacles: [obstacle] }, edit rng, 3)
   rules = day.world.expected(1)
-  expect_report(report(Survey(Airport.read(day.world.json()), 1), 1), rules, 1)
+  expect_report(report(Airport.read(day.world.json()), 1), rules, 1)
 
   var keeps_rules = day.stays.all(stay => rules.fitting.has(stay.parking()))
   for i, a in day.stays {
