@@ -3,13 +3,12 @@
 import cli
 import io
 import system
-import ./airport { Airport, Body, Mistake }
+import ./airport { Airport, Mistake }
 import ./apron { Apron }
 import ./check
 import ./compass { Degrees, exact_heading }
 import ./draw { NoSuchPairing, draw }
 import ./full_table
-import ./layout { Layout }
 import ./pairing { Margin }
 import ./plan { read_plan }
 import ./report { report }
@@ -91,7 +90,7 @@ fn run(command: Command) -> Exit {
     }
     :heading(degrees) => print(exact_heading(degrees) + "\n")
     :draw(file, stand, aircraft, other, other_aircraft) =>
-      print(draw(Layout(read_airport(file)), stand, aircraft, other, other_aircraft))
+      print(draw(read_airport(file), stand, aircraft, other, other_aircraft))
     :check(airport_file, plan_file, holding) =>
       return check_plan(airport_file, plan_file, holding.buffer * 1m)
   }
