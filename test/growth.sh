@@ -2,31 +2,24 @@
 # Whichever outlines make an airport file larger, the work grows about as fast as the file does.
 # With 16 times as much, work that's quadratic would take 256 times as long, and 64 is allowed.
 set -eu
+. "$(dirname "$0")/helpers.sh"
 
-generator=$(dirname "$0")/detailed_airport.awk
-
-# Prints the milliseconds of processor time that a command takes, for an airport of this size.
-cost() (
-  awk -v stands="$2" -v types=4 -v aircraft_corners="$3" -v terminal_corners="$4" \
-    -v fence_corners="${5:-0}" -f "$generator" > airport.json
-  (
-    "$PROGRAM" "$1" airport.json > output
-    times > times
-  )
-  awk -F '[ms ]+' 'NR == 2 { printf "%d", 1000 * (60 * ($1 + $3) + $2 + $4) }' times
-)
+# Takes a command, and then the airport's size.
+cost_at_size() {
+  generate detailed_airport -v stands="$2" -v types=4 -v aircraft_corners="$3" \
+    -v terminal_corners="$4" -v fence_corners="${5:-0}" > airport.json
+  cost "$1" airport.json
+}
 
 is_too_slow=false
 
 # Takes two sizes, each as the stands, an aircraft's corners, the terminal's and any fence's.
 check() {
   for command in report table; do
-    small=$(cost $command $2)
-    large=$(cost $command $3)
+    small=$(cost_at_size $command $2)
+    large=$(cost_at_size $command $3)
     echo "$command, with 16 times the $1: $small ms, and then $large ms"
-
-    # The clock may lose two ticks of 10 ms.
-    if [ "$large" -gt $((64 * (small + 20))) ]; then is_too_slow=true; fi
+    if exceeds "$large" 64 "$small"; then is_too_slow=true; fi
   done
 }
 

@@ -2,10 +2,10 @@
 # Runs an airport larger than any real one through the built program: 400 stands in 8 rows at odd
 # headings, 40 aircraft types of 43 corners each, and 400 obstacles, on map-grid coordinates.
 set -eu
+. "$(dirname "$0")/helpers.sh"
 
-for degrees in 0.37 1.9 358.21 3.333 356.05 12.5 349.99; do "$PROGRAM" heading $degrees; done > headings
-
-awk -f "$(dirname "$0")/large_airport.awk" headings > large.json
+odd_headings > headings
+generate large_airport < headings > large.json
 
 "$PROGRAM" report large.json > report
 "$PROGRAM" table large.json > table.csv
@@ -23,12 +23,11 @@ least=$(awk -F, '$5 == "allowed" && (!n++ || $7 - $6 < least) { least = $7 - $6 
   END { printf "%.1f", least }' table.csv)
 grep -q "which leaves $least cm" report
 
-awk -v types=40 -f "$(dirname "$0")/week.awk" > week.csv
+generate week -v types=40 > week.csv
 
-# The limit is in seconds of processor time, so a busy machine doesn't use it up.
 check_plan() {
   code=0
-  (ulimit -t 60 && "$PROGRAM" check large.json "$1" --buffer 15) || code=$?
+  run_within 60 check large.json "$1" --buffer 15 || code=$?
   [ "$code" = 4 ]
 }
 

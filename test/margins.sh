@@ -2,19 +2,19 @@
 # However the stands are laid out, the report takes seconds with any margin. Each of these margins
 # reaches the tightest spot, so they all give the same report.
 set -eu
+. "$(dirname "$0")/helpers.sh"
 
-for degrees in 0.37 36.87 45 349.99; do "$PROGRAM" heading $degrees; done > headings
+headings 0.37 36.87 45 349.99 > headings
 has_failed=false
 
 # Takes a name, and then the generator's options.
 check() {
   name=$1
   shift
-  awk "$@" -f "$(dirname "$0")/large_airport.awk" headings > airport.json
+  generate large_airport "$@" < headings > airport.json
   for margin in 2000000 100000000000; do
-    # The limit is in seconds of processor time, so a busy machine doesn't use it up.
-    if ! (ulimit -t 30 && "$PROGRAM" report airport.json --margin $margin > report_$margin); then
-      echo "$name, with --margin $margin: failed, or took over 30 seconds of processor time"
+    if ! run_within 30 report airport.json --margin $margin > report_$margin; then
+      echo "$name, with --margin $margin: failed"
       has_failed=true
       return
     fi
