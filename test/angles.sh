@@ -31,4 +31,14 @@ for roads in straight open solid; do
     done
   done
 done
-! $is_too_slow
+if $is_too_slow; then exit 1; fi
+
+# With all 40 types and the whole week, an airport at 37° to the grid still takes seconds.
+turned_airport 4 3 5 -v roads=straight -v road_gap=5000 > slanted.json
+generate week -v types=40 > week.csv
+
+run_within 90 report slanted.json > report
+grep -q 'Allowed: ' report
+
+run_within 90 check slanted.json week.csv > answer || [ $? = 4 ]
+grep -q '^Visits with a problem: .* of 10000$' answer

@@ -1,13 +1,23 @@
 #!/bin/sh
-# However the stands are laid out, the report takes seconds with any margin. Each of these margins
-# reaches the tightest spot, so they all give the same report.
+# However the stands are laid out, the report takes seconds with any margin.
 set -eu
 . "$(dirname "$0")/helpers.sh"
+
+# On a roomy airport of 400 stands, the report asks for a larger margin. This gives it a kilometer.
+odd_headings | generate large_airport -v apart=11000 > roomy.json
+run_within 30 report roomy.json > report
+grep -q 'A larger --margin looks further' report
+
+run_within 30 report roomy.json --margin 5000 > enough
+grep -q 'Allowed: ' enough
+run_within 30 report roomy.json --margin 100000 > generous
+cmp enough generous
 
 headings 0.37 36.87 45 349.99 > headings
 has_failed=false
 
-# Takes a name, and then the generator's options.
+# Takes a name, and then the generator's options. Both margins reach the tightest spot, so they give
+# the same report.
 check() {
   name=$1
   shift
