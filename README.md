@@ -1,20 +1,18 @@
 # standclear
 
-Works out which aircraft can park beside each other from their outlines, and reduces the conflicts
-to short blocking rules for stand planners. It also checks a stand plan, and offers free stands.
-Every decision is made in exact fractions.
+At a large airport, a wide aircraft on one parking stand can make its neighbors unusable. standclear
+is a command for stand planners that works out, from the aircraft's outlines, which types each stand
+can take and which may park beside each other. It reduces the conflicts to short blocking rules. It
+also checks a stand plan, and offers free stands. Every decision is made in exact fractions.
 
-Build it with `stet release -o out/standclear`, and then:
+## A first report
+From the top of this project, build the program and ask for a report on the example airport:
 
-    out/standclear report examples/pier.json                  # what fits, the rules, the tightest spot
-    out/standclear table examples/pier.json --margin 200      # every nearby pairing, as CSV
-    out/standclear draw examples/pier.json A2 B752 A3L B763   # two aircraft on their stands
-    out/standclear draw examples/pier.json A4 A388 "Pier A"   # an aircraft and an obstacle
-    out/standclear check examples/pier.json examples/morning.csv  # the visits that have a problem
-    out/standclear heading 36.87                              # prints {"cos": "4/5", "sin": "3/5"}
+    stet release -o out/standclear
+    out/standclear report examples/pier.json
 
-The example's outlines and clearances are illustrations, and not for real planning. Its report
-begins like this:
+It prints this, followed by a close-up of A and B. The example's outlines and clearances are
+illustrations, and not for real planning.
 
 ```
 Aircraft types, narrowest first
@@ -24,13 +22,23 @@ What each stand can take
   A1: AT76 to B752
     too close to Blast fence: B763 and up
   A2: AT76 to B789
-  …
+    too close to Service road: B77W, A388
+  A3L: AT76 to B77W
+    too close to Service road: A388
+  A3: any type
+  A3R: any type
+  A4: any type
 
 Blocking rules
   B763, B789 on A2 blocks B752 and up on A3L
   B789 on A2 blocks B77W, A388 on A3
   any type on A3L blocks any type on A3
-  …
+  E190 and up on A3L blocks B789 on A3R
+  A320 and up on A3L blocks B752 and up on A3R
+  B752 and up on A3L blocks A320 and up on A3R
+  B789 on A3L blocks E190 and up on A3R
+  any type on A3 blocks any type on A3R
+  A388 on A3R blocks B789 and up on A4
 
 Tightest spot
   B752 at A2 and B763 at A3L
@@ -63,23 +71,34 @@ Tightest spot
   └────────────────────────────────────────────────────────────────────────┘
 ```
 
-A pairing is allowed if the outlines are apart by at least the larger of their two clearances, and
-by the clearance of each of its stands that has one. Outlines that touch or cross, or lie one inside
-the other, conflict. A stand can take a type that's allowed beside every obstacle, and two such
-aircraft may park together unless a rule blocks them.
+A *pairing* is an aircraft on a stand, beside an obstacle or an aircraft on another stand. It's allowed
+if the outlines are apart by at least the larger of their two clearances, and by the clearance of
+each of its stands that has one. Outlines that touch or cross, or lie one inside the other, conflict.
+A stand can take a type that's allowed beside every obstacle, and two such aircraft may park together
+unless a rule blocks them.
+
+A rule works both ways. "AT76 to B752" and "B763 and up" follow the order at the top of the report,
+and include their ends. In a rule, they and "any type" cover only the types that the stand can take.
+
+A pairing is *nearby* if it has less than `--margin` centimeters to spare, 500 by default. The report
+looks among those for its tightest spot.
+
+## The other commands
+    out/standclear table examples/pier.json --margin 200      # every nearby pairing, as CSV
+    out/standclear draw examples/pier.json A2 B752 A3L B763   # two aircraft on their stands
+    out/standclear draw examples/pier.json A4 A388 "Pier A"   # an aircraft and an obstacle
+    out/standclear check examples/pier.json examples/morning.csv  # the visits that have a problem
+    out/standclear heading 36.87                              # prints {"cos": "4/5", "sin": "3/5"}
+
+`table` lists the nearby pairings, with the distance, its exact square and the two closest points. It
+compares two stands only on the types that each can take, and among those, a pairing that isn't
+listed is allowed. **Read all of a stand's obstacle rows to know whether it can take a type,** since
+one that's `allowed` beside one obstacle may be too close to another.
 
 `draw` judges the two that it's given. Before that, it warns of each obstacle that keeps a drawn
 aircraft off its stand, so `draw examples/pier.json A1 A388 A3 A388` begins:
 
     Warning: A1 can't take A388: too close to Blast fence
-
-A rule works both ways. "AT76 to B752" and "B763 and up" follow the order at the top of the report,
-and include their ends. In a rule, they and "any type" cover only the types that the stand can take.
-
-A pairing is *nearby* if it has less than `--margin` centimeters to spare, 500 by default. `table`
-lists those, with the distance, its exact square and the two closest points. It compares two
-stands only on the types that each can take, and among those, a pairing that isn't listed is allowed.
-A generous margin can make the table very long and slow, but `report` takes seconds with any margin.
 
 ## The airport file
 ```json
@@ -110,9 +129,6 @@ A generous margin can make the table very long and slow, but `report` takes seco
 - An obstacle with `"open": true` is instead the line through its corners, such as a fence with
   bends. The last corner isn't joined back to the first, so end a perimeter fence with its first
   corner. Either way it has no inside, and it may cross, touch or run back along itself.
-
-Give `-` as the file to read standard input. The exit code is 1 for a mistake in the file, 2 for a
-wrong argument or a file that can't be read, and 3 if output was lost. Conflicts aren't errors.
 
 ## Checking a stand plan
 A plan is comma-separated UTF-8, as a spreadsheet saves it. This is examples/morning.csv:
@@ -160,8 +176,22 @@ Visits with a problem: 4 of 5
   or else the line is `no stand is free`. Two visits may be offered the same stand, as A4 is here, so
   check again after a move.
 
-Either file may be `-`, but not both. The exit code is 4 if any visit has a problem. A mistake in
-the plan exits with 1, and its error names the line, as in "plan line 7".
+`check` has these limits:
+- **Write the times in UTC.** A plan in local time can pass wrongly when the clocks go forward.
+- **A plan that's cut short may still be valid, and pass.**
+- **A flight's name links nothing.** One flight on two stands at once can pass, and a towed aircraft
+  can clash with itself under a buffer.
+
+## Standard input and exit codes
+Give `-` as a file to read standard input. For `check`, either file may be `-`, but not both.
+
+| Code | Meaning |
+|-|-|
+| 0 | The command succeeded. A conflict in a report, a table or a drawing isn't an error. |
+| 1 | The airport or the plan has a mistake. A plan's error names the line, as in "plan line 7". |
+| 2 | An argument is wrong, or a file can't be read. |
+| 3 | Output was lost. But `--help` to a full disk exits with 101, and not 3. |
+| 4 | `check` found a visit that has a problem. |
 
 ## What's proved, and what's tested
 Proved, for every airport once its file has been read, whether its obstacles are solid or open:
@@ -246,12 +276,17 @@ Only tested:
 - The rest of reading the file, the order of the types, the exit codes, `heading`, the rest of `draw`,
   rounding coordinates, and the pictures.
 
+## Time and memory
 An airport of 400 stands and 40 types, with 230,000 nearby pairings, takes about a second on four
 cores and 270 MB (test/large.sh). Time grows about in step with the outlines' detail
 (test/growth.sh). Memory is about 400 bytes for each corner of each type on each stand, so with
 aircraft of 500 corners in place of 43, such an airport takes about 6 seconds and 3.2 GB. It takes
-about as long at any angle to the grid (test/angles.sh). A generous margin adds little to `report`
-(test/margins.sh), unless every pairing within the usual one conflicts, which about doubles its time.
+about as long at any angle to the grid (test/angles.sh).
 
-Checking a week of 10,000 visits at the first of those takes about a second and 300 MB, even if most
-have a problem. Each visit's times are compared with every other's, so 100,000 take about 16 seconds.
+A generous margin can make the table very long and slow, but `report` takes seconds with any margin
+(test/margins.sh). It adds little there, unless every pairing within the usual margin conflicts,
+which about doubles the time.
+
+Checking a week of 10,000 visits at the airport of test/large.sh takes about a second and 300 MB, even
+if most have a problem. Each visit's times are compared with every other's, so 100,000 take about 16
+seconds.

@@ -19,9 +19,14 @@ expect_text() {
 }
 
 example=$(dirname "$0")/../examples/pier.json
+readme=$(dirname "$0")/../README.md
 
 expect_exit 0 "$PROGRAM" report "$example"
 diff "$(dirname "$0")/pier.report" out
+
+# README.md shows that report as far as the end of its first picture.
+sed '/└/q' out > shown
+sed -n '/^Aircraft types/,/└/p' "$readme" | diff - shown
 
 expect_exit 0 "$PROGRAM" draw "$example" A1 A388 A3 A388
 [ "$(head -n 2 out)" = "Warning: A1 can't take A388: too close to Blast fence
@@ -29,7 +34,6 @@ A388 at A1 and A388 at A3" ]
 
 # README.md shows this plan, and its whole answer.
 plan=$(dirname "$0")/../examples/morning.csv
-readme=$(dirname "$0")/../README.md
 expect_exit 4 "$PROGRAM" check "$example" "$plan" --buffer 10
 sed -n '/^flight,/,/^XA5,/p' "$readme" | diff - "$plan"
 sed -n '/^Line 2:/,/^Visits with a problem/p' "$readme" | diff - out
