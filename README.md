@@ -194,87 +194,37 @@ Give `-` as a file to read standard input. For `check`, either file may be `-`, 
 | 4 | `check` found a visit that has a problem. |
 
 ## What's proved, and what's tested
-Proved, for every airport once its file has been read, whether its obstacles are solid or open:
-- **A pairing is allowed if and only if** the outlines don't touch or cross, no part of either is
-  inside the other, and no point on one is nearer to the other than the largest clearance of the two
-  and their stands. That's about all of each outline, and not just its corners (`may_coexist` in
-  src/pairing.stet).
-- **What's found for a nearby pairing is true.** If the outlines are apart, the two points lie on
-  them, the squared distance is exactly theirs, and no two points are closer. If they're said to
-  meet, the point is on both. If one is said to be inside, all of it is, and so is the point.
-- **A stand takes exactly the types that are allowed beside every obstacle.** For any other type, the
-  obstacles that are found to be too close are exactly those that it conflicts with.
-- **`draw`'s warnings use the same test.** It finds exactly the obstacles that the aircraft conflicts
-  with, in order, so it finds none if and only if the stand can take it.
-- **An open line is compared as its own pieces,** with none from its last corner back to its first.
-  An aircraft is allowed beside it if and only if it would be allowed beside each straight piece,
-  taken as an obstacle with the same clearance (src/proofs/pieces.stet).
-- **The search misses no nearby pairing.** Any that it skips is allowed, with the whole margin to
-  spare. For `report`, that covers the first 500 cm of the margin, and so every conflict.
-- **The rules that are worked out for two stands block exactly the pairings that aren't allowed.**
-- **Each aircraft is compared with its own outline,** turned by the stand's heading and moved to its
-  stop. That keeps every distance between its corners.
-- **No aircraft is accepted that's all more than 1000 cm north, south, east or west of its `[0, 0]`.**
-  That nearer ones are accepted is only tested.
-- **Nothing is allowed nearer to an aircraft than its own clearance, or than its stand's.**
-- **A pairing has the same required distance and verdict whichever stand comes first**
-  (src/proofs/stands.stet).
+These are proved, for every airport, plan and buffer:
+- **A pairing is allowed exactly when the rule above says so,** for the whole of both outlines, and
+  whichever stand comes first. The closest points, squared distance or overlap that's found is true.
+- **Each thing is compared as it's drawn.** Parking only turns and moves an aircraft, and an open line
+  allows just what its straight pieces would. No aircraft is accepted that's all more than 1000 cm to
+  one side of its `[0, 0]`.
+- **A stand takes exactly the types that are allowed beside every obstacle.** The obstacles that are
+  found too close, for the report or for `draw`'s warnings, are exactly those that conflict.
+- **The rules for two stands block exactly the pairings that aren't allowed,** and the search misses no
+  nearby pairing. For `report`, that covers the first 500 cm of the margin, and so every conflict.
+- **A plan passes exactly when no visit has a problem,** and the visits with a problem, their clashes
+  and their offers are exactly those described above, in any order of the rows. Taking one offer never
+  gives a problem to a visit that had none.
 
-Proved, for every plan and buffer once the plan has been read (src/apron.stet, src/proofs/apron.stet):
-- **A plan passes if and only if** every visit has a stand that can take it, and at no moment do two
-  hold one stand, or a pairing that isn't allowed. "Can take" and "allowed" mean just what they do
-  for the report, above.
-- **The visits that are found to have a problem are exactly those that do,** and the clashes that are
-  found for each are exactly its own, in the plan's order. A clash always goes both ways.
-- **A stand is offered if and only if** moving that visit alone to it would leave it with no problem.
-  Taking one offer never gives a problem to a visit that had none.
-- **The order of the rows never changes** which visits clash or have a problem, or which stands are
-  offered.
+Between two stands, the search and the rules cover only the types that each can take, so a type that's
+kept off a stand is in none of its rules, even if it would hit a neighbor. In the proofs, a point's
+coordinates are fractions. They rely on the claims of Stet's libraries, such as its big integers, and
+don't say that the program never panics. The library's square root isn't proved, so that a distance is
+rounded down is checked on every call, and the program would stop at a wrong one.
 
-Where the proofs stop:
-- Apart from where an aircraft's outline may lie, they begin after the file is read. They end before
-  anything is put into words or printed.
-- Between two stands, the search and the rules cover only the types that each can take. A type that
-  an obstacle keeps off a stand is in none of its rules, even if it would hit a neighbor.
-- For `report`, `table` and `draw`, the steps above are proved, but joining them is only tested. That
-  includes going through every two stands that the search finds, and looking up what `draw` is given.
-- For `check`, the reasons are only tested: which obstacles it names, and the distances for a clash.
-- "Inside" means that the outline isn't an open line, and a ray going east passes through an odd
-  number of its edges. It's proved that nothing beyond a box around the outline is inside it, and
-  that a straight path can't get in or out without meeting it. That every enclosed point counts as
-  inside is only tested.
-- A point is one whose coordinates are fractions.
-- They rely on the claims of Stet's own libraries, such as its big integers, and they don't say that
-  the program never panics.
-
-Checked on every call:
-- A distance in millimeters is the exact one rounded down, so outlines that are too close never seem
-  to have room. The library's square root isn't proved, so the program checks each answer, and
-  would stop at a wrong one.
-
-Only tested:
-- Printing the report and the table: the wording of the stands, the "too close to" lines and the
-  rules, the table's rows and verdicts, that only nearby pairings are listed and each once, and
-  picking the tightest spot. On generated airports of up to 40 stands in no order, both are read
-  back and compared with a separate, plain model of the geometry.
-- Finding a tightest spot that has 500 cm or more to spare. On generated airports with many ties,
-  the report is compared with the one that measuring every nearby pairing gives.
-- Printing `draw`'s warnings: their wording, and that each drawn aircraft gets its own, in order.
-  One aircraft's lines are compared with the same model, on the same airports.
-- That `report`, `table`, `draw` and `check` print the same required distance. Each is compared with
-  the same model, on airports where some stands have a clearance, and `draw` with either stand first.
-- Printing `check`'s answer: the wording and order of the blocks, their obstacles and offers, and
-  the reason for each clash. On generated airports and plans, the whole answer is compared with the
-  same model, and whether the plan passes is compared with the report's printed rules.
-- Reading `--buffer` and a plan, with its times and line numbers, and refusing a plan with a mistake.
-  That ditto marks never hide a visit is tried on generated plans.
-- Reading a stand's `clearance`, and taking a missing one as 0.
-- Reading `open`, dropping a repeated corner, and that `open` changes nothing for one or two corners.
-- Refusing an outline that meets itself, which is compared with that model on every ring of three to
-  five corners on a 3 × 3 grid, and on some longer ones.
-- That a picture's letters are in the order of their points, from west to east.
-- The rest of reading the file, the order of the types, the exit codes, `heading`, the rest of `draw`,
-  rounding coordinates, and the pictures.
+The rest is only tested, much of it against a separate, plain model on generated airports and plans:
+- **Reading the files and the arguments** is tested, which includes accepting what's valid and refusing
+  every other mistake, such as an outline that meets itself or ditto marks that hide a visit.
+- **Joining the proved steps** is tested for `report`, `table` and `draw`. That includes going through
+  every two stands that the search finds, listing only nearby pairings and each once, looking up what
+  `draw` is given, and picking the tightest spot or finding one with 500 cm or more to spare.
+- **All that's worded or printed** is tested: the rules, the table's rows, the warnings, the required
+  distances, the order of the types, rounded coordinates, the pictures, `heading` and the exit codes.
+  So are `check`'s reasons, which are the obstacles that it names and the distances for a clash.
+- **That every enclosed point counts as inside an outline** is tested. To the proofs, a point is inside
+  if the outline isn't open, and a ray going east passes through an odd number of its edges.
 
 ## Time and memory
 An airport of 400 stands and 40 types, with 230,000 nearby pairings, takes about a second on four
