@@ -11,8 +11,8 @@ From the top of this project, build the program and ask for a report on the exam
     stet release -o out/standclear
     out/standclear report examples/pier.json
 
-It prints this, followed by a close-up of A and B. The example's outlines and clearances are
-illustrations, and not for real planning.
+The report reads as follows, and ends with a close-up of A and B. The example's outlines and clearances
+are illustrations, and not for real planning.
 
 ```
 Aircraft types, narrowest first
@@ -194,7 +194,8 @@ Give `-` as a file to read standard input. For `check`, either file may be `-`, 
 | 4 | `check` found a visit that has a problem. |
 
 ## What's proved, and what's tested
-These are proved, for every airport, plan and buffer:
+The proofs begin once the files have been read, apart from where an aircraft's outline may lie, and end
+before anything is put into words. These hold for every airport, plan and buffer:
 - **A pairing is allowed exactly when the rule above says so,** for the whole of both outlines, and
   whichever stand comes first. The closest points, squared distance or overlap that's found is true.
 - **Each thing is compared as it's drawn.** Parking only turns and moves an aircraft, and an open line
@@ -211,8 +212,8 @@ These are proved, for every airport, plan and buffer:
 Between two stands, the search and the rules cover only the types that each can take, so a type that's
 kept off a stand is in none of its rules, even if it would hit a neighbor. In the proofs, a point's
 coordinates are fractions. They rely on the claims of Stet's libraries, such as its big integers, and
-don't say that the program never panics. The library's square root isn't proved, so that a distance is
-rounded down is checked on every call, and the program would stop at a wrong one.
+don't say that the program never panics. The library's square root isn't proved, so the program checks
+on every call that a distance was rounded down, and would stop at a wrong one.
 
 The rest is only tested, much of it against a separate, plain model on generated airports and plans:
 - **Reading the files and the arguments** is tested, which includes accepting what's valid and refusing
